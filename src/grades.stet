@@ -1,0 +1,93 @@
+// What a test's reading means for a load: whether it passes, and the weight and grade that are
+// paid.
+
+pub type Money = Decimal(2)
+pub type Percentage = Decimal(2)
+pub type Percent = Percentage where 0 <= it <= 100
+
+// The upper bounds, a shipload and a price in any currency, keep a load's value exact in 64 bits.
+pub type Kilograms = Int where 1 <= it <= 100_000_000
+pub type PricePerTonne = Money where 0 <= it <= 100_000_000
+
+// Four places hold any percentage of whole kilograms, so a payable weight is never rounded.
+pub type ExactKilograms = Decimal(4)
+
+pub type Measure = moisture | unwanted
+
+// What a test found, as percentages of the load's weight.
+pub data Reading { moisture: Percent, unwanted: Percent }
+
+fn Reading.of(self, measure: Measure) -> Percent {
+  match measure {
+    :moisture => @moisture
+    :unwanted => @unwanted
+  }
+}
+
+// How a load is paid: as which grade, at what price, and for what share of its weight.
+pub data Terms { grade: Text, price: PricePerTonne, share: Percent }
+
+// What a load is worth on some terms.
+pub data Valuation { grade: Text, payable_kg: ExactKilograms, amount: Money }
+
+// Ranks terms by what they pay for each kilogram delivered.
+pub fn Terms.rate(self) -> Int { @price.units * @share.units }
+
+pub fn Terms.value(self, weight: Kilograms) -> Valuation {
+  // The amount is the weight times the share times the price, to the nearest cent, with halves up.
+  claim -5_000_000 < result.amount.units * 10_000_000 - weight * @rate() <= 5_000_000
+  claim result.payable_kg.units == weight * @share.units and result.grade == @grade
+
+  // A rate is in ten-thousandths of a cent for each 1,000 kg.
+  cents = @rate().mul_div(weight, 10_000_000, :half_up) else panic("a load's value fits an Int")
+  Valuation {
+    grade: @grade,
+    payable_kg: ExactKilograms.units(weight * @share.units),
+    amount: Money.units(cents),
+  }
+}
+
+// A reading that's over this much of a measure is paid as another grade.
+pub data Band { measure: Measure, over: Percent, grade: Text, price: PricePerTonne }
+
+// One grade's price, the most that a load may hold and still pass, and its downgrades.
+pub data GradeTable { grade: Text, price: PricePerTonne, limits: Reading, bands: List<Band> }
+
+pub fn GradeTable.on_trust(self) -> Terms { Terms { grade: @grade, price: @price, share: 100 } }
+
+pub fn GradeTable.passes(self, reading: Reading) -> Bool {
+  reading.moisture <= @limits.moisture and reading.unwanted <= @limits.unwanted
+}
+
+// Each point over a limit takes a point off the weight, until none is left.
+fn GradeTable.payable_share(self, reading: Reading) -> Percent {
+  water = max(reading.moisture - @limits.moisture, 0)
+  rubbish = max(reading.unwanted - @limits.unwanted, 0)
+  max(100 - water - rubbish, 0)
+}
+
+// A downgraded load's weight is still cut by this grade's limits. By the lower grade's looser ones,
+// a dirtier load could earn more than a cleaner one.
+pub fn GradeTable.terms_for(self, reading: Reading) -> Terms {
+  claim if @passes(reading) { result == @on_trust() }
+  claim result.price <= @price and result.rate() <= @on_trust().rate()
+
+  var terms = @on_trust()
+  if @passes(reading) { return terms }
+
+  for band in @bands {
+    if reading.of(band.measure) > band.over and band.price < terms.price {
+      terms.grade = band.grade
+      terms.price = band.price
+    }
+  }
+
+  Terms { ..terms, share: @payable_share(reading) }
+}
+
+// Terms with a lower rate never pay more for a load, despite rounding, and none pay less than 0.
+pub proof fn a_lower_rate_never_pays_more(low: Terms, high: Terms, weight: Kilograms) {
+  require low.rate() <= high.rate()
+
+  claim 0 <= low.value(weight).amount <= high.value(weight).amount
+}
