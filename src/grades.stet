@@ -17,7 +17,7 @@ pub type Measure = moisture | unwanted
 // What a test found, as percentages of the load's weight.
 pub data Reading { moisture: Percent, unwanted: Percent }
 
-fn Reading.of(self, measure: Measure) -> Percent {
+pub fn Reading.of(self, measure: Measure) -> Percent {
   match measure {
     :moisture => @moisture
     :unwanted => @unwanted

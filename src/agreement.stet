@@ -1,0 +1,76 @@
+// A supplier's agreement as the mill writes it down, and the checks that it makes sense.
+import ./grades { Band, GradeTable, Measure, Percent, PricePerTonne, Reading }
+import ./testing
+
+// A supplier's, a grade's or a load's name, or a payment's reference. Names are compared exactly.
+pub type Name = Text where not it.is_blank(), "can't be blank"
+
+pub data Agreement {
+  supplier: Name,
+  // How many days before its own date a failed test may reach.
+  reach_back_days: Size,
+  grades: List<Grade>,
+  testing: testing.Plan,
+}
+
+pub data Grade {
+  name: Name,
+  price_per_tonne: PricePerTonne,
+  // A test fails if it finds more than either of these.
+  limits: Reading,
+  downgrades: List<Downgrade> = [],
+}
+
+// A load with more than `over` percent of this measure is paid as the grade `to`.
+pub data Downgrade { measure: Measure, over: Percent, to: Name }
+
+pub type Flaw =
+  | repeated_grade(grade: Text)
+  | unknown_downgrade(grade: Text, to: Text)
+  | downgrade_is_not_cheaper(grade: Text, to: Text)
+  | downgrade_within_limit(grade: Text, to: Text)
+  | looser_level(level: Text)
+
+Flaw is Shown {
+  fn text(self) -> Text {
+    match self {
+      :repeated_grade(grade) => "the grade {grade} is listed twice"
+      :unknown_downgrade(grade, to) => "{grade} is downgraded to {to}, which isn't listed"
+      :downgrade_is_not_cheaper(grade, to) => "{grade} is downgraded to {to}, which isn't cheaper"
+      :downgrade_within_limit(grade, to) => "{grade} is downgraded to {to} by a reading that passes"
+      :looser_level(level) => "the level {level} tests fewer loads than the one before it"
+    }
+  }
+}
+
+// Returns each grade's table, with the prices of its downgrades filled in, or fails with the
+// agreement's first flaw.
+pub fn Agreement.checked_tables(self) -> List<GradeTable> {
+  levels = @testing.levels
+  for at in 1..levels.size {
+    if levels[at].one_in > levels[at - 1].one_in { fail Flaw.looser_level(levels[at].name) }
+  }
+
+  var prices = Map<Text, PricePerTonne>()
+  for grade in @grades {
+    if prices.has(grade.name) { fail Flaw.repeated_grade(grade.name) }
+    prices[grade.name] = grade.price_per_tonne
+  }
+
+  @grades.map(grade => GradeTable {
+    grade: grade.name,
+    price: grade.price_per_tonne,
+    limits: grade.limits,
+    bands: grade.downgrades.map(downgrade => grade.checked_band(downgrade, prices)),
+  })
+}
+
+// A downgrade that isn't cheaper would never apply, and one inside the limit would apply only when
+// the other measure failed. Either is more likely a slip than what was agreed.
+fn Grade.checked_band(self, downgrade: Downgrade, prices: Map<Text, PricePerTonne>) -> Band {
+  Downgrade { measure, over, to } = downgrade
+  price = prices.get(to) else fail Flaw.unknown_downgrade(@name, to)
+  if price >= @price_per_tonne { fail Flaw.downgrade_is_not_cheaper(@name, to) }
+  if over < @limits.of(measure) { fail Flaw.downgrade_within_limit(@name, to) }
+  Band { measure, over, grade: to, price }
+}
