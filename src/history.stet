@@ -1,0 +1,192 @@
+// One supplier's loads of one grade, and the failed tests that reach back over them.
+import time { DayNumber }
+import ./grades { GradeTable, Kilograms, Reading, Terms, Valuation }
+
+// Orders loads by the day of delivery, and within a day by when they were recorded.
+pub data Position { day: DayNumber, number: Size }
+
+fn Position.is_before(self, other: Position) -> Bool {
+  @day < other.day or (@day == other.day and @number < other.number)
+}
+
+// What became of a load's own test.
+pub type Status = untested | passed | failed
+
+// The terms that a failed test sets, and the load that it was made on.
+pub data Finding { load: Text, position: Position, terms: Terms }
+
+// A load with no finding is paid in full.
+pub data Load {
+  id: Text,
+  position: Position,
+  weight: Kilograms,
+  status: Status = :untested,
+  finding: Finding? = none,
+}
+
+// A failure reaches back as far as `first_day`, and stops short of the passed load at `last_pass`.
+pub data Failure { finding: Finding, first_day: Int, last_pass: Position? }
+
+fn Failure.reaches(self, position: Position) -> Bool {
+  position.is_before(@finding.position)
+    and position.day >= @first_day
+    and not (@last_pass is some(pass) and not pass.is_before(position))
+}
+
+fn Failure.applies_to(self, load: Load) -> Bool {
+  if load.status is :untested {
+    @reaches(load.position)
+  } else {
+    @finding.position == load.position
+  }
+}
+
+// A change in what a load is worth.
+pub data Repricing { load: Text, before: Valuation, after: Valuation }
+
+pub type History {
+  pub readonly grade: GradeTable,
+  pub readonly reach_back_days: Size,
+  pub readonly loads: List<Load> = [],  // in order of position
+  failures: List<Failure> = [],         // in the order in which they were recorded
+}
+
+pub fn History.new(take grade: GradeTable, reach_back_days: Size) -> History {
+  History { grade, reach_back_days }
+}
+
+// Returns the index that the load at this position has, or would have.
+pub fn History.index_of(self, position: Position) -> Size {
+  @loads.partition_point(load => load.position.is_before(position))
+}
+
+pub fn Load.value(self, grade: GradeTable) -> Valuation {
+  if @finding is some(finding) { return finding.terms.value(@weight) }
+  grade.on_trust().value(@weight)
+}
+
+// Adds a load. If its ticket came in late, a failure that's already known may reach it.
+pub fn History.deliver(
+  edit self,
+  id: Str,
+  position: Position,
+  weight: Kilograms,
+) -> List<Repricing> {
+  at = @index_of(position)
+  var load = Load { id, position, weight }, repricings = List<Repricing>()
+
+  // No failure comes after the newest load, so the usual delivery needs no search.
+  if at < @loads.size {
+    load.set_finding(harshest(@failures, load), @grade, edit repricings)
+  }
+
+  @loads.insert(at, load)
+  repricings
+}
+
+// Records a load's own test, which was made on `day`.
+pub fn History.record_test(
+  edit self,
+  at: Size,
+  day: DayNumber,
+  reading: Reading,
+) -> List<Repricing> {
+  require at < @loads.size and @loads[at].status is :untested and @loads[at].position.day <= day
+
+  if @grade.passes(reading) { @record_pass(at) } else { @record_failure(at, day, reading) }
+}
+
+fn History.record_failure(
+  edit self,
+  at: Size,
+  day: DayNumber,
+  reading: Reading,
+) -> List<Repricing> {
+  terms = @grade.terms_for(reading)
+  finding = Finding { load: @loads[at].id, position: @loads[at].position, terms }
+  first_day = day - @reach_back_days
+  failure = Failure { finding, first_day, last_pass: last_pass(@loads[..at], first_day) }
+  @failures.push(failure)
+  @loads[at].status = :failed
+
+  var repricings = List<Repricing>()
+  for index in failure.first_reached(@loads[..at])..at {
+    edit load = @loads[index]
+    if load.status is :untested and finding.is_harsher_than(load.finding) {
+      load.set_finding(finding, @grade, edit repricings)
+    }
+  }
+
+  @loads[at].set_finding(finding, @grade, edit repricings)
+  repricings
+}
+
+// A pass can come back from the lab after a later load's failure, and then cuts that one short.
+fn History.record_pass(edit self, at: Size) -> List<Repricing> {
+  position = @loads[at].position
+  var start = at
+  for edit failure in @failures {
+    if not failure.reaches(position) { continue }
+    start = min(start, failure.first_reached(@loads[..at]))
+    failure.last_pass = position
+  }
+
+  @loads[at].status = :passed
+
+  var repricings = List<Repricing>()
+  for index in start..at {
+    edit load = @loads[index]
+    if load.finding is some(finding) and position.is_before(finding.position) {
+      load.set_finding(harshest(@failures, load), @grade, edit repricings)
+    }
+  }
+
+  @loads[at].set_finding(none, @grade, edit repricings)
+  repricings
+}
+
+// Finds the last of these loads to have passed, unless it came before `first_day`.
+fn last_pass(loads: [Load], first_day: Int) -> Position? {
+  for load in reverse loads {
+    if load.position.day < first_day { break }
+    if load.status is :passed { return load.position }
+  }
+
+  none
+}
+
+// Of loads that came before the failed one, returns the index of the first that it reaches.
+fn Failure.first_reached(self, earlier: [Load]) -> Size {
+  earlier.partition_point(load => not @reaches(load.position))
+}
+
+// Of the failures that apply to a load, returns the finding that pays least, and the first in a
+// tie.
+fn harshest(failures: [Failure], load: Load) -> Finding? {
+  var worst: Finding? = none
+  for failure in failures {
+    if failure.applies_to(load) and failure.finding.is_harsher_than(worst) {
+      worst = failure.finding
+    }
+  }
+
+  worst
+}
+
+fn Finding.is_harsher_than(self, other: Finding?) -> Bool {
+  current = other else return true
+  @terms.rate() < current.terms.rate()
+}
+
+// Every change to a load's finding comes through here, so that none goes unreported.
+fn Load.set_finding(
+  edit self,
+  take finding: Finding?,
+  grade: GradeTable,
+  edit repricings: List<Repricing>,
+) {
+  before = @value(grade)
+  @finding = finding
+  after = @value(grade)
+  if after.amount != before.amount { repricings.push(Repricing { load: @id, before, after }) }
+}

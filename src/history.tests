@@ -1,0 +1,71 @@
+import ./grades { Money, Percent }
+import ./samples { agreement_with }
+
+// Ten tonnes of cardboard, worth 1,000, on each of these days. A failure reaches back ten days.
+fn delivered_on(days: [DayNumber]) -> History {
+  var history = History.new(agreement_with("acme").checked_tables()[0], 10)
+  for number, day in days {
+    _ = history.deliver("L{number}", Position { day, number }, 10_000)
+  }
+
+  history
+}
+
+// Tests a load on the day of its delivery, and returns the loads that were repriced.
+fn History.check(edit self, at: Size, moisture: Percent) -> List<Text> {
+  reading = Reading { moisture, unwanted: 0 }
+  @record_test(at, @loads[at].position.day, reading).map(repricing => repricing.load)
+}
+
+fn History.amounts(self) -> List<Money> { @loads.map(load => load.value(@grade).amount) }
+
+test "a failure reaches earlier loads, back to the last pass" {
+  var history = delivered_on([1, 2, 2, 3, 4, 4])
+  expect history.check(1, 12).is_empty()
+  expect history.check(4, 17) == ["L2", "L3", "L4"]
+  expect history.amounts() == [1000, 1000, 950, 950, 950, 1000]
+}
+
+test "the time limit includes its last day, and is counted from the test" {
+  var prompt = delivered_on([1, 2, 3, 12]), slow = copy prompt, stale = copy prompt
+  wet = Reading { moisture: 17, unwanted: 0 }
+  _ = prompt.record_test(3, 12, wet)
+  _ = slow.record_test(3, 13, wet)
+  _ = stale.record_test(3, 900_000, wet)
+  expect prompt.amounts() == [1000, 950, 950, 950]
+  expect slow.amounts() == [1000, 1000, 950, 950]
+  expect stale.amounts() == [1000, 1000, 1000, 950]
+}
+
+test "the harshest failure applies, except to a load with its own test" {
+  var history = delivered_on([1, 2, 3, 4, 5, 6])
+  _ = history.check(1, 17)
+  expect history.check(3, 22) == ["L0", "L2", "L3"]
+  expect history.check(5, 14) == ["L4", "L5"]
+  expect history.amounts() == [900, 950, 900, 900, 980, 980]
+}
+
+test "a load's own result replaces a deduction, even if it's milder" {
+  var history = delivered_on([1, 2, 3])
+  _ = history.check(2, 22)
+  expect history.check(1, 13) == ["L1"]
+  expect history.amounts() == [900, 990, 900]
+}
+
+test "a pass that comes back late frees the loads before it from later failures" {
+  var history = delivered_on([1, 2, 3, 4, 5, 6])
+  _ = history.check(1, 13)
+  _ = history.check(5, 22)
+  expect history.check(3, 10) == ["L0", "L2", "L3"]
+  expect history.amounts() == [990, 990, 1000, 1000, 900, 900]
+}
+
+test "a ticket that's entered late takes its place by date" {
+  var history = delivered_on([3, 6])
+  _ = history.check(0, 10)
+  _ = history.check(1, 17)
+  expect history.deliver("before the pass", Position { day: 2, number: 2 }, 10_000).is_empty()
+  expect history.deliver("in reach", Position { day: 3, number: 3 }, 10_000).size == 1
+  expect history.deliver("after", Position { day: 6, number: 4 }, 10_000).is_empty()
+  expect history.amounts() == [1000, 1000, 950, 950, 1000]
+}
