@@ -10,7 +10,7 @@ fn Position.is_before(self, other: Position) -> Bool {
 }
 
 // What became of a load's own test.
-pub type Status = untested | passed | failed
+pub type Status = untested | passed | failed | overturned
 
 // The terms that a failed test sets, and the load that it was made on.
 pub data Finding { load: Text, position: Position, terms: Terms }
@@ -145,11 +145,47 @@ fn History.record_pass(edit self, at: Size) -> List<Repricing> {
   repricings
 }
 
-// Finds the last of these loads to have passed, unless it came before `first_day`.
+// Records a retest of a failed load. One that passes overturns the failure. One that fails takes
+// the place of the earlier reading if it pays more. Either way, the other failures keep their
+// reach.
+pub fn History.record_retest(edit self, at: Size, reading: Reading) -> List<Repricing> {
+  require at < @loads.size and @loads[at].status is :failed
+
+  position = @loads[at].position
+  appealed = @failures.find_where(failure => failure.finding.position == position)
+    else panic("a failed load has a failure")
+  start = @failures[appealed].first_reached(@loads[..at])
+  terms = @grade.terms_for(reading)
+  if @grade.passes(reading) {
+    @failures.remove(appealed)
+    @loads[at].status = :overturned
+  } else if terms.rate() > @failures[appealed].finding.terms.rate() {
+    @failures[appealed].finding.terms = terms
+  } else {
+    return []
+  }
+
+  var repricings = List<Repricing>()
+  for index in start..at + 1 {
+    edit load = @loads[index]
+    if load.rests_on(position) {
+      load.set_finding(harshest(@failures, load), @grade, edit repricings)
+    }
+  }
+
+  repricings
+}
+
+fn Load.rests_on(self, failed: Position) -> Bool {
+  @finding is some(finding) and finding.position == failed
+}
+
+// Finds the last of these loads to have passed a test or a retest, unless it came before
+// `first_day`.
 fn last_pass(loads: [Load], first_day: Int) -> Position? {
   for load in reverse loads {
     if load.position.day < first_day { break }
-    if load.status is :passed { return load.position }
+    if load.status is :passed | :overturned { return load.position }
   }
 
   none

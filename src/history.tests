@@ -69,3 +69,50 @@ test "a ticket that's entered late takes its place by date" {
   expect history.deliver("after", Position { day: 6, number: 4 }, 10_000).is_empty()
   expect history.amounts() == [1000, 1000, 950, 950, 1000]
 }
+
+fn History.appeal(edit self, at: Size, moisture: Percent) -> List<Text> {
+  @record_retest(at, Reading { moisture, unwanted: 0 }).map(repricing => repricing.load)
+}
+
+// L1 fails and reaches L0. Then L3 fails, and reaches L0 and L2.
+fn two_failures(first: Percent, second: Percent) -> History {
+  var history = delivered_on([1, 2, 3, 4])
+  _ = history.check(1, first)
+  _ = history.check(3, second)
+  history
+}
+
+test "overturning the later failure leaves what the earlier one causes" {
+  var history = two_failures(17, 22)
+  expect history.appeal(3, 12) == ["L0", "L2", "L3"]
+  expect history.amounts() == [950, 950, 1000, 1000]
+}
+
+test "overturning the earlier failure leaves what the later one causes" {
+  var history = two_failures(22, 17)
+  expect history.appeal(1, 12) == ["L0", "L1"]
+  expect history.amounts() == [950, 1000, 950, 950]
+}
+
+test "a deduction that two failures both cause stays until both are overturned" {
+  var history = two_failures(17, 17)
+  first = each(1, 3)
+  expect not history.appeal(first, 12).has("L0")
+  expect history.appeal(4 - first, 12).has("L0")
+  expect history.amounts() == [1000, 1000, 1000, 1000]
+}
+
+test "a passed retest stops the failures that are recorded after it" {
+  var history = delivered_on([1, 2, 3, 4])
+  _ = history.check(1, 17)
+  _ = history.appeal(1, 12)
+  expect history.check(3, 22) == ["L2", "L3"]
+}
+
+test "a retest that fails can ease a failure, but not deepen it" {
+  var history = two_failures(17, 22)
+  expect history.appeal(3, 40).is_empty()
+  expect history.appeal(3, 14) == ["L0", "L2", "L3"]
+  expect history.amounts() == [950, 950, 980, 980]
+  expect history.loads[3].status is :failed
+}
