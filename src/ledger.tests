@@ -1,0 +1,99 @@
+import ./grades { Percent }
+import ./samples { agreement_with, day }
+
+fn cardboard(load: Name, on: Int) -> Delivery {
+  Delivery { date: day(on), load, supplier: "acme", grade: "cardboard", kg: 10_000 }
+}
+
+fn lab(load: Name, on: Int, moisture: Percent, unwanted: Percent = 0) -> LabResult {
+  LabResult { date: day(on), load, reading: Reading { moisture, unwanted } }
+}
+
+// Acme has delivered A, B and C on days 1, 2 and 3.
+fn three_loads() -> Ledger {
+  var ledger = Ledger.new()
+  for supplier in ["acme", "bale"] { ledger.add_agreement(agreement_with(supplier)) }
+  for at, load in ["A", "B", "C"] { _ = ledger.record_delivery(cardboard(load, at + 1)) }
+  ledger
+}
+
+fn brief(notes: [Note]) -> List<Text> {
+  notes.map(note => "{note.date} {note.kind} {note.load} {note.amount} for {note.tested_load}")
+}
+
+test "a failure issues debit notes, and tightens the checks" {
+  var ledger = three_loads()
+  notes = ledger.record_test(lab("B", 4, 12, 7))
+  expect notes.size == 2 and notes == ledger.notes
+  expect notes[0] == Note {
+    number: 1,
+    kind: :debit,
+    date: day(4),
+    supplier: "acme",
+    load: "A",
+    tested_load: "B",
+    before: Valuation { grade: "cardboard", payable_kg: 10_000, amount: 1000 },
+    after: Valuation { grade: "mixed", payable_kg: 9500, amount: 570 },
+    amount: 430,
+  }
+
+  expect ledger.testing_level("acme") == Level { name: "tightened", one_in: 3 }
+  expect ledger.testing_level("bale") == Level { name: "normal", one_in: 10 }
+  expect ledger.testing_level("nobody") is none
+}
+
+test "a successful appeal issues reversals, and relaxes the checks" {
+  var ledger = three_loads()
+  _ = ledger.record_test(lab("B", 4, 17))
+  expect brief(ledger.record_retest(lab("B", 40, 11)))
+    == ["2027-02-09 reversal A 50.00 for B", "2027-02-09 reversal B 50.00 for B"]
+  expect ledger.notes.map(note => note.number) == [1, 2, 3, 4]
+  expect ledger.testing_level("acme") == Level { name: "normal", one_in: 10 }
+}
+
+test "other suppliers and grades are neither reached nor in the way" {
+  var ledger = three_loads()
+  for load in ["M1", "M2"] {
+    _ = ledger.record_delivery(Delivery { ..cardboard(load, 2), grade: "mixed" })
+  }
+
+  for load in ["S1", "S2"] {
+    _ = ledger.record_delivery(Delivery { ..cardboard(load, 2), supplier: "bale" })
+  }
+
+  for load in ["M1", "S1"] { _ = ledger.record_test(lab(load, 2, 10)) }
+  expect ledger.record_test(lab("C", 3, 17)).map(note => note.load) == ["A", "B", "C"]
+}
+
+test "records that are entered late don't give notes that are dated too early" {
+  var ledger = three_loads()
+  _ = ledger.record_test(lab("C", 5, 17))
+  expect brief(ledger.record_delivery(cardboard("D", 2))) == ["2027-01-05 debit D 50.00 for C"]
+  expect brief(ledger.record_test(lab("A", 1, 10))) == ["2027-01-05 reversal A 50.00 for A"]
+}
+
+test "a record that makes no sense is refused, and changes nothing" {
+  var ledger = three_loads()
+  _ = ledger.record_test(lab("A", 1, 10))
+  _ = ledger.record_test(lab("C", 5, 17))
+  before = copy ledger
+  fresh = cardboard("D", 4)
+  expect ledger.add_agreement(agreement_with("acme")) fails Refusal.repeated_agreement
+  expect ledger.record_delivery(cardboard("A", 4)) fails :repeated_load
+  expect ledger.record_delivery(Delivery { ..fresh, supplier: "nobody" }) fails :unknown_supplier
+  expect ledger.record_delivery(Delivery { ..fresh, grade: "news" }) fails :unknown_grade
+  expect ledger.record_test(lab("D", 5, 17)) fails :unknown_load
+  expect ledger.record_test(lab(each("A", "C"), 5, 17)) fails :already_tested
+  expect ledger.record_test(lab("B", 1, 17)) fails :before_delivery
+  expect ledger.record_retest(lab("D", 5, 10)) fails :unknown_load
+  expect ledger.record_retest(lab(each("A", "B"), 5, 10)) fails :nothing_to_appeal
+  expect ledger.record_retest(lab("C", 4, 10)) fails :before_test
+  expect ledger == before
+}
+
+test "a failure can't be overturned twice" {
+  var ledger = three_loads()
+  _ = ledger.record_test(lab("C", 5, 17))
+  _ = ledger.record_retest(lab("C", 5, 10))
+  expect ledger.record_retest(lab("C", 6, 10)) fails :nothing_to_appeal
+}
