@@ -35,6 +35,7 @@ test "a failure issues debit notes, and tightens the checks" {
     before: Valuation { grade: "cardboard", payable_kg: 10_000, amount: 1000 },
     after: Valuation { grade: "mixed", payable_kg: 9500, amount: 570 },
     amount: 430,
+    due: 570,
   }
 
   expect ledger.testing_level("acme") == Level { name: "tightened", one_in: 3 }
@@ -96,4 +97,72 @@ test "a failure can't be overturned twice" {
   _ = ledger.record_test(lab("C", 5, 17))
   _ = ledger.record_retest(lab("C", 5, 10))
   expect ledger.record_retest(lab("C", 6, 10)) fails :nothing_to_appeal
+}
+
+fn pay(load: Name, reference: Name, amount: Money) -> Payment {
+  Payment { load, reference, amount }
+}
+
+test "a debit note reopens a payment, and a reversal returns what was taken back" {
+  var ledger = three_loads()
+  ledger.record_payment(pay("A", "week 1", 1000))
+  expect ledger.record_test(lab("B", 4, 17)).map(note => note.due) == [-50, 950]
+  expect ledger.load("A") == LoadStatement {
+    delivery: cardboard("A", 1),
+    status: :untested,
+    judged_on: "B",
+    on_trust: 1000,
+    value: Valuation { grade: "cardboard", payable_kg: 9500, amount: 950 },
+    paid: 1000,
+    due: -50,
+  }
+
+  expect ledger.supplier("acme") == SupplierStatement {
+    supplier: "acme",
+    level: Level { name: "tightened", one_in: 3 },
+    on_trust: 3000,
+    deducted: 100,
+    paid: 1000,
+    due: 1900,
+  }
+
+  ledger.record_payment(pay("A", "week 2", -50))
+  ledger.record_payment(pay("B", "week 2", 950))
+  expect ledger.loads().map(load => load.due) == [0, 0, 1000]
+  expect ledger.record_retest(lab("B", 9, 10)).map(note => note.due) == [50, 50]
+  expect ledger.suppliers().map(supplier => supplier.due) == [1100, 0]
+  expect ledger.load("D") is none and ledger.supplier("nobody") is none
+}
+
+test "a payment that makes no sense is refused, and changes nothing" {
+  var ledger = three_loads()
+  ledger.record_payment(pay("A", "week 1", 1000))
+  before = copy ledger
+  expect ledger.record_payment(pay("D", "week 1", 1)) fails :unknown_load
+  expect ledger.record_payment(pay("A", "week 1", 1000)) fails :repeated_payment
+  expect ledger.record_payment(pay("A", "week 2", -1000.01)) fails :more_than_was_paid
+  expect ledger.record_payment(
+    pay("B", "week 2", Money.units(Int.min_value()))
+  ) fails :more_than_was_paid
+  expect ledger.record_payment(
+    pay("B", "week 2", Money.units(Int.max_value()))
+  ) fails :total_too_large
+  expect ledger == before
+}
+
+test "the largest loads are refused once their total can't be counted" {
+  var ledger = Ledger.new(), agreement = agreement_with("acme")
+  agreement.grades[0].price_per_tonne = 100_000_000
+  ledger.add_agreement(agreement)
+  for number in 0..9223 {
+    _ = ledger.record_delivery(Delivery { ..cardboard("L{number}", 1), kg: 100_000_000 })
+  }
+
+  expect ledger.record_delivery(Delivery {
+    ..cardboard("last", 1),
+    kg: 100_000_000,
+  }) fails :total_too_large
+
+  expect ledger.record_test(lab("L9222", 1, 100, 100)).size == 9223
+  expect ledger.supplier("acme")?.due == 0
 }
