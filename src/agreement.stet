@@ -1,4 +1,5 @@
 // A supplier's agreement as the mill writes it down, and the checks that it makes sense.
+import json { Json }
 import ./grades { Band, GradeTable, Measure, Percent, PricePerTonne, Reading }
 import ./testing
 
@@ -12,6 +13,8 @@ pub data Agreement {
   grades: List<Grade>,
   testing: testing.Plan,
 }
+
+Agreement is Json
 
 pub data Grade {
   name: Name,
