@@ -50,6 +50,72 @@ pub type History {
   pub readonly loads: List<Load> = [],  // in order of position
   failures: List<Failure> = [],         // in the order in which they were recorded
 }
+  claim is_in_order(@loads)
+
+  // The failures are those of the failed loads, one for each.
+  claim every failure in @failures { has_failed(@loads, failure.finding.position) }
+  claim every load in @loads {
+    if load.status is :failed { load.finding is not none }
+  }
+  claim are_distinct(@failures)
+
+  // No failure covers a load that passed, and so none gets past one.
+  claim every failure in @failures {
+    every load in @loads {
+      if load.status is :passed { not covers(failure, load.position) }
+    }
+  }
+
+  // Every load bears the harshest failure that concerns it, and no other.
+  claim every load in @loads { is_judged(load, @failures) }
+
+// The terms that the claims use. They share no code with the functions that they judge.
+
+spec fn precedes(a: Position, b: Position) -> Bool {
+  if a.day == b.day { a.number < b.number } else { a.day < b.day }
+}
+
+spec fn is_in_order(loads: [Load]) -> Bool {
+  every j in 0..loads.size {
+    every i in 0..j { precedes(loads[i].position, loads[j].position) }
+  }
+}
+
+spec fn are_distinct(failures: [Failure]) -> Bool {
+  every j in 0..failures.size {
+    every i in 0..j { failures[i].finding.position != failures[j].finding.position }
+  }
+}
+
+spec fn has_failed(loads: [Load], position: Position) -> Bool {
+  any load in loads { load.position == position and load.status is :failed }
+}
+
+spec fn covers(failure: Failure, position: Position) -> Bool {
+  failure.first_day <= position.day
+    and precedes(position, failure.finding.position)
+    and if failure.last_pass is some(pass) { precedes(pass, position) } else { true }
+}
+
+spec fn concerns(failure: Failure, load: Load) -> Bool {
+  if load.status is :untested {
+    covers(failure, load.position)
+  } else {
+    failure.finding.position == load.position
+  }
+}
+
+spec fn is_harshest(finding: Finding?, load: Load, failures: [Failure]) -> Bool {
+  borne = finding else return every failure in failures { not concerns(failure, load) }
+  (any failure in failures { concerns(failure, load) and failure.finding == borne })
+    and every failure in failures {
+      if concerns(failure, load) { borne.terms.rate() <= failure.finding.terms.rate() }
+    }
+}
+
+spec fn is_judged(load: Load, failures: [Failure]) -> Bool {
+  is_harshest(load.finding, load, failures)
+}
 
 pub fn History.new(take grade: GradeTable, reach_back_days: Size) -> History {
   History { grade, reach_back_days }
@@ -57,6 +123,9 @@ pub fn History.new(take grade: GradeTable, reach_back_days: Size) -> History {
 
 // Returns the index that the load at this position has, or would have.
 pub fn History.index_of(self, position: Position) -> Size {
+  claim result <= @loads.size
+  claim every i in 0..@loads.size { (i < result) == precedes(@loads[i].position, position) }
+
   @loads.partition_point(load => load.position.is_before(position))
 }
 
@@ -72,6 +141,8 @@ pub fn History.deliver(
   position: Position,
   weight: Kilograms,
 ) -> List<Repricing> {
+  require @loads.get(@index_of(position))?.position != position
+
   at = @index_of(position)
   var load = Load { id, position, weight }, repricings = List<Repricing>()
 
@@ -102,6 +173,8 @@ fn History.record_failure(
   day: DayNumber,
   reading: Reading,
 ) -> List<Repricing> {
+  proved require at < @loads.size and @loads[at].status is :untested
+
   terms = @grade.terms_for(reading)
   finding = Finding { load: @loads[at].id, position: @loads[at].position, terms }
   first_day = day - @reach_back_days
@@ -123,9 +196,21 @@ fn History.record_failure(
 
 // A pass can come back from the lab after a later load's failure, and then cuts that one short.
 fn History.record_pass(edit self, at: Size) -> List<Repricing> {
+  proved require at < @loads.size and @loads[at].status is :untested
+
   position = @loads[at].position
   var start = at
-  for edit failure in @failures {
+  for done, edit failure in @failures {
+    invariant start <= at and @failures.size == (old @failures).size
+    invariant every k, was in old @failures {
+      if k < done and covers(was, position) {
+        @failures[k] == Failure { ..was, last_pass: position }
+          and every i in 0..start { not covers(was, @loads[i].position) }
+      } else {
+        @failures[k] == was
+      }
+    }
+
     if not failure.reaches(position) { continue }
     start = min(start, failure.first_reached(@loads[..at]))
     failure.last_pass = position
@@ -135,6 +220,12 @@ fn History.record_pass(edit self, at: Size) -> List<Repricing> {
 
   var repricings = List<Repricing>()
   for index in start..at {
+    invariant every i, each in @loads {
+      i == at
+        or is_judged(each, @failures)
+        or (index <= i < at and each.finding is some(borne) and precedes(position, borne.position))
+    }
+
     edit load = @loads[index]
     if load.finding is some(finding) and position.is_before(finding.position) {
       load.set_finding(harshest(@failures, load), @grade, edit repricings)
@@ -167,6 +258,10 @@ pub fn History.record_retest(edit self, at: Size, reading: Reading) -> List<Repr
 
   var repricings = List<Repricing>()
   for index in start..at + 1 {
+    invariant every i, each in @loads {
+      is_judged(each, @failures) or (index <= i <= at and each.rests_on(position))
+    }
+
     edit load = @loads[index]
     if load.rests_on(position) {
       load.set_finding(harshest(@failures, load), @grade, edit repricings)
@@ -183,6 +278,20 @@ fn Load.rests_on(self, failed: Position) -> Bool {
 // Finds the last of these loads to have passed a test or a retest, unless it came before
 // `first_day`.
 fn last_pass(loads: [Load], first_day: Int) -> Position? {
+  proved require is_in_order(loads)
+
+  claim if result is some(pass) {
+    any load in loads {
+      load.position == pass and load.status is :passed | :overturned
+    }
+  }
+
+  claim every load in loads {
+    if load.status is :passed | :overturned and load.position.day >= first_day {
+      result is some(pass) and not precedes(pass, load.position)
+    }
+  }
+
   for load in reverse loads {
     if load.position.day < first_day { break }
     if load.status is :passed | :overturned { return load.position }
@@ -193,12 +302,20 @@ fn last_pass(loads: [Load], first_day: Int) -> Position? {
 
 // Of loads that came before the failed one, returns the index of the first that it reaches.
 fn Failure.first_reached(self, earlier: [Load]) -> Size {
+  proved require is_in_order(earlier)
+  proved require every load in earlier { precedes(load.position, @finding.position) }
+
+  claim result <= earlier.size
+  claim every i in 0..earlier.size { (i >= result) == covers(self, earlier[i].position) }
+
   earlier.partition_point(load => not @reaches(load.position))
 }
 
 // Of the failures that apply to a load, returns the finding that pays least, and the first in a
 // tie.
 fn harshest(failures: [Failure], load: Load) -> Finding? {
+  claim is_harshest(result, load, failures)
+
   var worst: Finding? = none
   for failure in failures {
     if failure.applies_to(load) and failure.finding.is_harsher_than(worst) {
