@@ -58,6 +58,7 @@ pub type History {
     if load.status is :failed { load.finding is not none }
   }
   claim are_distinct(@failures)
+  claim every failure in @failures { failure.finding.terms.rate() <= @grade.on_trust().rate() }
 
   // No failure covers a load that passed, and so none gets past one.
   claim every failure in @failures {
@@ -117,6 +118,27 @@ spec fn is_judged(load: Load, failures: [Failure]) -> Bool {
   is_harshest(load.finding, load, failures)
 }
 
+spec fn rate_of(load: Load, grade: GradeTable) -> Int {
+  if load.finding is some(finding) { finding.terms.rate() } else { grade.on_trust().rate() }
+}
+
+// Whether a load that has passed a test or a retest lies from `from` up to `to`.
+spec fn has_pass_between(loads: [Load], from: Position, to: Position) -> Bool {
+  any load in loads {
+    load.status is :passed | :overturned
+      and not precedes(load.position, from)
+      and precedes(load.position, to)
+  }
+}
+
+// Only the load at `at` has a new status, and the other tested loads are just as they were.
+spec fn keeps_other_tests(before: [Load], after: [Load], at: Int) -> Bool {
+  after.size == before.size and every i, was in before {
+    after[i] == Load { ..was, status: after[i].status, finding: after[i].finding }
+      and (i == at or after[i] == was or (was.status is :untested and after[i].status is :untested))
+  }
+}
+
 pub fn History.new(take grade: GradeTable, reach_back_days: Size) -> History {
   History { grade, reach_back_days }
 }
@@ -143,6 +165,12 @@ pub fn History.deliver(
 ) -> List<Repricing> {
   require @loads.get(@index_of(position))?.position != position
 
+  // The other loads and the failures stay as they were.
+  spec place = (old self).index_of(position)
+  claim @loads.size == (old @loads).size + 1 and @loads[..place] + @loads[place + 1..] == old @loads
+  claim @loads[place] == Load { id, position, weight, finding: @loads[place].finding }
+  claim @failures == old @failures
+
   at = @index_of(position)
   var load = Load { id, position, weight }, repricings = List<Repricing>()
 
@@ -163,6 +191,40 @@ pub fn History.record_test(
   reading: Reading,
 ) -> List<Repricing> {
   require at < @loads.size and @loads[at].status is :untested and @loads[at].position.day <= day
+
+  // A load with its own test is judged on that test alone.
+  claim keeps_other_tests(old @loads, @loads, at)
+  claim if @grade.passes(reading) {
+    @loads[at].status is :passed and @loads[at].finding is none
+  } else {
+    @loads[at].status is :failed and @loads[at].finding?.terms == @grade.terms_for(reading)
+  }
+
+  // A failure covers exactly what's earlier, within the time limit and after the last pass.
+  spec tested = (old @loads)[at].position
+  spec count = (old @failures).size
+  claim if not @grade.passes(reading) {
+    @failures.size == count + 1
+      and @failures[..count] == old @failures
+      and @failures[count].finding == @loads[at].finding
+      and every position: Position {
+        covers(@failures[count], position)
+          == (precedes(position, tested)
+            and day - position.day <= @reach_back_days
+            and not has_pass_between(old @loads, position, tested))
+      }
+  }
+
+  // A pass takes from each failure's reach just what lies at or past it.
+  claim if @grade.passes(reading) {
+    @failures.size == count and every k, was in old @failures {
+      @failures[k].finding == was.finding and every position: Position {
+        covers(@failures[k], position)
+          == (covers(was, position)
+            and (precedes(tested, position) or precedes(was.finding.position, tested)))
+      }
+    }
+  }
 
   if @grade.passes(reading) { @record_pass(at) } else { @record_failure(at, day, reading) }
 }
@@ -241,6 +303,43 @@ fn History.record_pass(edit self, at: Size) -> List<Repricing> {
 // reach.
 pub fn History.record_retest(edit self, at: Size, reading: Reading) -> List<Repricing> {
   require at < @loads.size and @loads[at].status is :failed
+
+  // An appeal never costs the supplier anything, and leaves alone the loads that bear another
+  // failure or none.
+  spec tested = (old @loads)[at].position
+  claim keeps_other_tests(old @loads, @loads, at)
+  claim every i, was in old @loads { rate_of(@loads[i], @grade) >= rate_of(was, @grade) }
+  claim every i, was in old @loads {
+    if was.finding?.position != tested { @loads[i] == was }
+  }
+
+  // Overturning removes this failure and no other, so each load goes back to what the rest cause.
+  claim if @grade.passes(reading) {
+    @loads[at].status is :overturned
+      and @loads[at].finding is none
+      and (every failure in @failures {
+        failure.finding.position != tested and (old @failures).has(failure)
+      })
+      and every failure in old @failures {
+        failure.finding.position == tested or @failures.has(failure)
+      }
+  }
+
+  // A retest that fails changes no failure's reach, and the load is paid by its better reading.
+  claim if not @grade.passes(reading) {
+    @loads[at].status is :failed
+      and rate_of(@loads[at], @grade)
+        == max(rate_of((old @loads)[at], @grade), @grade.terms_for(reading).rate())
+      and @failures.size == (old @failures).size
+      and every k, was in old @failures {
+        @failures[k] == was
+          or (was.finding.position == tested
+            and @failures[k] == Failure {
+              ..was,
+              finding: Finding { ..was.finding, terms: @grade.terms_for(reading) },
+            })
+      }
+  }
 
   position = @loads[at].position
   appealed = @failures.find_where(failure => failure.finding.position == position)
@@ -342,4 +441,22 @@ fn Load.set_finding(
   @finding = finding
   after = @value(grade)
   if after.amount != before.amount { repricings.push(Repricing { load: @id, before, after }) }
+}
+
+// No load is repriced by a test of a load that came after a passed one, or of an earlier load.
+pub proof fn no_failure_gets_past_a_pass(history: History, earlier: Size, passed: Size) {
+  require earlier <= passed < history.loads.size and history.loads[passed].status is :passed
+
+  claim if history.loads[earlier].finding is some(finding) {
+    precedes(finding.position, history.loads[passed].position)
+      and not precedes(finding.position, history.loads[earlier].position)
+  }
+}
+
+// A load is never worth less than nothing, or more than it was on trust.
+pub proof fn worth_stays_in_bounds(history: History, at: Size) {
+  require at < history.loads.size
+
+  spec load = history.loads[at]
+  claim 0 <= load.value(history.grade).amount <= history.grade.on_trust().value(load.weight).amount
 }
