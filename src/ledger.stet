@@ -99,6 +99,8 @@ pub fn Ledger.new() -> Ledger { Ledger {} }
 
 // Fails with a Refusal, or with the agreement's Flaw.
 pub fn Ledger.add_agreement(edit self, agreement: Agreement) {
+  claim if fails { identical(self, old self) }
+
   if @accounts.has(agreement.supplier) { fail Refusal.repeated_agreement }
   tables = agreement.checked_tables()
   @accounts[agreement.supplier] = Account {
@@ -109,6 +111,8 @@ pub fn Ledger.add_agreement(edit self, agreement: Agreement) {
 
 // Returns no notes, unless the load is entered after a failure that reaches it.
 pub fn Ledger.record_delivery(edit self, delivery: Delivery) -> List<Note> {
+  claim if fails { identical(self, old self) }
+
   if @tickets.has(delivery.load) { fail Refusal.repeated_load }
   edit account = @accounts.get(delivery.supplier) else fail Refusal.unknown_supplier
   edit history = account.histories.get(delivery.grade) else fail Refusal.unknown_grade
@@ -126,6 +130,8 @@ pub fn Ledger.record_delivery(edit self, delivery: Delivery) -> List<Note> {
 
 // Records a load's first test, and returns the notes that it leads to.
 pub fn Ledger.record_test(edit self, result: LabResult) -> List<Note> {
+  claim if fails { identical(self, old self) }
+
   edit ticket = @tickets.get(result.load) else fail Refusal.unknown_load
   if ticket.first_test is not none { fail Refusal.already_tested }
   if result.date < ticket.delivery.date { fail Refusal.before_delivery }
@@ -141,6 +147,8 @@ pub fn Ledger.record_test(edit self, result: LabResult) -> List<Note> {
 
 // Records the retest in an appeal against a failed test, and returns the reversals that it wins.
 pub fn Ledger.record_retest(edit self, result: LabResult) -> List<Note> {
+  claim if fails { identical(self, old self) }
+
   ticket = @tickets.get(result.load) else fail Refusal.unknown_load
   first_test = ticket.first_test else fail Refusal.nothing_to_appeal
   edit account = @accounts[ticket.delivery.supplier]
@@ -156,6 +164,8 @@ pub fn Ledger.record_retest(edit self, result: LabResult) -> List<Note> {
 
 // A payment for more than is due is accepted, since it may have left before a debit note came.
 pub fn Ledger.record_payment(edit self, payment: Payment) {
+  claim if fails { identical(self, old self) }
+
   edit ticket = @tickets.get(payment.load) else fail Refusal.unknown_load
   key: (Text, Text) = (payment.load, payment.reference)
   if @payments.has(key) { fail Refusal.repeated_payment }
