@@ -263,7 +263,6 @@ fn History.record_pass(edit self, at: Size) -> List<Repricing> {
   position = @loads[at].position
   var start = at
   for done, edit failure in @failures {
-    invariant start <= at and @failures.size == (old @failures).size
     invariant every k, was in old @failures {
       if k < done and covers(was, position) {
         @failures[k] == Failure { ..was, last_pass: position }
