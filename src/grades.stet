@@ -35,7 +35,9 @@ pub fn Terms.rate(self) -> Int { @price.units * @share.units }
 
 pub fn Terms.value(self, weight: Kilograms) -> Valuation {
   // The amount is the weight times the share times the price, to the nearest cent, with halves up.
-  claim -5_000_000 < result.amount.units * 10_000_000 - weight * @rate() <= 5_000_000
+  claim -5_000_000
+    < result.amount.units * 10_000_000 - weight * @share.units * @price.units
+    <= 5_000_000
   claim result.payable_kg.units == weight * @share.units and result.grade == @grade
 
   // A rate is in ten-thousandths of a cent for each 1,000 kg.

@@ -51,6 +51,9 @@ pub type History {
   failures: List<Failure> = [],         // in the order in which they were recorded
 }
   claim is_in_order(@loads)
+  claim every method {
+    @grade == old @grade and @reach_back_days == old @reach_back_days
+  }
 
   // The failures are those of the failed loads, one for each.
   claim every failure in @failures { has_failed(@loads, failure.finding.position) }
@@ -152,6 +155,8 @@ pub fn History.index_of(self, position: Position) -> Size {
 }
 
 pub fn Load.value(self, grade: GradeTable) -> Valuation {
+  claim result == (@finding?.terms else grade.on_trust()).value(@weight)
+
   if @finding is some(finding) { return finding.terms.value(@weight) }
   grade.on_trust().value(@weight)
 }
