@@ -120,6 +120,8 @@ pub fn Ledger.record_delivery(edit self, delivery: Delivery) -> List<Note> {
   account.on_trust = account.on_trust.checked_add(worth) else fail Refusal.total_too_large
 
   position = Position { day: delivery.date.day_number(), number: @tickets.size }
+
+  // allow(slow-guard): checking that the position is free is one binary search.
   repricings = history.deliver(delivery.load, position, delivery.kg)
   @tickets[delivery.load] = Ticket { delivery, position }
 
