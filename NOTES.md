@@ -28,3 +28,29 @@
 5. The notes add up: a load's value on trust, less its debit notes, plus its reversals, is what it's
    worth now.
 6. A record that's refused changes nothing.
+
+## Other rules
+- Each point of moisture or unwanted material over its limit takes a point off the payable weight,
+  down to nothing. The limits are those of the grade as delivered, even if the load is downgraded.
+- The cheapest downgrade that a reading is over sets the grade. The lower grade's own downgrades
+  aren't followed.
+- A load that's reached is paid as if it had the failed load's reading.
+- Only the amount is rounded, once for each load, with half a cent going up.
+- Loads of the same day are in the order in which they were recorded. A delivery that's entered late
+  takes its place by date, and gets a debit note at once if a known failure reaches it.
+- A first test that comes back late replaces any deduction on its load. If it passed, it also frees
+  the loads before it from the failures of later loads.
+- A load has one first test. A failure can be retested at any time, and again while it stands.
+- A note is issued whenever a load's amount changes, whether or not the load has been paid for. It's
+  dated by the result that led to it, but never before the load's previous note.
+- A supplier starts at the first testing level. Each failure moves it up one, and each run of
+  `passes_to_relax` passes moves it down one, in the order in which results were recorded. An
+  overturned failure counts as a pass in its original place. The level is advice, and isn't enforced.
+- A payment is for one load, and may be a part or too much. A negative one is money that the mill got
+  back, up to what it paid. A load can't have two with the same reference.
+- An agreement is refused if it lists a grade twice, downgrades to a grade that's missing or isn't
+  cheaper, downgrades a reading that passes, or has a level that tests less than the one before.
+- Names are compared exactly, and no two loads have the same one, even from different suppliers.
+- To keep sums exact, a load is 1 to 100,000,000 whole kilograms, and a price is 0 to 100,000,000 a
+  tonne. Money and percentages have two decimal places. A record is refused if it would take a
+  supplier's total deliveries or payments past 64 bits of cents.
