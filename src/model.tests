@@ -1,54 +1,69 @@
 // Compares the ledger with a slow model, which works everything out afresh from the records. The
 // model is written from the spec and NOTES.md, and calls none of the library's code.
 import random
-import ./grades { Money, Percentage, Reading }
+import ./agreement { Agreement, Downgrade, Grade }
+import ./grades { Measure, Money, Percent, Percentage, Reading }
 import ./ledger { Delivery, LabResult, Ledger, Note, Payment }
 import ./samples { agreement_with, day }
-
-// Whole percentages.
-data Sample { moisture: Int, unwanted: Int }
+import ./testing { Level, Plan }
 
 // `tested_at` and `overturned_at` count the steps of a run.
-data Tested { day: Int, sample: Sample, tested_at: Int, overturned_at: Int? = none }
+data Tested { day: Int, reading: Reading, tested_at: Int, overturned_at: Int? = none }
 
 data Truck {
   name: Text,
-  supplier: Text,
-  grade: Text,
+  agreement: Frozen<Agreement>,
+  grade: Grade,
   day: Int,
   kg: Int,
   tested: Tested? = none,
   paid_cents: Int = 0,
 }
 
-fn Truck.excess(self, sample: Sample) -> Int {
-  max(sample.moisture - 12, 0) + max(sample.unwanted - if @grade == "mixed" { 8 } else { 2 }, 0)
+// In hundredths of a percent, as are the other measures here.
+fn found(reading: Reading, measure: Measure) -> Int {
+  if measure is :moisture { reading.moisture.units } else { reading.unwanted.units }
 }
 
-// What a tonne would fetch, in cents.
-fn Truck.rate(self, sample: Sample) -> Int {
-  price = if @grade == "mixed" or sample.unwanted > 5 { 60 } else { 100 }
-  price * max(100 - @excess(sample), 0)
+fn Truck.excess(self, reading: Reading) -> Int {
+  Measure.all.sum(measure => max(found(reading, measure) - found(@grade.limits, measure), 0))
 }
 
-fn Truck.cents(self, sample: Sample) -> Int { (@kg * @rate(sample) + 500) / 1000 }
+fn Truck.share(self, reading: Reading) -> Int { max(10_000 - @excess(reading), 0) }
 
-const clean = Sample { moisture: 0, unwanted: 0 }
+fn Truck.paid_as(self, reading: Reading) -> Grade {
+  lower = @grade.downgrades
+    .filter(downgrade => found(reading, downgrade.measure) > downgrade.over.units)
+    .flat_map(downgrade => @agreement.grades.filter(grade => grade.name == downgrade.to))
+  lower.sorted_by(grade => grade.price_per_tonne.units).first() else @grade
+}
+
+// What a tonne would fetch, in ten-thousandths of a cent.
+fn Truck.rate(self, reading: Reading) -> Int {
+  @paid_as(reading).price_per_tonne.units * @share(reading)
+}
+
+fn Truck.cents(self, reading: Reading) -> Int {
+  Int((i128(@kg) * @rate(reading) + 5_000_000) / 10_000_000)
+}
+
+const clean = Reading { moisture: 0, unwanted: 0 }
 
 fn is_earlier(trucks: [Truck], a: Int, b: Int) -> Bool {
-  trucks[a].supplier == trucks[b].supplier
-    and trucks[a].grade == trucks[b].grade
+  trucks[a].agreement.supplier == trucks[b].agreement.supplier
+    and trucks[a].grade.name == trucks[b].grade.name
     and (trucks[a].day, a) < (trucks[b].day, b)
 }
 
 fn reaches(trucks: [Truck], failed: Int, load: Int) -> Bool {
   failure = trucks[failed].tested else return false
-  if trucks[failed].excess(failure.sample) == 0 { return false }
-  if not is_earlier(trucks, load, failed) or failure.day - trucks[load].day > 10 { return false }
+  if trucks[failed].excess(failure.reading) == 0 { return false }
+  if not is_earlier(trucks, load, failed) { return false }
+  if failure.day - trucks[load].day > trucks[load].agreement.reach_back_days { return false }
   for between, truck in trucks {
     other = truck.tested else continue
     has_passed =
-      truck.excess(other.sample) == 0 and (other.overturned_at else -1) < failure.tested_at
+      truck.excess(other.reading) == 0 and (other.overturned_at else -1) < failure.tested_at
     if has_passed and is_earlier(trucks, load, between) and is_earlier(trucks, between, failed) {
       return false
     }
@@ -59,58 +74,132 @@ fn reaches(trucks: [Truck], failed: Int, load: Int) -> Bool {
 
 fn worth_in_cents(trucks: [Truck], load: Int) -> Int {
   truck = trucks[load]
-  if truck.tested is some(own) { return truck.cents(own.sample) }
+  if truck.tested is some(own) { return truck.cents(own.reading) }
   var cents = truck.cents(clean)
   for failed, other in trucks {
     if other.tested is some(failure) and reaches(trucks, failed, load) {
-      cents = min(cents, truck.cents(failure.sample))
+      cents = min(cents, truck.cents(failure.reading))
     }
   }
 
   cents
 }
 
-// Counts the passes that the supplier needs to get back to normal. Each level takes two.
-fn level_of(trucks: [Truck], supplier: Str) -> Text {
+// Counts the passes that the supplier needs to get back to the first level.
+fn level_of(trucks: [Truck], agreement: Agreement) -> Level {
+  Plan { levels, passes_to_relax } = agreement.testing
   results = trucks
-    .filter(truck => truck.supplier == supplier)
-    .filter_map(truck => truck.tested.map(own => (own.tested_at, truck.excess(own.sample) == 0)))
+    .filter(truck => truck.agreement.supplier == agreement.supplier)
+    .filter_map(truck => truck.tested.map(own => (own.tested_at, truck.excess(own.reading) == 0)))
   var owed = 0
   for (_, passed) in results.sorted() {
-    owed = if passed { max(owed - 1, 0) } else if owed == 0 { 2 } else { 4 }
+    next_level = min(owed.ceil_div(passes_to_relax) + 1, levels.size - 1)
+    owed = if passed { max(owed - 1, 0) } else { next_level * passes_to_relax }
   }
 
-  if owed == 0 { "normal" } else if owed <= 2 { "tightened" } else { "every load" }
+  levels[owed.ceil_div(passes_to_relax)]
+}
+
+fn pick<T: Copy>(edit rng: random.Rng, choices: [T]) -> T { choices[rng.below(choices.size)] }
+
+// Most draws are of the first choice, so that most loads share a supplier and a grade.
+fn favor_first<T: Copy>(edit rng: random.Rng, choices: [T]) -> T {
+  if rng.below(4) == 0 { pick(edit rng, choices) } else { choices[0] }
+}
+
+fn percent(hundredths: Int) -> Percent { Percentage.units(hundredths.clamp(0, 10_000)) }
+
+// Suppliers use the same names for grades, on different terms. Prices often tie.
+fn draw_agreement(edit rng: random.Rng, supplier: Str) -> Agreement {
+  prices =
+    List.filled_by(4, _ => pick(edit rng, [0, 1, 6_033, 6_033, 12_047, 99_999, 10_000_000_000]))
+  var grades = List<Grade>()
+  for at, cents in prices.sorted() {
+    limits = Reading {
+      moisture: percent(pick(edit rng, [0, 1_200, 1_275, 10_000])),
+      unwanted: percent(rng.below(900)),
+    }
+
+    var downgrades = List<Downgrade>()
+    for lower in grades.filter(grade => grade.price_per_tonne.units < cents) {
+      measure = pick(edit rng, Measure.all)
+      over = percent(found(limits, measure) + pick(edit rng, [0, 1, 333, 2_050]))
+      downgrades.push(Downgrade { measure, over, to: lower.name })
+    }
+
+    rng.shuffle(edit downgrades)
+    grades.push(Grade { name: "G{at}", price_per_tonne: Money.units(cents), limits, downgrades })
+  }
+
+  rng.shuffle(edit grades)
+  levels = List.filled_by(rng.between(1, 4), at => Level { name: "level {at}", one_in: 10 - at })
+  Agreement {
+    supplier,
+    reach_back_days: pick(edit rng, [0, 1, 4, 10, 30, 1 << 56]),
+    grades,
+    testing: Plan { levels, passes_to_relax: rng.between(1, 3) },
+  }
 }
 
 // The ledger and the model, side by side.
-type Run { ledger: Ledger, trucks: List<Truck> = [], rng: random.Rng }
+type Run {
+  ledger: Ledger = Ledger.new(),
+  agreements: List<Agreement>,
+  trucks: List<Truck> = [],
+  rng: random.Rng,
+}
 
-fn Run.draw(edit self, choices: [Int]) -> Int { choices[@rng.below(choices.size)] }
-
-// Most loads share a supplier and a grade, so that failures overlap, and some are entered late.
+// Some loads are entered late.
 fn Run.deliver(edit self) -> List<Note> {
+  agreement = favor_first(edit @rng, @agreements)
   truck = Truck {
     name: "L{@trucks.size}",
-    supplier: if @rng.below(8) == 0 { "bale" } else { "acme" },
-    grade: if @rng.below(8) == 0 { "mixed" } else { "cardboard" },
-    day: @trucks.size - @draw([0, 0, 1, 2, 9]),
-    kg: @draw([1, 9_999, 24_185]),
+    agreement: Frozen.of(agreement),
+    grade: favor_first(edit @rng, agreement.grades),
+    day: @trucks.size - pick(edit @rng, [0, 0, 1, 2, 9]),
+    kg: pick(edit @rng, [1, 50, 9_999, 24_185, 100_000_000]),
   }
 
   @trucks.push(truck)
-  Truck { name, supplier, grade, kg, .. } = truck
-  @ledger.record_delivery(Delivery { date: day(truck.day), load: name, supplier, grade, kg })
+  @ledger.record_delivery(truck.delivery())
+}
+
+fn Truck.delivery(self) -> Delivery {
+  Delivery {
+    date: day(@day),
+    load: @name,
+    supplier: @agreement.supplier,
+    grade: @grade.name,
+    kg: @kg,
+  }
+}
+
+// Most values are at a limit or a downgrade's threshold, or just over it.
+fn Grade.draw_measure(self, edit rng: random.Rng, measure: Measure) -> Percent {
+  limit = found(@limits, measure)
+  if rng.below(2) == 0 { return percent(limit - pick(edit rng, [0, 0, 150])) }
+  thresholds = @downgrades.filter(each => each.measure == measure).map(each => each.over.units)
+  percent(pick(edit rng, thresholds + [limit]) + pick(edit rng, [0, 1, 1, 137, 800, 8_700]))
+}
+
+// Some readings repeat an earlier one, so that failures tie.
+fn Run.draw_reading(edit self, load: Int) -> Reading {
+  earlier = @trucks.filter_map(truck => truck.tested?.reading)
+  if not earlier.is_empty() and @rng.below(4) == 0 { return pick(edit @rng, earlier) }
+  grade = @trucks[load].grade
+  Reading {
+    moisture: grade.draw_measure(edit @rng, :moisture),
+    unwanted: grade.draw_measure(edit @rng, :unwanted),
+  }
 }
 
 // Tests a load, or retests it if it has failed.
 fn Run.sample(edit self, load: Int, step: Int) -> List<Note> {
-  sample = Sample { moisture: @draw([8, 12, 12, 13, 20, 99]), unwanted: @draw([0, 2, 2, 5, 6, 30]) }
-  reading = Reading { moisture: Percentage(sample.moisture), unwanted: Percentage(sample.unwanted) }
-  delay = @draw([0, 0, 1, 4])
+  reading = @draw_reading(load)
+  delay = pick(edit @rng, [0, 0, 1, 4])
   edit truck = @trucks[load]
   first = copy truck.tested else {
-    truck.tested = Tested { day: truck.day + delay, sample, tested_at: step }
+    truck.tested = Tested { day: truck.day + delay, reading, tested_at: step }
     return @ledger.record_test(LabResult {
       date: day(truck.day + delay),
       load: truck.name,
@@ -119,14 +208,15 @@ fn Run.sample(edit self, load: Int, step: Int) -> List<Note> {
   }
 
   retest = LabResult { date: day(first.day + delay), load: truck.name, reading }
-  if truck.excess(first.sample) == 0 {
+  if truck.excess(first.reading) == 0 {
     expect @ledger.record_retest(retest) fails :nothing_to_appeal
     return []
   }
 
-  if truck.rate(sample) > truck.rate(first.sample) {
-    overturned_at = if truck.excess(sample) == 0 { step } else { none }
-    truck.tested = Tested { ..first, sample, overturned_at }
+  if truck.excess(reading) == 0 {
+    truck.tested = Tested { ..first, reading, overturned_at: step }
+  } else if truck.rate(reading) > truck.rate(first.reading) {
+    truck.tested = Tested { ..first, reading }
   }
 
   notes = @ledger.record_retest(retest)
@@ -172,16 +262,16 @@ fn Run.check(self, new_notes: [Note]) {
     expect noted == worth
   }
 
-  for statement in @ledger.suppliers() {
+  for at, statement in @ledger.suppliers() {
     loads = @ledger.loads().filter(load => load.delivery.supplier == statement.supplier)
     expect statement.due == loads.sum(load => load.due)
-    expect statement.level.name == level_of(@trucks, statement.supplier)
+    expect statement.level == level_of(@trucks, @agreements[at])
   }
 }
 
-test "the ledger agrees with the model after every record" (seed: u32) {
-  var run = Run { ledger: Ledger.new(), rng: random.new(seed) }
-  for supplier in ["acme", "bale"] { run.ledger.add_agreement(agreement_with(supplier)) }
+fn compare_on(take agreements: List<Agreement>, take rng: random.Rng) {
+  var run = Run { agreements, rng }
+  for agreement in agreements { run.ledger.add_agreement(agreement) }
   for step in 0..50 {
     issued_before = run.ledger.notes.size
     notes = run.take_step(step)
@@ -189,4 +279,14 @@ test "the ledger agrees with the model after every record" (seed: u32) {
     expect run.ledger.loads().size == run.trucks.size
     run.check(notes)
   }
+}
+
+test "the ledger agrees with the model after every record" (seed: u32) {
+  compare_on([agreement_with("acme"), agreement_with("bale")], random.new(seed))
+}
+
+test "the ledger agrees with the model on any agreements" (seed: u32) {
+  var rng = random.new(seed)
+  agreements = ["acme", "bale"].map(supplier => draw_agreement(edit rng, supplier))
+  compare_on(agreements, rng)
 }
