@@ -2,8 +2,9 @@
 // model is written from the spec and NOTES.md, and calls none of the library's code.
 import random
 import ./agreement { Agreement, Downgrade, Grade }
-import ./grades { Measure, Money, Percent, Percentage, Reading }
-import ./ledger { Delivery, LabResult, Ledger, Note, Payment }
+import ./grades { ExactKilograms, Measure, Money, Percent, Percentage, Reading, Valuation }
+import ./history { Status }
+import ./ledger { Delivery, LabResult, Ledger, LoadStatement, Note, Payment, SupplierStatement }
 import ./samples { agreement_with, day }
 import ./testing { Level, Plan }
 
@@ -17,7 +18,7 @@ data Truck {
   day: Int,
   kg: Int,
   tested: Tested? = none,
-  paid_cents: Int = 0,
+  paid: Money = 0,
 }
 
 // In hundredths of a percent, as are the other measures here.
@@ -43,8 +44,18 @@ fn Truck.rate(self, reading: Reading) -> Int {
   @paid_as(reading).price_per_tonne.units * @share(reading)
 }
 
-fn Truck.cents(self, reading: Reading) -> Int {
-  Int((i128(@kg) * @rate(reading) + 5_000_000) / 10_000_000)
+fn Truck.value(self, reading: Reading) -> Valuation {
+  Valuation {
+    grade: @paid_as(reading).name,
+    payable_kg: ExactKilograms.units(@kg * @share(reading)),
+    amount: Money.units(Int((i128(@kg) * @rate(reading) + 5_000_000) / 10_000_000)),
+  }
+}
+
+fn Truck.status(self) -> Status {
+  own = @tested else return :untested
+  if own.overturned_at is not none { return :overturned }
+  if @excess(own.reading) == 0 { :passed } else { :failed }
 }
 
 const clean = Reading { moisture: 0, unwanted: 0 }
@@ -72,17 +83,36 @@ fn reaches(trucks: [Truck], failed: Int, load: Int) -> Bool {
   true
 }
 
-fn worth_in_cents(trucks: [Truck], load: Int) -> Int {
+// Returns the failed load whose reading this one is paid by.
+fn judged_on(trucks: [Truck], load: Int) -> Truck? {
   truck = trucks[load]
-  if truck.tested is some(own) { return truck.cents(own.reading) }
-  var cents = truck.cents(clean)
+  if truck.status() is :failed { return truck }
+  if truck.tested is not none { return none }
+
+  var reaching = List<(Int, Int, Int)>()
   for failed, other in trucks {
     if other.tested is some(failure) and reaches(trucks, failed, load) {
-      cents = min(cents, truck.cents(failure.reading))
+      reaching.push((truck.rate(failure.reading), failure.tested_at, failed))
     }
   }
 
-  cents
+  (_, _, harshest) = try reaching.sorted().first()
+  trucks[harshest]
+}
+
+fn statement_of(trucks: [Truck], load: Int) -> LoadStatement {
+  truck = trucks[load]
+  failed = judged_on(trucks, load)
+  value = truck.value(failed?.tested?.reading else clean)
+  LoadStatement {
+    delivery: truck.delivery(),
+    status: truck.status(),
+    judged_on: failed?.name,
+    on_trust: truck.value(clean).amount,
+    value,
+    paid: truck.paid,
+    due: value.amount - truck.paid,
+  }
 }
 
 // Counts the passes that the supplier needs to get back to the first level.
@@ -146,11 +176,19 @@ type Run {
   ledger: Ledger = Ledger.new(),
   agreements: List<Agreement>,
   trucks: List<Truck> = [],
+  statements: List<LoadStatement> = [],  // as the model had them after the last step
+  notes: List<Note> = [],                // all that the model has expected
   rng: random.Rng,
 }
 
+// The result that a step's notes are put down to.
+data Cause { load: Text, day: Int }
+
+// What the ledger returned for a record, and what the model takes to be the cause.
+data Outcome { notes: List<Note> = [], cause: Cause? = none }
+
 // Some loads are entered late.
-fn Run.deliver(edit self) -> List<Note> {
+fn Run.deliver(edit self) -> Outcome {
   agreement = favor_first(edit @rng, @agreements)
   truck = Truck {
     name: "L{@trucks.size}",
@@ -161,7 +199,12 @@ fn Run.deliver(edit self) -> List<Note> {
   }
 
   @trucks.push(truck)
-  @ledger.record_delivery(truck.delivery())
+  var outcome = Outcome { notes: @ledger.record_delivery(truck.delivery()) }
+  if judged_on(@trucks, @trucks.size - 1) is some(failed) and failed.tested is some(failure) {
+    outcome.cause = Cause { load: failed.name, day: failure.day }
+  }
+
+  outcome
 }
 
 fn Truck.delivery(self) -> Delivery {
@@ -194,23 +237,20 @@ fn Run.draw_reading(edit self, load: Int) -> Reading {
 }
 
 // Tests a load, or retests it if it has failed.
-fn Run.sample(edit self, load: Int, step: Int) -> List<Note> {
+fn Run.sample(edit self, load: Int, step: Int) -> Outcome {
   reading = @draw_reading(load)
-  delay = pick(edit @rng, [0, 0, 1, 4])
   edit truck = @trucks[load]
+  tested_on = (truck.tested?.day else truck.day) + pick(edit @rng, [0, 0, 1, 4])
+  result = LabResult { date: day(tested_on), load: truck.name, reading }
+  cause = Cause { load: truck.name, day: tested_on }
   first = copy truck.tested else {
-    truck.tested = Tested { day: truck.day + delay, reading, tested_at: step }
-    return @ledger.record_test(LabResult {
-      date: day(truck.day + delay),
-      load: truck.name,
-      reading,
-    })
+    truck.tested = Tested { day: tested_on, reading, tested_at: step }
+    return Outcome { notes: @ledger.record_test(result), cause }
   }
 
-  retest = LabResult { date: day(first.day + delay), load: truck.name, reading }
   if truck.excess(first.reading) == 0 {
-    expect @ledger.record_retest(retest) fails :nothing_to_appeal
-    return []
+    expect @ledger.record_retest(result) fails :nothing_to_appeal
+    return Outcome {}
   }
 
   if truck.excess(reading) == 0 {
@@ -219,53 +259,87 @@ fn Run.sample(edit self, load: Int, step: Int) -> List<Note> {
     truck.tested = Tested { ..first, reading }
   }
 
-  notes = @ledger.record_retest(retest)
+  notes = @ledger.record_retest(result)
   expect notes.all(note => note.kind is :reversal)
-  notes
+  Outcome { notes, cause }
 }
 
-// Pays what's due, or takes back what's owed.
+// Pays what's due or takes back what's owed, or else pays a part, too much, or takes it all back.
 fn Run.settle(edit self, load: Int, step: Int) {
-  cents = worth_in_cents(@trucks, load) - @trucks[load].paid_cents
-  @trucks[load].paid_cents += cents
-  @ledger.record_payment(Payment {
-    load: "L{load}",
-    reference: "P{step}",
-    amount: Money.units(cents),
-  })
+  LoadStatement { due, paid, .. } = @statements[load]
+  amount: Money = pick(edit @rng, [due, due, Money.units(1), Money.units(777_777), -paid])
+  @trucks[load].paid += amount
+  @ledger.record_payment(Payment { load: "L{load}", reference: "P{step}", amount })
 }
 
-fn Run.take_step(edit self, step: Int) -> List<Note> {
+fn Run.take_step(edit self, step: Int) -> Outcome {
   action = @rng.below(10)
   if @trucks.is_empty() or action < 4 { return @deliver() }
   load = @rng.below(@trucks.size)
   if action < 9 { return @sample(load, step) }
   @settle(load, step)
-  []
+  Outcome {}
 }
 
-fn Run.check(self, new_notes: [Note]) {
-  for load, statement in @ledger.loads() {
-    worth = worth_in_cents(@trucks, load)
-    expect statement.value.amount.units == worth
-    expect statement.due.units == worth - @trucks[load].paid_cents
-    expect new_notes.count(note => note.load == "L{load}") <= 1
+// Works out every load afresh, and adds a note for each whose amount has changed, oldest first.
+fn Run.update_model(edit self, cause: Cause?) {
+  statements = List.filled_by(@trucks.size, load => statement_of(@trucks, load))
+  for (_, load) in List.filled_by(@trucks.size, load => (@trucks[load].day, load)).sorted() {
+    truck = @trucks[load]
+    before = @statements.get(load)?.value else truck.value(clean)
+    after = statements[load].value
+    if after.amount == before.amount { continue }
 
-    // Each note starts where the last one ended, and together they explain the load's worth.
-    var noted = @trucks[load].cents(clean)
-    for note in @ledger.notes.filter(note => note.load == "L{load}") {
-      expect note.amount > 0 and note.before.amount.units == noted
-      noted += if note.kind is :debit { -note.amount.units } else { note.amount.units }
-      expect note.after.amount.units == noted
-    }
-
-    expect noted == worth
+    result = cause else panic("only a test's result changes what a load is worth")
+    dates = @notes.filter(note => note.load == truck.name).map(note => note.date)
+    @notes.push(Note {
+      number: @notes.size + 1,
+      kind: if after.amount > before.amount { :reversal } else { :debit },
+      date: dates.max().map(last => max(last, day(result.day))) else day(result.day),
+      supplier: truck.agreement.supplier,
+      load: truck.name,
+      tested_load: result.load,
+      before,
+      after,
+      amount: max(before.amount, after.amount) - min(before.amount, after.amount),
+      due: statements[load].due,
+    })
   }
 
-  for at, statement in @ledger.suppliers() {
-    loads = @ledger.loads().filter(load => load.delivery.supplier == statement.supplier)
-    expect statement.due == loads.sum(load => load.due)
-    expect statement.level == level_of(@trucks, @agreements[at])
+  @statements = statements
+}
+
+fn Run.check_loads(self) {
+  expect @ledger.loads() == @statements
+  for statement in @statements {
+    expect @ledger.load(statement.delivery.load) == statement
+
+    // Each note starts where the last one ended, and together they explain the load's worth.
+    var noted = statement.on_trust
+    for note in @ledger.notes.filter(note => note.load == statement.delivery.load) {
+      expect note.amount > 0 and note.before.amount == noted
+      noted += if note.kind is :debit { -note.amount } else { note.amount }
+      expect note.after.amount == noted
+    }
+
+    expect noted == statement.value.amount
+  }
+}
+
+fn Run.check_suppliers(self) {
+  for at, agreement in @agreements {
+    loads = @statements.filter(load => load.delivery.supplier == agreement.supplier)
+    expected = SupplierStatement {
+      supplier: agreement.supplier,
+      level: level_of(@trucks, agreement),
+      on_trust: loads.sum(load => load.on_trust),
+      deducted: loads.sum(load => load.on_trust - load.value.amount),
+      paid: loads.sum(load => load.paid),
+      due: loads.sum(load => load.due),
+    }
+
+    expect @ledger.suppliers()[at] == expected and @ledger.supplier(agreement.supplier) == expected
+    expect @ledger.testing_level(agreement.supplier) == expected.level
   }
 }
 
@@ -273,11 +347,12 @@ fn compare_on(take agreements: List<Agreement>, take rng: random.Rng) {
   var run = Run { agreements, rng }
   for agreement in agreements { run.ledger.add_agreement(agreement) }
   for step in 0..50 {
-    issued_before = run.ledger.notes.size
-    notes = run.take_step(step)
-    expect notes == run.ledger.notes[issued_before..]
-    expect run.ledger.loads().size == run.trucks.size
-    run.check(notes)
+    issued_before = run.notes.size
+    outcome = run.take_step(step)
+    run.update_model(outcome.cause)
+    expect outcome.notes == run.notes[issued_before..] and run.ledger.notes == run.notes
+    run.check_loads()
+    run.check_suppliers()
   }
 }
 
