@@ -55,9 +55,36 @@ pub data Band { measure: Measure, over: Percent, grade: Text, price: PricePerTon
 // One grade's price, the most that a load may hold and still pass, and its downgrades.
 pub data GradeTable { grade: Text, price: PricePerTonne, limits: Reading, bands: List<Band> }
 
+// The terms that the claims use. They share no code with the functions that they judge.
+
+// By how many hundredths of a point a reading is over the limits, on both measures together.
+spec fn excess(reading: Reading, limits: Reading) -> Int {
+  max(reading.moisture.units - limits.moisture.units, 0)
+    + max(reading.unwanted.units - limits.unwanted.units, 0)
+}
+
+spec fn is_over(reading: Reading, band: Band) -> Bool {
+  band.over < if band.measure is :moisture { reading.moisture } else { reading.unwanted }
+}
+
+// Whether the terms are those of the first of these bands that's as cheap and that the reading is
+// over.
+spec fn is_first_at_its_price(terms: Terms, reading: Reading, bands: [Band]) -> Bool {
+  any at, band in bands {
+    is_over(reading, band)
+      and band.grade == terms.grade
+      and band.price == terms.price
+      and every k in 0..at {
+        not is_over(reading, bands[k]) or bands[k].price > terms.price
+      }
+  }
+}
+
 pub fn GradeTable.on_trust(self) -> Terms { Terms { grade: @grade, price: @price, share: 100 } }
 
 pub fn GradeTable.passes(self, reading: Reading) -> Bool {
+  claim result == (excess(reading, @limits) == 0)
+
   reading.moisture <= @limits.moisture and reading.unwanted <= @limits.unwanted
 }
 
@@ -73,6 +100,20 @@ fn GradeTable.payable_share(self, reading: Reading) -> Percent {
 pub fn GradeTable.terms_for(self, reading: Reading) -> Terms {
   claim if @passes(reading) { result == @on_trust() }
   claim result.price <= @price and result.rate() <= @on_trust().rate()
+
+  // Each point over a limit takes a point off the weight.
+  claim result.share.units == max(10_000 - excess(reading, @limits), 0)
+
+  // The cheapest band that a failed reading is over sets the grade. With none, the grade stays.
+  claim every band in @bands {
+    if not @passes(reading) and is_over(reading, band) { result.price <= band.price }
+  }
+
+  claim if result.price == @price {
+    result.grade == @grade
+  } else {
+    is_first_at_its_price(result, reading, @bands)
+  }
 
   var terms = @on_trust()
   if @passes(reading) { return terms }
@@ -92,4 +133,25 @@ pub proof fn a_lower_rate_never_pays_more(low: Terms, high: Terms, weight: Kilog
   require low.rate() <= high.rate()
 
   claim 0 <= low.value(weight).amount <= high.value(weight).amount
+}
+
+// A load that's taken on trust is paid for its whole weight, as its own grade and at that price.
+pub proof fn trust_pays_in_full(grade: GradeTable, weight: Kilograms) {
+  spec value = grade.on_trust().value(weight)
+  claim value.grade == grade.grade and value.payable_kg.units == weight * 10_000
+  claim -500 < value.amount.units * 1_000 - weight * grade.price.units <= 500
+}
+
+// The mill never pays the full rate for a load that failed, unless the grade is free anyway.
+pub proof fn a_failure_always_costs(grade: GradeTable, reading: Reading) {
+  require not grade.passes(reading) and grade.price > 0
+
+  claim grade.terms_for(reading).rate() < grade.on_trust().rate()
+}
+
+// A supplier can't gain by adding water or rubbish to a reading.
+pub proof fn a_worse_reading_never_pays_more(grade: GradeTable, worse: Reading, better: Reading) {
+  require worse.moisture >= better.moisture and worse.unwanted >= better.unwanted
+
+  claim grade.terms_for(worse).rate() <= grade.terms_for(better).rate()
 }

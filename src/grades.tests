@@ -37,6 +37,12 @@ test "the cheapest band that a reading is over sets the grade" {
   expect twenty_tonnes(31, 21).grade == "reject"
 }
 
+test "of two bands at one price, the first sets the grade" {
+  var grade = cardboard()
+  grade.bands[2].grade = "damp"
+  expect grade.terms_for(Reading { moisture: 31, unwanted: 6 }).grade == "mixed"
+}
+
 test "an amount is rounded once, with half a cent going up" {
   expect Terms { grade: "a", price: 5, share: 100 }.value(1).amount == 0.01
   expect Terms { grade: "a", price: 5, share: 99.99 }.value(1).amount == 0
