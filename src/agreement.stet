@@ -46,16 +46,69 @@ Flaw is Shown {
   }
 }
 
+// Whether a table has this grade's terms, with each downgrade at the price of the grade that it
+// names.
+pub spec fn is_table_of(made: GradeTable, grade: Grade, grades: [Grade]) -> Bool {
+  made.grade == grade.name
+    and made.price == grade.price_per_tonne
+    and made.limits == grade.limits
+    and made.bands.size == grade.downgrades.size
+    and every at, band in made.bands {
+      downgrade = grade.downgrades[at]
+      band.measure == downgrade.measure
+        and band.over == downgrade.over
+        and band.grade == downgrade.to
+        and any lower in grades {
+          lower.name == band.grade and lower.price_per_tonne == band.price
+        }
+    }
+}
+
+pub spec fn is_sound(agreement: Agreement) -> Bool {
+  grades = agreement.grades
+  levels = agreement.testing.levels
+  (every at in 1..levels.size { levels[at].one_in <= levels[at - 1].one_in })
+    and (every j in 0..grades.size {
+      every i in 0..j { grades[i].name != grades[j].name }
+    })
+    and every grade in grades {
+      every downgrade in grade.downgrades {
+        downgrade.over >= grade.limits.of(downgrade.measure) and any lower in grades {
+          lower.name == downgrade.to and lower.price_per_tonne < grade.price_per_tonne
+        }
+      }
+    }
+}
+
 // Returns each grade's table, with the prices of its downgrades filled in, or fails with the
 // agreement's first flaw.
 pub fn Agreement.checked_tables(self) -> List<GradeTable> {
+  claim succeeds == is_sound(self)
+  claim if succeeds {
+    result.size == @grades.size
+      and every at, grade in @grades { is_table_of(result[at], grade, @grades) }
+  }
+
   levels = @testing.levels
   for at in 1..levels.size {
+    invariant every k in 1..at { levels[k].one_in <= levels[k - 1].one_in }
+
     if levels[at].one_in > levels[at - 1].one_in { fail Flaw.looser_level(levels[at].name) }
   }
 
   var prices = Map<Text, PricePerTonne>()
-  for grade in @grades {
+  for done, grade in @grades {
+    invariant every i in 0..done { prices.get(@grades[i].name) == @grades[i].price_per_tonne }
+    invariant every name, price in prices {
+      any i in 0..done {
+        @grades[i].name == name and @grades[i].price_per_tonne == price
+      }
+    }
+
+    invariant every j in 0..done {
+      every i in 0..j { @grades[i].name != @grades[j].name }
+    }
+
     if prices.has(grade.name) { fail Flaw.repeated_grade(grade.name) }
     prices[grade.name] = grade.price_per_tonne
   }
