@@ -70,7 +70,8 @@ pub type History {
     }
   }
 
-  // Every load bears the harshest failure that concerns it, and no other.
+  // Every load bears the harshest failure that concerns it, and no other. In a tie, that's the one
+  // that was recorded first.
   claim every load in @loads { is_judged(load, @failures) }
 
 // The terms that the claims use. They share no code with the functions that they judge.
@@ -115,6 +116,18 @@ spec fn is_harshest(finding: Finding?, load: Load, failures: [Failure]) -> Bool 
     and every failure in failures {
       if concerns(failure, load) { borne.terms.rate() <= failure.finding.terms.rate() }
     }
+    and is_milder_before(borne, load, failures)
+}
+
+// Of the failures that concern a load, those recorded before the one that it bears all pay more.
+spec fn is_milder_before(borne: Finding, load: Load, failures: [Failure]) -> Bool {
+  every j in 0..failures.size {
+    every i in 0..j {
+      if failures[j].finding == borne and concerns(failures[i], load) {
+        borne.terms.rate() < failures[i].finding.terms.rate()
+      }
+    }
+  }
 }
 
 spec fn is_judged(load: Load, failures: [Failure]) -> Bool {
@@ -329,6 +342,13 @@ pub fn History.record_retest(edit self, at: Size, reading: Reading) -> List<Repr
       }
   }
 
+  // The rest keep their order, which settles ties.
+  claim every k, was in old @failures {
+    if @grade.passes(reading) and was.finding.position == tested {
+      @failures == (old @failures).without(k)
+    }
+  }
+
   // A retest that fails changes no failure's reach, and the load is paid by its better reading.
   claim if not @grade.passes(reading) {
     @loads[at].status is :failed
@@ -417,6 +437,8 @@ fn Failure.first_reached(self, earlier: [Load]) -> Size {
 // Of the failures that apply to a load, returns the finding that pays least, and the first in a
 // tie.
 fn harshest(failures: [Failure], load: Load) -> Finding? {
+  proved require are_distinct(failures)
+
   claim is_harshest(result, load, failures)
 
   var worst: Finding? = none

@@ -116,3 +116,21 @@ test "a retest that fails can ease a failure, but not deepen it" {
   expect history.amounts() == [950, 950, 980, 980]
   expect history.loads[3].status is :failed
 }
+
+fn History.judged_on(self, at: Size) -> Text? { @loads[at].finding?.load }
+
+test "a tie goes to the failure that was recorded first, whichever load came first" {
+  var history = delivered_on([1, 2, 3])
+  first = each(1, 2)
+  _ = history.check(first, 17)
+  _ = history.check(3 - first, 17)
+  _ = history.deliver("late", Position { day: 0, number: 3 }, 10_000)
+  expect history.judged_on(0) == "L{first}" and history.judged_on(1) == "L{first}"
+}
+
+test "a failure that's eased into a tie keeps its place in the order" {
+  var later_is_eased = two_failures(17, 22), earlier_is_eased = two_failures(22, 17)
+  _ = later_is_eased.appeal(3, 17)
+  _ = earlier_is_eased.appeal(1, 17)
+  expect later_is_eased.judged_on(0) == "L1" and earlier_is_eased.judged_on(0) == "L1"
+}
