@@ -33,12 +33,19 @@ pub data Valuation { grade: Text, payable_kg: ExactKilograms, amount: Money }
 // Ranks terms by what they pay for each kilogram delivered.
 pub fn Terms.rate(self) -> Int { @price.units * @share.units }
 
+// What this weight fetches at this rate, for the claims.
+pub spec fn cents_at(rate: Int, weight: Int) -> Int {
+  opaque
+  (rate * weight + 5_000_000) / 10_000_000
+}
+
 pub fn Terms.value(self, weight: Kilograms) -> Valuation {
   // The amount is the weight times the share times the price, to the nearest cent, with halves up.
   claim -5_000_000
     < result.amount.units * 10_000_000 - weight * @share.units * @price.units
     <= 5_000_000
   claim result.payable_kg.units == weight * @share.units and result.grade == @grade
+  claim result.amount.units == cents_at(@rate(), weight)
 
   // A rate is in ten-thousandths of a cent for each 1,000 kg.
   cents = @rate().mul_div(weight, 10_000_000, :half_up) else panic("a load's value fits an Int")

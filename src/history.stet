@@ -1,6 +1,6 @@
 // One supplier's loads of one grade, and the failed tests that reach back over them.
 import time { DayNumber }
-import ./grades { GradeTable, Kilograms, Reading, Terms, Valuation }
+import ./grades { GradeTable, Kilograms, Reading, Terms, Valuation, cents_at }
 
 // Orders loads by the day of delivery, and within a day by when they were recorded.
 pub data Position { day: DayNumber, number: Size }
@@ -51,6 +51,7 @@ pub type History {
   failures: List<Failure> = [],         // in the order in which they were recorded
 }
   claim is_in_order(@loads)
+  claim have_distinct_ids(@loads)
   claim every method {
     @grade == old @grade and @reach_back_days == old @reach_back_days
   }
@@ -83,6 +84,12 @@ spec fn precedes(a: Position, b: Position) -> Bool {
 spec fn is_in_order(loads: [Load]) -> Bool {
   every j in 0..loads.size {
     every i in 0..j { precedes(loads[i].position, loads[j].position) }
+  }
+}
+
+spec fn have_distinct_ids(loads: [Load]) -> Bool {
+  every j in 0..loads.size {
+    every i in 0..j { loads[i].id != loads[j].id }
   }
 }
 
@@ -138,6 +145,46 @@ spec fn rate_of(load: Load, grade: GradeTable) -> Int {
   if load.finding is some(finding) { finding.terms.rate() } else { grade.on_trust().rate() }
 }
 
+// What a load is worth, in cents.
+pub spec fn worth(load: Load, grade: GradeTable) -> Int {
+  cents_at(rate_of(load, grade), load.weight)
+}
+
+// By how many cents these repricings raise the load with this id, all told.
+pub spec fn gain(repricings: [Repricing], id: Text) -> Int {
+  repricings.sum(each => if each.load == id {
+    each.after.amount.units - each.before.amount.units
+  } else {
+    0
+  })
+}
+
+// Whether a repricing gives this load's values before and after, and its amount has changed.
+pub spec fn describes(repricing: Repricing, was: Load, now: Load, grade: GradeTable) -> Bool {
+  repricing.load == now.id
+    and repricing.before == (was.finding?.terms else grade.on_trust()).value(was.weight)
+    and repricing.after == (now.finding?.terms else grade.on_trust()).value(now.weight)
+    and repricing.before.amount != repricing.after.amount
+}
+
+// Every repricing is a true one, and they add up to each load's change. So there's just one for
+// each load whose amount has changed, and none for any other.
+pub spec fn reports(
+  repricings: [Repricing],
+  before: [Load],
+  after: [Load],
+  grade: GradeTable,
+) -> Bool {
+  opaque
+  after.size == before.size
+    and (every repricing in repricings {
+      any i in 0..after.size { describes(repricing, before[i], after[i], grade) }
+    })
+    and every i in 0..after.size {
+      gain(repricings, after[i].id) == worth(after[i], grade) - worth(before[i], grade)
+    }
+}
+
 // Whether a load that has passed a test or a retest lies from `from` up to `to`.
 spec fn has_pass_between(loads: [Load], from: Position, to: Position) -> Bool {
   any load in loads {
@@ -169,6 +216,7 @@ pub fn History.index_of(self, position: Position) -> Size {
 
 pub fn Load.value(self, grade: GradeTable) -> Valuation {
   claim result == (@finding?.terms else grade.on_trust()).value(@weight)
+  claim result.amount.units == worth(self, grade)
 
   if @finding is some(finding) { return finding.terms.value(@weight) }
   grade.on_trust().value(@weight)
@@ -182,12 +230,16 @@ pub fn History.deliver(
   weight: Kilograms,
 ) -> List<Repricing> {
   require @loads.get(@index_of(position))?.position != position
+  proved require every load in @loads { load.id != id }
 
   // The other loads and the failures stay as they were.
   spec place = (old self).index_of(position)
   claim @loads.size == (old @loads).size + 1 and @loads[..place] + @loads[place + 1..] == old @loads
   claim @loads[place] == Load { id, position, weight, finding: @loads[place].finding }
   claim @failures == old @failures
+
+  // A load starts at its value on trust.
+  claim reports(result, [Load { id, position, weight }], [@loads[place]], @grade)
 
   at = @index_of(position)
   var load = Load { id, position, weight }, repricings = List<Repricing>()
@@ -209,6 +261,8 @@ pub fn History.record_test(
   reading: Reading,
 ) -> List<Repricing> {
   require at < @loads.size and @loads[at].status is :untested and @loads[at].position.day <= day
+
+  claim reports(result, old @loads, @loads, @grade)
 
   // A load with its own test is judged on that test alone.
   claim keeps_other_tests(old @loads, @loads, at)
@@ -255,6 +309,8 @@ fn History.record_failure(
 ) -> List<Repricing> {
   proved require at < @loads.size and @loads[at].status is :untested
 
+  claim reports(result, old @loads, @loads, @grade)
+
   terms = @grade.terms_for(reading)
   finding = Finding { load: @loads[at].id, position: @loads[at].position, terms }
   first_day = day - @reach_back_days
@@ -264,6 +320,9 @@ fn History.record_failure(
 
   var repricings = List<Repricing>()
   for index in failure.first_reached(@loads[..at])..at {
+    invariant reports(repricings, old @loads, @loads, @grade)
+    invariant every i in index..@loads.size { @loads[i].finding == (old @loads)[i].finding }
+
     edit load = @loads[index]
     if load.status is :untested and finding.is_harsher_than(load.finding) {
       load.set_finding(finding, @grade, edit repricings)
@@ -277,6 +336,8 @@ fn History.record_failure(
 // A pass can come back from the lab after a later load's failure, and then cuts that one short.
 fn History.record_pass(edit self, at: Size) -> List<Repricing> {
   proved require at < @loads.size and @loads[at].status is :untested
+
+  claim reports(result, old @loads, @loads, @grade)
 
   position = @loads[at].position
   var start = at
@@ -299,6 +360,8 @@ fn History.record_pass(edit self, at: Size) -> List<Repricing> {
 
   var repricings = List<Repricing>()
   for index in start..at {
+    invariant reports(repricings, old @loads, @loads, @grade)
+    invariant every i in index..@loads.size { @loads[i].finding == (old @loads)[i].finding }
     invariant every i, each in @loads {
       i == at
         or is_judged(each, @failures)
@@ -320,6 +383,8 @@ fn History.record_pass(edit self, at: Size) -> List<Repricing> {
 // reach.
 pub fn History.record_retest(edit self, at: Size, reading: Reading) -> List<Repricing> {
   require at < @loads.size and @loads[at].status is :failed
+
+  claim reports(result, old @loads, @loads, @grade)
 
   // An appeal never costs the supplier anything, and leaves alone the loads that bear another
   // failure or none.
@@ -381,6 +446,8 @@ pub fn History.record_retest(edit self, at: Size, reading: Reading) -> List<Repr
 
   var repricings = List<Repricing>()
   for index in start..at + 1 {
+    invariant reports(repricings, old @loads, @loads, @grade)
+    invariant every i in index..@loads.size { @loads[i].finding == (old @loads)[i].finding }
     invariant every i, each in @loads {
       is_judged(each, @failures) or (index <= i <= at and each.rests_on(position))
     }

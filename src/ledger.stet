@@ -74,6 +74,12 @@ pub type Ledger {
   payments: Set<(Text, Text)> = Set(),  // each one's load and reference
   pub readonly notes: List<Note> = [],
 }
+  // Each load in a history has a ticket, so a new ticket's name is new to every history.
+  claim every _, account in @accounts {
+    every _, history in account.histories {
+      every load in history.loads { @tickets.has(load.id) }
+    }
+  }
 
 type Account {
   histories: Map<Text, History>,
