@@ -150,6 +150,17 @@ pub spec fn worth(load: Load, grade: GradeTable) -> Int {
   cents_at(rate_of(load, grade), load.weight)
 }
 
+// What a load would be worth if just these failures stood: the least that any of them leaves it.
+spec fn worth_under(failures: [Failure], load: Load, grade: GradeTable) -> Int {
+  last = failures.last() else return cents_at(grade.on_trust().rate(), load.weight)
+  rest = worth_under(failures[..failures.size - 1], load, grade)
+  if concerns(last, load) {
+    min(rest, cents_at(last.finding.terms.rate(), load.weight))
+  } else {
+    rest
+  }
+}
+
 // By how many cents these repricings raise the load with this id, all told.
 pub spec fn gain(repricings: [Repricing], id: Text) -> Int {
   repricings.sum(each => if each.load == id {
@@ -272,6 +283,15 @@ pub fn History.record_test(
     @loads[at].status is :failed and @loads[at].finding?.terms == @grade.terms_for(reading)
   }
 
+  // A pass never costs the supplier anything, and a failure never raises another load.
+  claim every repricing in result {
+    if @grade.passes(reading) {
+      repricing.after.amount > repricing.before.amount
+    } else {
+      repricing.after.amount < repricing.before.amount or repricing.load == @loads[at].id
+    }
+  }
+
   // A failure covers exactly what's earlier, within the time limit and after the last pass.
   spec tested = (old @loads)[at].position
   spec count = (old @failures).size
@@ -391,6 +411,7 @@ pub fn History.record_retest(edit self, at: Size, reading: Reading) -> List<Repr
   spec tested = (old @loads)[at].position
   claim keeps_other_tests(old @loads, @loads, at)
   claim every i, was in old @loads { rate_of(@loads[i], @grade) >= rate_of(was, @grade) }
+  claim every repricing in result { repricing.after.amount > repricing.before.amount }
   claim every i, was in old @loads {
     if was.finding?.position != tested { @loads[i] == was }
   }
@@ -411,6 +432,17 @@ pub fn History.record_retest(edit self, at: Size, reading: Reading) -> List<Repr
   claim every k, was in old @failures {
     if @grade.passes(reading) and was.finding.position == tested {
       @failures == (old @failures).without(k)
+    }
+  }
+
+  // Each load gets back, to the cent, what this failure took beyond what the others would have.
+  claim every k, appeal in old @failures {
+    if @grade.passes(reading) and appeal.finding.position == tested {
+      every was in old @loads {
+        gain(result, was.id)
+          == worth_under((old @failures).without(k), was, @grade)
+            - worth_under(old @failures, was, @grade)
+      }
     }
   }
 
@@ -456,6 +488,18 @@ pub fn History.record_retest(edit self, at: Size, reading: Reading) -> List<Repr
     if load.rests_on(position) {
       load.set_finding(harshest(@failures, load), @grade, edit repricings)
     }
+  }
+
+  prove every was in old @loads {
+    worth(was, @grade) == worth_under(old @failures, was, @grade)
+  } by {
+    harshest_pays_least(old @failures, was, was.finding, @grade)
+  }
+
+  prove every i, was in old @loads {
+    worth(@loads[i], @grade) == worth_under(@failures, was, @grade)
+  } by {
+    harshest_pays_least(@failures, was, @loads[i].finding, @grade)
   }
 
   repricings
@@ -552,4 +596,31 @@ pub proof fn worth_stays_in_bounds(history: History, at: Size) {
 
   spec load = history.loads[at]
   claim 0 <= load.value(history.grade).amount <= history.grade.on_trust().value(load.weight).amount
+}
+
+// Ranking failures by their rates finds the one that pays least, despite rounding.
+proof fn harshest_pays_least(
+  failures: [Failure],
+  load: Load,
+  finding: Finding?,
+  grade: GradeTable,
+) {
+  require is_harshest(finding, load, failures)
+  require every failure in failures { failure.finding.terms.rate() <= grade.on_trust().rate() }
+
+  claim worth(Load { ..load, finding }, grade) == worth_under(failures, load, grade)
+
+  worth_under_is_least(failures, load, grade)
+}
+
+proof fn worth_under_is_least(failures: [Failure], load: Load, grade: GradeTable) {
+  spec least = worth_under(failures, load, grade)
+  spec on_trust = cents_at(grade.on_trust().rate(), load.weight)
+  claim least <= on_trust and every failure in failures {
+    if concerns(failure, load) { least <= cents_at(failure.finding.terms.rate(), load.weight) }
+  }
+
+  claim least == on_trust or any failure in failures {
+    concerns(failure, load) and least == cents_at(failure.finding.terms.rate(), load.weight)
+  }
 }
