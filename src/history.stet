@@ -87,7 +87,7 @@ spec fn is_in_order(loads: [Load]) -> Bool {
   }
 }
 
-spec fn have_distinct_ids(loads: [Load]) -> Bool {
+pub spec fn have_distinct_ids(loads: [Load]) -> Bool {
   every j in 0..loads.size {
     every i in 0..j { loads[i].id != loads[j].id }
   }
@@ -206,7 +206,7 @@ spec fn has_pass_between(loads: [Load], from: Position, to: Position) -> Bool {
 }
 
 // Only the load at `at` has a new status, and the other tested loads are just as they were.
-spec fn keeps_other_tests(before: [Load], after: [Load], at: Int) -> Bool {
+pub spec fn keeps_other_tests(before: [Load], after: [Load], at: Int) -> Bool {
   after.size == before.size and every i, was in before {
     after[i] == Load { ..was, status: after[i].status, finding: after[i].finding }
       and (i == at or after[i] == was or (was.status is :untested and after[i].status is :untested))

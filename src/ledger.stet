@@ -1,9 +1,13 @@
 // The library's front door. A Ledger takes agreements, deliveries, tests, retests and payments, and
 // issues the debit notes and reversals that follow. A call that fails changes nothing.
+part ledger_lemmas
+
 import time { Date }
-import ./agreement { Agreement, Name }
+import ./agreement { Agreement, Name, is_sound, is_table_of }
 import ./grades { Kilograms, Money, Reading, Valuation }
-import ./history { History, Position, Repricing, Status }
+import ./history {
+  History, Load, Position, Repricing, Status, have_distinct_ids, keeps_other_tests,
+}
 import ./testing { Level, Standing }
 
 // No two loads have the same name, even from different suppliers.
@@ -74,12 +78,24 @@ pub type Ledger {
   payments: Set<(Text, Text)> = Set(),  // each one's load and reference
   pub readonly notes: List<Note> = [],
 }
-  // Each load in a history has a ticket, so a new ticket's name is new to every history.
-  claim every _, account in @accounts {
-    every _, history in account.histories {
-      every load in history.loads { @tickets.has(load.id) }
+  // Each load in a history is that of one ticket, for that supplier and grade.
+  claim every supplier, account in @accounts {
+    every grade, history in account.histories {
+      have_tickets(history.loads, supplier, grade, @tickets)
     }
   }
+
+  // And each ticket has its load.
+  claim every name, ticket in @tickets {
+    ticket.delivery.load == name
+      and ticket.position.day == ticket.delivery.date.day_number()
+      and ticket.position.number < @tickets.size
+      and @history(ticket.delivery.supplier, ticket.delivery.grade) is some(history)
+      and any load in history.loads { load.id == name }
+  }
+
+  // No call changes a grade's table or time limit once they're agreed.
+  claim every method { keeps_terms(old self, self) }
 
 type Account {
   histories: Map<Text, History>,
@@ -101,11 +117,107 @@ data Ticket {
 // `number` is its number in the supplier's Standing.
 data FirstTest { date: Date, number: Size }
 
+// The terms that the claims use.
+
+spec fn Ledger.history(self, supplier: Text, grade: Text) -> History? {
+  (try @accounts.get(supplier)).histories.get(grade)
+}
+
+spec fn have_tickets(
+  loads: [Load],
+  supplier: Text,
+  grade: Text,
+  tickets: Map<Text, Ticket>,
+) -> Bool {
+  opaque
+  every load in loads {
+    tickets.get(load.id) is some(ticket)
+      and ticket.delivery.supplier == supplier
+      and ticket.delivery.grade == grade
+      and ticket.delivery.kg == load.weight
+      and ticket.position == load.position
+      and (ticket.first_test is none) == (load.status is :untested)
+  }
+}
+
+// Only the history of this delivery's supplier and grade has changed, and only that supplier's
+// level and totals.
+spec fn leaves_others_alone(before: Ledger, after: Ledger, delivery: Delivery) -> Bool {
+  (every supplier: Text {
+    supplier == delivery.supplier
+      or identical(after.accounts.get(supplier), before.accounts.get(supplier))
+  })
+    and every grade: Text {
+      grade == delivery.grade
+        or identical(
+          after.history(delivery.supplier, grade),
+          before.history(delivery.supplier, grade),
+        )
+    }
+}
+
+spec fn keeps_terms(before: Ledger, after: Ledger) -> Bool {
+  every supplier: Text, grade: Text {
+    if before.history(supplier, grade) is some(was) {
+      after.history(supplier, grade) is some(now)
+        and now.grade == was.grade
+        and now.reach_back_days == was.reach_back_days
+    }
+  }
+}
+
+spec fn differ_only_in_last_note(before: Map<Text, Ticket>, after: Map<Text, Ticket>) -> Bool {
+  after.size == before.size and every name: Text {
+    if before.get(name) is some(was) {
+      after.get(name) is some(now) and now == Ticket { ..was, last_note: now.last_note }
+    } else {
+      not after.has(name)
+    }
+  }
+}
+
+// A claim can't make a call that edits, so these three return what a history's calls make of it.
+
+fn delivered(history: History, id: Str, position: Position, weight: Kilograms) -> History {
+  proved require every load in history.loads { load.id != id }
+
+  var next = copy history
+  _ = next.deliver(id, position, weight)
+  next
+}
+
+fn tested(history: History, at: Size, lab: LabResult) -> History {
+  var next = copy history
+  _ = next.record_test(at, lab.date.day_number(), lab.reading)
+  next
+}
+
+fn retested(history: History, at: Size, lab: LabResult) -> History {
+  var next = copy history
+  _ = next.record_retest(at, lab.reading)
+  next
+}
+
 pub fn Ledger.new() -> Ledger { Ledger {} }
 
 // Fails with a Refusal, or with the agreement's Flaw.
 pub fn Ledger.add_agreement(edit self, agreement: Agreement) {
   claim if fails { identical(self, old self) }
+  claim succeeds == (not (old @accounts).has(agreement.supplier) and is_sound(agreement))
+
+  // Each grade starts with no loads, on the agreed table and time limit.
+  claim if succeeds {
+    every grade in agreement.grades {
+      @history(agreement.supplier, grade.name) is some(history)
+        and is_table_of(history.grade, grade, agreement.grades)
+        and history.reach_back_days == agreement.reach_back_days
+        and history.loads.is_empty()
+    }
+  }
+
+  claim every other: Text {
+    other == agreement.supplier or identical(@accounts.get(other), (old @accounts).get(other))
+  }
 
   if @accounts.has(agreement.supplier) { fail Refusal.repeated_agreement }
   tables = agreement.checked_tables()
@@ -118,6 +230,16 @@ pub fn Ledger.add_agreement(edit self, agreement: Agreement) {
 // Returns no notes, unless the load is entered after a failure that reaches it.
 pub fn Ledger.record_delivery(edit self, delivery: Delivery) -> List<Note> {
   claim if fails { identical(self, old self) }
+  claim leaves_others_alone(old self, self, delivery)
+
+  // The load goes to its own history, on its day and after the loads that were recorded before it.
+  claim if succeeds {
+    position = Position { day: delivery.date.day_number(), number: (old @tickets).size }
+    @tickets.get(delivery.load)?.delivery == delivery
+      and (old self).history(delivery.supplier, delivery.grade) is some(was)
+      and @history(delivery.supplier, delivery.grade)
+        == delivered(was, delivery.load, position, delivery.kg)
+  }
 
   if @tickets.has(delivery.load) { fail Refusal.repeated_load }
   edit account = @accounts.get(delivery.supplier) else fail Refusal.unknown_supplier
@@ -130,49 +252,87 @@ pub fn Ledger.record_delivery(edit self, delivery: Delivery) -> List<Note> {
   // allow(slow-guard): checking that the position is free is one binary search.
   repricings = history.deliver(delivery.load, position, delivery.kg)
   @tickets[delivery.load] = Ticket { delivery, position }
+  prove have_tickets(history.loads, delivery.supplier, delivery.grade, @tickets)
+  proof others_keep_tickets(old @tickets, @tickets, delivery)
 
   finding = history.loads[history.index_of(position)].finding else return []
   failed_test = @tickets[finding.load].first_test else panic("a finding comes from a test")
-  @issue_notes(repricings, failed_test.date, finding.load)
+  issue_notes(
+    edit @notes,
+    edit @tickets,
+    edit account.deducted,
+    repricings,
+    failed_test.date,
+    finding.load,
+  )
 }
 
 // Records a load's first test, and returns the notes that it leads to.
-pub fn Ledger.record_test(edit self, result: LabResult) -> List<Note> {
+pub fn Ledger.record_test(edit self, lab: LabResult) -> List<Note> {
   claim if fails { identical(self, old self) }
 
-  edit ticket = @tickets.get(result.load) else fail Refusal.unknown_load
+  // The result goes to the named load in its own history, and nowhere else.
+  claim if succeeds {
+    Ticket { delivery, position, .. } = (old @tickets)[lab.load]
+    leaves_others_alone(old self, self, delivery)
+      and (old self).history(delivery.supplier, delivery.grade) is some(was)
+      and was.loads[was.index_of(position)].id == lab.load
+      and @history(delivery.supplier, delivery.grade) == tested(was, was.index_of(position), lab)
+  }
+
+  edit ticket = @tickets.get(lab.load) else fail Refusal.unknown_load
   if ticket.first_test is not none { fail Refusal.already_tested }
-  if result.date < ticket.delivery.date { fail Refusal.before_delivery }
+  if lab.date < ticket.delivery.date { fail Refusal.before_delivery }
 
   edit account = @accounts[ticket.delivery.supplier]
   edit history = account.histories[ticket.delivery.grade]
   at = history.index_of(ticket.position)
-  repricings = history.record_test(at, result.date.day_number(), result.reading)
+  prove at < history.loads.size and history.loads[at].id == lab.load
+  spec earlier = history.loads
+  repricings = history.record_test(at, lab.date.day_number(), lab.reading)
   number = account.standing.record(history.loads[at].status is :passed)
-  ticket.first_test = FirstTest { date: result.date, number }
-  @issue_notes(repricings, result.date, result.load)
+  ticket.first_test = FirstTest { date: lab.date, number }
+  spec own = (old @tickets)[lab.load].delivery
+  proof others_keep_tickets(old @tickets, @tickets, own)
+  proof a_test_keeps_tickets(earlier, history.loads, at, own, old @tickets, @tickets)
+  issue_notes(edit @notes, edit @tickets, edit account.deducted, repricings, lab.date, lab.load)
 }
 
 // Records the retest in an appeal against a failed test, and returns the reversals that it wins.
-pub fn Ledger.record_retest(edit self, result: LabResult) -> List<Note> {
+pub fn Ledger.record_retest(edit self, lab: LabResult) -> List<Note> {
   claim if fails { identical(self, old self) }
 
-  ticket = @tickets.get(result.load) else fail Refusal.unknown_load
+  // The result goes to the named load in its own history, and nowhere else.
+  claim if succeeds {
+    Ticket { delivery, position, .. } = (old @tickets)[lab.load]
+    leaves_others_alone(old self, self, delivery)
+      and (old self).history(delivery.supplier, delivery.grade) is some(was)
+      and was.loads[was.index_of(position)].id == lab.load
+      and @history(delivery.supplier, delivery.grade) == retested(was, was.index_of(position), lab)
+  }
+
+  ticket = @tickets.get(lab.load) else fail Refusal.unknown_load
   first_test = ticket.first_test else fail Refusal.nothing_to_appeal
   edit account = @accounts[ticket.delivery.supplier]
   edit history = account.histories[ticket.delivery.grade]
   at = history.index_of(ticket.position)
+  prove at < history.loads.size and history.loads[at].id == lab.load
   if history.loads[at].status is not :failed { fail Refusal.nothing_to_appeal }
-  if result.date < first_test.date { fail Refusal.before_test }
+  if lab.date < first_test.date { fail Refusal.before_test }
 
-  repricings = history.record_retest(at, result.reading)
+  repricings = history.record_retest(at, lab.reading)
   if history.loads[at].status is :overturned { account.standing.overturn(first_test.number) }
-  @issue_notes(repricings, result.date, result.load)
+  issue_notes(edit @notes, edit @tickets, edit account.deducted, repricings, lab.date, lab.load)
 }
 
 // A payment for more than is due is accepted, since it may have left before a debit note came.
 pub fn Ledger.record_payment(edit self, payment: Payment) {
   claim if fails { identical(self, old self) }
+
+  // A payment changes no load's worth.
+  claim every supplier: Text, grade: Text {
+    identical(@history(supplier, grade), (old self).history(supplier, grade))
+  }
 
   edit ticket = @tickets.get(payment.load) else fail Refusal.unknown_load
   key: (Text, Text) = (payment.load, payment.reference)
@@ -231,23 +391,36 @@ fn Account.statement(self, supplier: Str) -> SupplierStatement {
   }
 }
 
-fn Ledger.issue_notes(
-  edit self,
+// The repriced loads are all one supplier's, and `deducted` is that supplier's total. This takes
+// the fields and not the Ledger, whose claims don't hold until the notes are issued.
+fn issue_notes(
+  edit notes: List<Note>,
+  edit tickets: Map<Text, Ticket>,
+  edit deducted: Money,
   repricings: [Repricing],
   date: Date,
   tested_load: Str,
 ) -> List<Note> {
-  first = @notes.size
+  claim differ_only_in_last_note(old tickets, tickets)
+  claim every loads: List<Load>, supplier: Text, grade: Text {
+    if have_tickets(loads, supplier, grade, old tickets) {
+      have_tickets(loads, supplier, grade, tickets)
+    }
+  }
+
+  first = notes.size
   for repricing in repricings {
+    invariant differ_only_in_last_note(old tickets, tickets)
+
     Repricing { load, before, after } = repricing
-    edit ticket = @tickets[load]
-    @accounts[ticket.delivery.supplier].deducted += before.amount - after.amount
+    edit ticket = tickets[load]
+    deducted += before.amount - after.amount
 
     // Results can be entered out of order, but a reversal mustn't be dated before its debit note.
     issued = if ticket.last_note is some(last) and last > date { last } else { date }
     ticket.last_note = issued
-    @notes.push(Note {
-      number: @notes.size + 1,
+    notes.push(Note {
+      number: notes.size + 1,
       kind: if after.amount < before.amount { :debit } else { :reversal },
       date: issued,
       supplier: ticket.delivery.supplier,
@@ -260,5 +433,5 @@ fn Ledger.issue_notes(
     })
   }
 
-  @notes[first..]
+  notes[first..]
 }
