@@ -4,9 +4,10 @@ part ledger_lemmas
 
 import time { Date }
 import ./agreement { Agreement, Name, is_sound, is_table_of }
-import ./grades { Kilograms, Money, Reading, Valuation }
+import ./grades { GradeTable, Kilograms, Money, Reading, Valuation, cents_at }
 import ./history {
-  History, Load, Position, Repricing, Status, have_distinct_ids, keeps_other_tests,
+  History, Load, Position, Repricing, Status, gain, have_distinct_ids, keeps_other_tests, reports,
+  worth,
 }
 import ./testing { Level, Standing }
 
@@ -94,6 +95,12 @@ pub type Ledger {
       and any load in history.loads { load.id == name }
   }
 
+  // The notes add up to what each load is worth, and there are none for a load that hasn't come.
+  claim every _, account in @accounts {
+    every _, history in account.histories { add_up(@notes, history.loads, history.grade) }
+  }
+  claim every note in @notes { @tickets.has(note.load) }
+
   // No call changes a grade's table or time limit once they're agreed.
   claim every method { keeps_terms(old self, self) }
 
@@ -137,6 +144,23 @@ spec fn have_tickets(
       and ticket.delivery.kg == load.weight
       and ticket.position == load.position
       and (ticket.first_test is none) == (load.status is :untested)
+  }
+}
+
+// By how many cents a note raises what its load is worth.
+spec fn effect(note: Note) -> Int {
+  if note.kind is :debit { -note.amount.units } else { note.amount.units }
+}
+
+// A load's reversals less its debit notes, in cents.
+spec fn net(notes: [Note], load: Text) -> Int {
+  notes.sum(note => if note.load == load { effect(note) } else { 0 })
+}
+
+spec fn add_up(notes: [Note], loads: [Load], grade: GradeTable) -> Bool {
+  opaque
+  every load in loads {
+    cents_at(grade.on_trust().rate(), load.weight) + net(notes, load.id) == worth(load, grade)
   }
 }
 
@@ -244,10 +268,13 @@ pub fn Ledger.record_delivery(edit self, delivery: Delivery) -> List<Note> {
   if @tickets.has(delivery.load) { fail Refusal.repeated_load }
   edit account = @accounts.get(delivery.supplier) else fail Refusal.unknown_supplier
   edit history = account.histories.get(delivery.grade) else fail Refusal.unknown_grade
-  worth = history.grade.on_trust().value(delivery.kg).amount
-  account.on_trust = account.on_trust.checked_add(worth) else fail Refusal.total_too_large
+  on_trust = history.grade.on_trust().value(delivery.kg).amount
+  account.on_trust = account.on_trust.checked_add(on_trust) else fail Refusal.total_too_large
 
   position = Position { day: delivery.date.day_number(), number: @tickets.size }
+
+  spec earlier = history.loads
+  prove net(@notes, delivery.load) == 0
 
   // allow(slow-guard): checking that the position is free is one binary search.
   repricings = history.deliver(delivery.load, position, delivery.kg)
@@ -255,9 +282,17 @@ pub fn Ledger.record_delivery(edit self, delivery: Delivery) -> List<Note> {
   prove have_tickets(history.loads, delivery.supplier, delivery.grade, @tickets)
   proof others_keep_tickets(old @tickets, @tickets, delivery)
 
-  finding = history.loads[history.index_of(position)].finding else return []
+  at = history.index_of(position)
+  spec fresh = Load { id: delivery.load, position, weight: delivery.kg }
+  finding = history.loads[at].finding else {
+    proof new_notes_add_up(
+      @notes, @notes, repricings, earlier, history.loads, at, fresh, history.grade,
+    )
+    return []
+  }
+
   failed_test = @tickets[finding.load].first_test else panic("a finding comes from a test")
-  issue_notes(
+  notes = issue_notes(
     edit @notes,
     edit @tickets,
     edit account.deducted,
@@ -265,6 +300,18 @@ pub fn Ledger.record_delivery(edit self, delivery: Delivery) -> List<Note> {
     failed_test.date,
     finding.load,
   )
+  proof new_notes_add_up(
+    old @notes,
+    @notes,
+    repricings,
+    earlier,
+    history.loads,
+    at,
+    fresh,
+    history.grade,
+  )
+  proof other_notes_add_up(old @notes, @notes, repricings, history.loads, delivery, @tickets)
+  notes
 }
 
 // Records a load's first test, and returns the notes that it leads to.
@@ -295,7 +342,11 @@ pub fn Ledger.record_test(edit self, lab: LabResult) -> List<Note> {
   spec own = (old @tickets)[lab.load].delivery
   proof others_keep_tickets(old @tickets, @tickets, own)
   proof a_test_keeps_tickets(earlier, history.loads, at, own, old @tickets, @tickets)
-  issue_notes(edit @notes, edit @tickets, edit account.deducted, repricings, lab.date, lab.load)
+  notes =
+    issue_notes(edit @notes, edit @tickets, edit account.deducted, repricings, lab.date, lab.load)
+  proof own_notes_add_up(old @notes, @notes, repricings, earlier, history.loads, history.grade)
+  proof other_notes_add_up(old @notes, @notes, repricings, history.loads, own, @tickets)
+  notes
 }
 
 // Records the retest in an appeal against a failed test, and returns the reversals that it wins.
@@ -320,9 +371,15 @@ pub fn Ledger.record_retest(edit self, lab: LabResult) -> List<Note> {
   if history.loads[at].status is not :failed { fail Refusal.nothing_to_appeal }
   if lab.date < first_test.date { fail Refusal.before_test }
 
+  spec own = ticket.delivery
+  spec earlier = history.loads
   repricings = history.record_retest(at, lab.reading)
   if history.loads[at].status is :overturned { account.standing.overturn(first_test.number) }
-  issue_notes(edit @notes, edit @tickets, edit account.deducted, repricings, lab.date, lab.load)
+  notes =
+    issue_notes(edit @notes, edit @tickets, edit account.deducted, repricings, lab.date, lab.load)
+  proof own_notes_add_up(old @notes, @notes, repricings, earlier, history.loads, history.grade)
+  proof other_notes_add_up(old @notes, @notes, repricings, history.loads, own, @tickets)
+  notes
 }
 
 // A payment for more than is due is accepted, since it may have left before a debit note came.
@@ -401,6 +458,12 @@ fn issue_notes(
   date: Date,
   tested_load: Str,
 ) -> List<Note> {
+  claim notes == old notes + result
+  claim every note in result { tickets.has(note.load) }
+  claim every load: Text {
+    net(notes, load) == net(old notes, load) + gain(repricings, load)
+  }
+
   claim differ_only_in_last_note(old tickets, tickets)
   claim every loads: List<Load>, supplier: Text, grade: Text {
     if have_tickets(loads, supplier, grade, old tickets) {
@@ -409,7 +472,13 @@ fn issue_notes(
   }
 
   first = notes.size
-  for repricing in repricings {
+  for done, repricing in repricings {
+    invariant notes.size == first + done and notes[..first] == old notes
+    invariant every k in first..notes.size { tickets.has(notes[k].load) }
+    invariant every name: Text {
+      net(notes, name) == net(old notes, name) + gain(repricings[..done], name)
+    }
+
     invariant differ_only_in_last_note(old tickets, tickets)
 
     Repricing { load, before, after } = repricing

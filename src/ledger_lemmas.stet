@@ -38,3 +38,73 @@ proof fn a_test_keeps_tickets(
 
   claim have_tickets(loads, delivery.supplier, delivery.grade, after)
 }
+
+spec fn are_added(before: [Note], after: [Note], repricings: [Repricing]) -> Bool {
+  every load: Text {
+    net(after, load) == net(before, load) + gain(repricings, load)
+  }
+}
+
+proof fn own_notes_add_up(
+  before: [Note],
+  after: [Note],
+  repricings: [Repricing],
+  earlier: [Load],
+  loads: [Load],
+  grade: GradeTable,
+) {
+  require add_up(before, earlier, grade) and are_added(before, after, repricings)
+  require reports(repricings, earlier, loads, grade)
+  require every i in 0..earlier.size {
+    loads[i].id == earlier[i].id and loads[i].weight == earlier[i].weight
+  }
+
+  claim add_up(after, loads, grade)
+  claim every repricing in repricings {
+    any load in loads { load.id == repricing.load }
+  }
+}
+
+proof fn new_notes_add_up(
+  before: [Note],
+  after: [Note],
+  repricings: [Repricing],
+  earlier: [Load],
+  loads: [Load],
+  at: Int,
+  fresh: Load,
+  grade: GradeTable,
+) {
+  require add_up(before, earlier, grade) and are_added(before, after, repricings)
+  require 0 <= at < loads.size and loads[..at] + loads[at + 1..] == earlier
+  require loads[at].id == fresh.id and loads[at].weight == fresh.weight and fresh.finding is none
+  require net(before, fresh.id) == 0 and every load in earlier { load.id != fresh.id }
+  require reports(repricings, [fresh], [loads[at]], grade)
+
+  claim add_up(after, loads, grade)
+  claim every repricing in repricings { repricing.load == fresh.id }
+}
+
+// The notes for one history's loads are nothing to those of other suppliers and grades.
+proof fn other_notes_add_up(
+  before: [Note],
+  after: [Note],
+  repricings: [Repricing],
+  own: [Load],
+  delivery: Delivery,
+  tickets: Map<Text, Ticket>,
+) {
+  require are_added(before, after, repricings)
+  require have_tickets(own, delivery.supplier, delivery.grade, tickets)
+  require every repricing in repricings {
+    any load in own { load.id == repricing.load }
+  }
+
+  claim every loads: List<Load>, supplier: Text, grade: Text, terms: GradeTable {
+    if (supplier != delivery.supplier or grade != delivery.grade)
+        and have_tickets(loads, supplier, grade, tickets)
+        and add_up(before, loads, terms) {
+      add_up(after, loads, terms)
+    }
+  }
+}
