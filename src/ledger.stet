@@ -100,6 +100,10 @@ pub type Ledger {
     every _, history in account.histories { add_up(@notes, history.loads, history.grade) }
   }
   claim every note in @notes { @tickets.has(note.load) }
+  claim every name, ticket in @tickets { ticket.last_note == last_date(@notes, name) }
+
+  // A note is never changed or withdrawn.
+  claim every method { (old @notes).is_prefix_of(@notes) }
 
   // No call changes a grade's table or time limit once they're agreed.
   claim every method { keeps_terms(old self, self) }
@@ -164,6 +168,53 @@ spec fn add_up(notes: [Note], loads: [Load], grade: GradeTable) -> Bool {
   }
 }
 
+// The date of a load's latest note.
+spec fn last_date(notes: [Note], load: Text) -> Date? {
+  claim if every note in notes { note.load != load } { result is none }
+
+  last = try notes.last()
+  if last.load == load { last.date } else { last_date(notes[..notes.size - 1], load) }
+}
+
+// Whether this is the note for a repricing, when it comes after the `earlier` ones.
+spec fn is_note_for(
+  note: Note,
+  repricing: Repricing,
+  ticket: Ticket,
+  earlier: [Note],
+  date: Date,
+) -> Bool {
+  note.number == earlier.size + 1
+    and note.supplier == ticket.delivery.supplier
+    and note.load == repricing.load
+    and note.before == repricing.before
+    and note.after == repricing.after
+    and note.amount >= 0
+    and effect(note) == note.after.amount.units - note.before.amount.units
+    and note.due.units == note.after.amount.units - ticket.paid.units
+    and (note.date == date or note.date == last_date(earlier, note.load))
+    and note.date >= date
+    and if last_date(earlier, note.load) is some(last) { note.date >= last } else { true }
+}
+
+// The notes from `first` on are one for each repricing, put down to this load's result of this
+// date.
+spec fn are_issued(
+  notes: [Note],
+  first: Int,
+  repricings: [Repricing],
+  tickets: Map<Text, Ticket>,
+  date: Date,
+  tested_load: Text,
+) -> Bool {
+  opaque
+  first >= 0 and notes.size == first + repricings.size and every k in first..notes.size {
+    notes[k].tested_load == tested_load
+      and tickets.get(notes[k].load) is some(ticket)
+      and is_note_for(notes[k], repricings[k - first], ticket, notes[..k], date)
+  }
+}
+
 // Only the history of this delivery's supplier and grade has changed, and only that supplier's
 // level and totals.
 spec fn leaves_others_alone(before: Ledger, after: Ledger, delivery: Delivery) -> Bool {
@@ -201,25 +252,26 @@ spec fn differ_only_in_last_note(before: Map<Text, Ticket>, after: Map<Text, Tic
 }
 
 // A claim can't make a call that edits, so these three return what a history's calls make of it.
+data Step { history: History, repricings: List<Repricing> }
 
-fn delivered(history: History, id: Str, position: Position, weight: Kilograms) -> History {
+fn delivered(history: History, id: Str, position: Position, weight: Kilograms) -> Step {
   proved require every load in history.loads { load.id != id }
 
   var next = copy history
-  _ = next.deliver(id, position, weight)
-  next
+  repricings = next.deliver(id, position, weight)
+  Step { history: next, repricings }
 }
 
-fn tested(history: History, at: Size, lab: LabResult) -> History {
+fn tested(history: History, at: Size, lab: LabResult) -> Step {
   var next = copy history
-  _ = next.record_test(at, lab.date.day_number(), lab.reading)
-  next
+  repricings = next.record_test(at, lab.date.day_number(), lab.reading)
+  Step { history: next, repricings }
 }
 
-fn retested(history: History, at: Size, lab: LabResult) -> History {
+fn retested(history: History, at: Size, lab: LabResult) -> Step {
   var next = copy history
-  _ = next.record_retest(at, lab.reading)
-  next
+  repricings = next.record_retest(at, lab.reading)
+  Step { history: next, repricings }
 }
 
 pub fn Ledger.new() -> Ledger { Ledger {} }
@@ -259,10 +311,24 @@ pub fn Ledger.record_delivery(edit self, delivery: Delivery) -> List<Note> {
   // The load goes to its own history, on its day and after the loads that were recorded before it.
   claim if succeeds {
     position = Position { day: delivery.date.day_number(), number: (old @tickets).size }
+    was = (old @accounts)[delivery.supplier].histories[delivery.grade]
+    step = delivered(was, delivery.load, position, delivery.kg)
     @tickets.get(delivery.load)?.delivery == delivery
-      and (old self).history(delivery.supplier, delivery.grade) is some(was)
-      and @history(delivery.supplier, delivery.grade)
-        == delivered(was, delivery.load, position, delivery.kg)
+      and @history(delivery.supplier, delivery.grade) == step.history
+      and @notes == old @notes + result
+      and if step.history.loads[was.index_of(position)].finding is some(finding) {
+        @tickets.get(finding.load)?.first_test is some(failed_test)
+          and are_issued(
+            @notes,
+            (old @notes).size,
+            step.repricings,
+            @tickets,
+            failed_test.date,
+            finding.load,
+          )
+      } else {
+        result.is_empty()
+      }
   }
 
   if @tickets.has(delivery.load) { fail Refusal.repeated_load }
@@ -318,13 +384,18 @@ pub fn Ledger.record_delivery(edit self, delivery: Delivery) -> List<Note> {
 pub fn Ledger.record_test(edit self, lab: LabResult) -> List<Note> {
   claim if fails { identical(self, old self) }
 
-  // The result goes to the named load in its own history, and nowhere else.
+  // The result goes to the named load in its own history and nowhere else, and each repricing there
+  // gets a note.
   claim if succeeds {
     Ticket { delivery, position, .. } = (old @tickets)[lab.load]
-    leaves_others_alone(old self, self, delivery)
-      and (old self).history(delivery.supplier, delivery.grade) is some(was)
-      and was.loads[was.index_of(position)].id == lab.load
-      and @history(delivery.supplier, delivery.grade) == tested(was, was.index_of(position), lab)
+    was = (old @accounts)[delivery.supplier].histories[delivery.grade]
+    at = was.index_of(position)
+    step = tested(was, at, lab)
+    was.loads[at].id == lab.load
+      and @history(delivery.supplier, delivery.grade) == step.history
+      and leaves_others_alone(old self, self, delivery)
+      and @notes == old @notes + result
+      and are_issued(@notes, (old @notes).size, step.repricings, @tickets, lab.date, lab.load)
   }
 
   edit ticket = @tickets.get(lab.load) else fail Refusal.unknown_load
@@ -353,13 +424,18 @@ pub fn Ledger.record_test(edit self, lab: LabResult) -> List<Note> {
 pub fn Ledger.record_retest(edit self, lab: LabResult) -> List<Note> {
   claim if fails { identical(self, old self) }
 
-  // The result goes to the named load in its own history, and nowhere else.
+  // The result goes to the named load in its own history and nowhere else, and each repricing there
+  // gets a note.
   claim if succeeds {
     Ticket { delivery, position, .. } = (old @tickets)[lab.load]
-    leaves_others_alone(old self, self, delivery)
-      and (old self).history(delivery.supplier, delivery.grade) is some(was)
-      and was.loads[was.index_of(position)].id == lab.load
-      and @history(delivery.supplier, delivery.grade) == retested(was, was.index_of(position), lab)
+    was = (old @accounts)[delivery.supplier].histories[delivery.grade]
+    at = was.index_of(position)
+    step = retested(was, at, lab)
+    was.loads[at].id == lab.load
+      and @history(delivery.supplier, delivery.grade) == step.history
+      and leaves_others_alone(old self, self, delivery)
+      and @notes == old @notes + result
+      and are_issued(@notes, (old @notes).size, step.repricings, @tickets, lab.date, lab.load)
   }
 
   ticket = @tickets.get(lab.load) else fail Refusal.unknown_load
@@ -458,7 +534,11 @@ fn issue_notes(
   date: Date,
   tested_load: Str,
 ) -> List<Note> {
+  proved require every name, ticket in tickets { ticket.last_note == last_date(notes, name) }
+
   claim notes == old notes + result
+  claim are_issued(notes, (old notes).size, repricings, tickets, date, tested_load)
+  claim every name, ticket in tickets { ticket.last_note == last_date(notes, name) }
   claim every note in result { tickets.has(note.load) }
   claim every load: Text {
     net(notes, load) == net(old notes, load) + gain(repricings, load)
@@ -479,6 +559,8 @@ fn issue_notes(
       net(notes, name) == net(old notes, name) + gain(repricings[..done], name)
     }
 
+    invariant are_issued(notes, first, repricings[..done], old tickets, date, tested_load)
+    invariant every name, each in tickets { each.last_note == last_date(notes, name) }
     invariant differ_only_in_last_note(old tickets, tickets)
 
     Repricing { load, before, after } = repricing
