@@ -1,0 +1,146 @@
+// The terms that the ledger's claims use. Nothing here runs.
+part of ledger
+
+spec fn Ledger.history(self, supplier: Text, grade: Text) -> History? {
+  (try @accounts.get(supplier)).histories.get(grade)
+}
+
+spec fn have_tickets(
+  loads: [Load],
+  supplier: Text,
+  grade: Text,
+  tickets: Map<Text, Ticket>,
+) -> Bool {
+  opaque
+  every load in loads {
+    tickets.get(load.id) is some(ticket)
+      and ticket.delivery.supplier == supplier
+      and ticket.delivery.grade == grade
+      and ticket.delivery.kg == load.weight
+      and ticket.position == load.position
+      and (ticket.first_test is none) == (load.status is :untested)
+  }
+}
+
+// By how many cents a note raises what its load is worth.
+spec fn effect(note: Note) -> Int {
+  if note.kind is :debit { -note.amount.units } else { note.amount.units }
+}
+
+// A load's reversals less its debit notes, in cents.
+spec fn net(notes: [Note], load: Text) -> Int {
+  notes.sum(note => if note.load == load { effect(note) } else { 0 })
+}
+
+spec fn add_up(notes: [Note], loads: [Load], grade: GradeTable) -> Bool {
+  opaque
+  every load in loads {
+    cents_at(grade.on_trust().rate(), load.weight) + net(notes, load.id) == worth(load, grade)
+  }
+}
+
+// The date of a load's latest note.
+spec fn last_date(notes: [Note], load: Text) -> Date? {
+  claim if every note in notes { note.load != load } { result is none }
+
+  last = try notes.last()
+  if last.load == load { last.date } else { last_date(notes[..notes.size - 1], load) }
+}
+
+// Whether this is the note for a repricing, when it comes after the `earlier` ones.
+spec fn is_note_for(
+  note: Note,
+  repricing: Repricing,
+  ticket: Ticket,
+  earlier: [Note],
+  date: Date,
+) -> Bool {
+  note.number == earlier.size + 1
+    and note.supplier == ticket.delivery.supplier
+    and note.load == repricing.load
+    and note.before == repricing.before
+    and note.after == repricing.after
+    and note.amount >= 0
+    and effect(note) == note.after.amount.units - note.before.amount.units
+    and note.due.units == note.after.amount.units - ticket.paid.units
+    and (note.date == date or note.date == last_date(earlier, note.load))
+    and note.date >= date
+    and if last_date(earlier, note.load) is some(last) { note.date >= last } else { true }
+}
+
+// The notes from `first` on are one for each repricing, put down to this load's result of this
+// date.
+spec fn are_issued(
+  notes: [Note],
+  first: Int,
+  repricings: [Repricing],
+  tickets: Map<Text, Ticket>,
+  date: Date,
+  tested_load: Text,
+) -> Bool {
+  opaque
+  first >= 0 and notes.size == first + repricings.size and every k in first..notes.size {
+    notes[k].tested_load == tested_load
+      and tickets.get(notes[k].load) is some(ticket)
+      and is_note_for(notes[k], repricings[k - first], ticket, notes[..k], date)
+  }
+}
+
+// Only the history of this delivery's supplier and grade has changed, and only that supplier's
+// level and totals.
+spec fn leaves_others_alone(before: Ledger, after: Ledger, delivery: Delivery) -> Bool {
+  (every supplier: Text {
+    supplier == delivery.supplier
+      or identical(after.accounts.get(supplier), before.accounts.get(supplier))
+  })
+    and every grade: Text {
+      grade == delivery.grade
+        or identical(
+          after.history(delivery.supplier, grade),
+          before.history(delivery.supplier, grade),
+        )
+    }
+}
+
+spec fn keeps_terms(before: Ledger, after: Ledger) -> Bool {
+  every supplier: Text, grade: Text {
+    if before.history(supplier, grade) is some(was) {
+      after.history(supplier, grade) is some(now)
+        and now.grade == was.grade
+        and now.reach_back_days == was.reach_back_days
+    }
+  }
+}
+
+spec fn differ_only_in_last_note(before: Map<Text, Ticket>, after: Map<Text, Ticket>) -> Bool {
+  after.size == before.size and every name: Text {
+    if before.get(name) is some(was) {
+      after.get(name) is some(now) and now == Ticket { ..was, last_note: now.last_note }
+    } else {
+      not after.has(name)
+    }
+  }
+}
+
+// A claim can't make a call that edits, so these three return what a history's calls make of it.
+data Step { history: History, repricings: List<Repricing> }
+
+fn delivered(history: History, id: Str, position: Position, weight: Kilograms) -> Step {
+  proved require every load in history.loads { load.id != id }
+
+  var next = copy history
+  repricings = next.deliver(id, position, weight)
+  Step { history: next, repricings }
+}
+
+fn tested(history: History, at: Size, lab: LabResult) -> Step {
+  var next = copy history
+  repricings = next.record_test(at, lab.date.day_number(), lab.reading)
+  Step { history: next, repricings }
+}
+
+fn retested(history: History, at: Size, lab: LabResult) -> Step {
+  var next = copy history
+  repricings = next.record_retest(at, lab.reading)
+  Step { history: next, repricings }
+}
