@@ -105,6 +105,12 @@ pub type Ledger {
   // A note is never changed or withdrawn.
   claim every method { (old @notes).is_prefix_of(@notes) }
 
+  // The mill never gets back more for a load than it paid.
+  claim every _, ticket in @tickets { ticket.paid >= 0 }
+
+  // A supplier's total of payments is that of its loads.
+  claim every supplier, account in @accounts { account.paid.units == paid_to(@tickets, supplier) }
+
   // No call changes a grade's table or time limit once they're agreed.
   claim every method { keeps_terms(old self, self) }
 
@@ -160,6 +166,7 @@ pub fn Ledger.add_agreement(edit self, agreement: Agreement) {
 // Returns no notes, unless the load is entered after a failure that reaches it.
 pub fn Ledger.record_delivery(edit self, delivery: Delivery) -> List<Note> {
   claim if fails { identical(self, old self) }
+  claim succeeds == can_deliver(old self, delivery)
   claim leaves_others_alone(old self, self, delivery)
 
   // The load goes to its own history, on its day and after the loads that were recorded before it.
@@ -167,7 +174,8 @@ pub fn Ledger.record_delivery(edit self, delivery: Delivery) -> List<Note> {
     position = Position { day: delivery.date.day_number(), number: (old @tickets).size }
     was = (old @accounts)[delivery.supplier].histories[delivery.grade]
     step = delivered(was, delivery.load, position, delivery.kg)
-    @tickets.get(delivery.load)?.delivery == delivery
+    @tickets.get(delivery.load) is some(now)
+      and now == Ticket { delivery, position, last_note: now.last_note }
       and @history(delivery.supplier, delivery.grade) == step.history
       and @notes == old @notes + result
       and if step.history.loads[was.index_of(position)].finding is some(finding) {
@@ -237,6 +245,16 @@ pub fn Ledger.record_delivery(edit self, delivery: Delivery) -> List<Note> {
 // Records a load's first test, and returns the notes that it leads to.
 pub fn Ledger.record_test(edit self, lab: LabResult) -> List<Note> {
   claim if fails { identical(self, old self) }
+  claim succeeds == can_test(old self, lab)
+  claim if succeeds {
+    @tickets.get(lab.load) is some(now)
+      and now.first_test?.date == lab.date
+      and now == Ticket {
+        ..(old @tickets)[lab.load],
+        first_test: now.first_test,
+        last_note: now.last_note,
+      }
+  }
 
   // The result goes to the named load in its own history and nowhere else, and each repricing there
   // gets a note.
@@ -264,19 +282,25 @@ pub fn Ledger.record_test(edit self, lab: LabResult) -> List<Note> {
   repricings = history.record_test(at, lab.date.day_number(), lab.reading)
   number = account.standing.record(history.loads[at].status is :passed)
   ticket.first_test = FirstTest { date: lab.date, number }
+  prove every supplier: Text {
+    paid_to(@tickets, supplier) == paid_to(old @tickets, supplier)
+  }
+
   spec own = (old @tickets)[lab.load].delivery
   proof others_keep_tickets(old @tickets, @tickets, own)
   proof a_test_keeps_tickets(earlier, history.loads, at, own, old @tickets, @tickets)
   notes =
     issue_notes(edit @notes, edit @tickets, edit account.deducted, repricings, lab.date, lab.load)
   proof own_notes_add_up(old @notes, @notes, repricings, earlier, history.loads, history.grade)
-  proof other_notes_add_up(old @notes, @notes, repricings, history.loads, own, @tickets)
+  proof other_notes_add_up(old @notes, @notes, repricings, earlier, own, old @tickets)
   notes
 }
 
 // Records the retest in an appeal against a failed test, and returns the reversals that it wins.
 pub fn Ledger.record_retest(edit self, lab: LabResult) -> List<Note> {
   claim if fails { identical(self, old self) }
+  claim succeeds == can_retest(old self, lab)
+  claim differ_only_in_last_note(old @tickets, @tickets)
 
   // The result goes to the named load in its own history and nowhere else, and each repricing there
   // gets a note.
@@ -304,19 +328,36 @@ pub fn Ledger.record_retest(edit self, lab: LabResult) -> List<Note> {
   spec own = ticket.delivery
   spec earlier = history.loads
   repricings = history.record_retest(at, lab.reading)
+  proof a_test_keeps_tickets(earlier, history.loads, at, own, @tickets, @tickets)
   if history.loads[at].status is :overturned { account.standing.overturn(first_test.number) }
   notes =
     issue_notes(edit @notes, edit @tickets, edit account.deducted, repricings, lab.date, lab.load)
   proof own_notes_add_up(old @notes, @notes, repricings, earlier, history.loads, history.grade)
-  proof other_notes_add_up(old @notes, @notes, repricings, history.loads, own, @tickets)
+  proof other_notes_add_up(old @notes, @notes, repricings, earlier, own, old @tickets)
   notes
 }
 
 // A payment for more than is due is accepted, since it may have left before a debit note came.
 pub fn Ledger.record_payment(edit self, payment: Payment) {
   claim if fails { identical(self, old self) }
+  claim succeeds == can_pay(old self, payment)
+
+  // It counts toward its own load alone, and its reference is then used up.
+  claim if succeeds {
+    was = (old @tickets)[payment.load]
+    @tickets.get(payment.load) is some(now)
+      and now.paid.units == was.paid.units + payment.amount.units
+      and now == Ticket { ..was, paid: now.paid }
+      and leaves_others_alone(old self, self, was.delivery)
+      and every load: Text, reference: Text {
+        @payments.has((load, reference))
+          == ((old @payments).has((load, reference))
+            or (load == payment.load and reference == payment.reference))
+      }
+  }
 
   // A payment changes no load's worth.
+  claim @notes == old @notes
   claim every supplier: Text, grade: Text {
     identical(@history(supplier, grade), (old self).history(supplier, grade))
   }
@@ -399,6 +440,7 @@ fn issue_notes(
   }
 
   claim differ_only_in_last_note(old tickets, tickets)
+  claim every supplier: Text { paid_to(tickets, supplier) == paid_to(old tickets, supplier) }
   claim every loads: List<Load>, supplier: Text, grade: Text {
     if have_tickets(loads, supplier, grade, old tickets) {
       have_tickets(loads, supplier, grade, tickets)
@@ -416,6 +458,7 @@ fn issue_notes(
     invariant are_issued(notes, first, repricings[..done], old tickets, date, tested_load)
     invariant every name, each in tickets { each.last_note == last_date(notes, name) }
     invariant differ_only_in_last_note(old tickets, tickets)
+    invariant every supplier: Text { paid_to(tickets, supplier) == paid_to(old tickets, supplier) }
 
     Repricing { load, before, after } = repricing
     edit ticket = tickets[load]

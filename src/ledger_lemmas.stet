@@ -61,7 +61,7 @@ proof fn own_notes_add_up(
 
   claim add_up(after, loads, grade)
   claim every repricing in repricings {
-    any load in loads { load.id == repricing.load }
+    any load in earlier { load.id == repricing.load }
   }
 }
 

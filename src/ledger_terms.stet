@@ -39,6 +39,11 @@ spec fn add_up(notes: [Note], loads: [Load], grade: GradeTable) -> Bool {
   }
 }
 
+spec fn paid_to(tickets: Map<Text, Ticket>, supplier: Text) -> Int {
+  tickets.values()
+    .sum(ticket => if ticket.delivery.supplier == supplier { ticket.paid.units } else { 0 })
+}
+
 // The date of a load's latest note.
 spec fn last_date(notes: [Note], load: Text) -> Date? {
   claim if every note in notes { note.load != load } { result is none }
@@ -87,12 +92,16 @@ spec fn are_issued(
 }
 
 // Only the history of this delivery's supplier and grade has changed, and only that supplier's
-// level and totals.
+// level and totals. Any other load's ticket has at most had a note.
 spec fn leaves_others_alone(before: Ledger, after: Ledger, delivery: Delivery) -> Bool {
   (every supplier: Text {
     supplier == delivery.supplier
       or identical(after.accounts.get(supplier), before.accounts.get(supplier))
   })
+    and (every name: Text {
+      name == delivery.load
+        or has_at_most_had_a_note(before.tickets.get(name), after.tickets.get(name))
+    })
     and every grade: Text {
       grade == delivery.grade
         or identical(
@@ -113,13 +122,45 @@ spec fn keeps_terms(before: Ledger, after: Ledger) -> Bool {
 }
 
 spec fn differ_only_in_last_note(before: Map<Text, Ticket>, after: Map<Text, Ticket>) -> Bool {
-  after.size == before.size and every name: Text {
-    if before.get(name) is some(was) {
-      after.get(name) is some(now) and now == Ticket { ..was, last_note: now.last_note }
-    } else {
-      not after.has(name)
-    }
-  }
+  after.size == before.size
+    and every name: Text { has_at_most_had_a_note(before.get(name), after.get(name)) }
+}
+
+spec fn has_at_most_had_a_note(before: Ticket?, after: Ticket?) -> Bool {
+  was = before else return after is none
+  after is some(now) and now == Ticket { ..was, last_note: now.last_note }
+}
+
+// The records that the ledger has to accept, which are also the only ones that it may.
+
+spec fn can_deliver(ledger: Ledger, delivery: Delivery) -> Bool {
+  not ledger.tickets.has(delivery.load)
+    and ledger.history(delivery.supplier, delivery.grade) is some(history)
+    and ledger.accounts[delivery.supplier].on_trust.units
+        + cents_at(history.grade.on_trust().rate(), delivery.kg)
+      <= Int.max_value()
+}
+
+spec fn can_test(ledger: Ledger, lab: LabResult) -> Bool {
+  ledger.tickets.get(lab.load) is some(ticket)
+    and ticket.first_test is none
+    and lab.date >= ticket.delivery.date
+}
+
+spec fn can_retest(ledger: Ledger, lab: LabResult) -> Bool {
+  ledger.tickets.get(lab.load) is some(ticket)
+    and ticket.first_test is some(first)
+    and lab.date >= first.date
+    and ledger.history(ticket.delivery.supplier, ticket.delivery.grade) is some(history)
+    and any load in history.loads { load.id == lab.load and load.status is :failed }
+}
+
+spec fn can_pay(ledger: Ledger, payment: Payment) -> Bool {
+  ledger.tickets.get(payment.load) is some(ticket)
+    and not ledger.payments.has((payment.load, payment.reference))
+    and ticket.paid.units + payment.amount.units >= 0
+    and ledger.accounts.get(ticket.delivery.supplier) is some(account)
+    and account.paid.units + payment.amount.units <= Int.max_value()
 }
 
 // A claim can't make a call that edits, so these three return what a history's calls make of it.
