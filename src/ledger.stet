@@ -7,7 +7,7 @@ import ./agreement { Agreement, Name, is_sound, is_table_of }
 import ./grades { GradeTable, Kilograms, Money, Reading, Valuation, cents_at }
 import ./history {
   History, Load, Position, Repricing, Status, gain, have_distinct_ids, keeps_other_tests, reports,
-  worth,
+  worth, worth_stays_in_bounds,
 }
 import ./testing { Level, Standing }
 
@@ -377,10 +377,18 @@ pub fn Ledger.testing_level(self, supplier: Str) -> Level? {
   (try @accounts.get(supplier)).standing.level()
 }
 
-pub fn Ledger.load(self, name: Str) -> LoadStatement? { @statement_of(try @tickets.get(name)) }
+pub fn Ledger.load(self, name: Str) -> LoadStatement? {
+  claim (result is not none) == @tickets.has(name)
+  claim if result is some(statement) { is_statement_of(statement, self, @tickets[name]) }
+
+  @statement_of(try @tickets.get(name))
+}
 
 // Lists the loads in the order in which they were recorded.
 pub fn Ledger.loads(self) -> List<LoadStatement> {
+  claim result.size == @tickets.size
+  claim every at, ticket in @tickets.values() { is_statement_of(result[at], self, ticket) }
+
   @tickets.map((_, ticket) => @statement_of(ticket))
 }
 
@@ -394,8 +402,15 @@ pub fn Ledger.suppliers(self) -> List<SupplierStatement> {
 }
 
 fn Ledger.statement_of(self, ticket: Ticket) -> LoadStatement {
+  proved require @tickets.get(ticket.delivery.load) == ticket
+
+  claim is_statement_of(result, self, ticket)
+
   history = @accounts[ticket.delivery.supplier].histories[ticket.delivery.grade]
-  load = history.loads[history.index_of(ticket.position)]
+  at = history.index_of(ticket.position)
+  prove at < history.loads.size and history.loads[at].id == ticket.delivery.load
+  proof worth_stays_in_bounds(history, at)
+  load = history.loads[at]
   value = load.value(history.grade)
   LoadStatement {
     delivery: ticket.delivery,

@@ -131,6 +131,23 @@ spec fn has_at_most_had_a_note(before: Ticket?, after: Ticket?) -> Bool {
   after is some(now) and now == Ticket { ..was, last_note: now.last_note }
 }
 
+// Whether a statement shows this ticket's load as its history has it, and as its notes explain it.
+spec fn is_statement_of(statement: LoadStatement, ledger: Ledger, ticket: Ticket) -> Bool {
+  LoadStatement { delivery, status, judged_on, on_trust, value, paid, due } = statement
+  delivery == ticket.delivery
+    and paid == ticket.paid
+    and due.units == value.amount.units - paid.units
+    and on_trust.units + net(ledger.notes, delivery.load) == value.amount.units
+    and 0 <= value.amount <= on_trust
+    and ledger.history(delivery.supplier, delivery.grade) is some(history)
+    and any load in history.loads {
+      load.id == delivery.load
+        and status == load.status
+        and judged_on == load.finding?.load
+        and value == (load.finding?.terms else history.grade.on_trust()).value(delivery.kg)
+    }
+}
+
 // The records that the ledger has to accept, which are also the only ones that it may.
 
 spec fn can_deliver(ledger: Ledger, delivery: Delivery) -> Bool {
