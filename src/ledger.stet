@@ -151,6 +151,11 @@ pub fn Ledger.add_agreement(edit self, agreement: Agreement) {
     }
   }
 
+  claim if succeeds {
+    standing = @accounts[agreement.supplier].standing
+    standing.plan == agreement.testing and standing.results.is_empty()
+  }
+
   claim every other: Text {
     other == agreement.supplier or identical(@accounts.get(other), (old @accounts).get(other))
   }
@@ -168,6 +173,7 @@ pub fn Ledger.record_delivery(edit self, delivery: Delivery) -> List<Note> {
   claim if fails { identical(self, old self) }
   claim succeeds == can_deliver(old self, delivery)
   claim leaves_others_alone(old self, self, delivery)
+  claim keeps_standings(old self, self)
 
   // The load goes to its own history, on its day and after the loads that were recorded before it.
   claim if succeeds {
@@ -270,6 +276,16 @@ pub fn Ledger.record_test(edit self, lab: LabResult) -> List<Note> {
       and are_issued(@notes, (old @notes).size, step.repricings, @tickets, lab.date, lab.load)
   }
 
+  // It counts toward the supplier's testing level.
+  claim if succeeds {
+    Delivery { supplier, grade, .. } = (old @tickets)[lab.load].delivery
+    was = (old @accounts)[supplier]
+    now = @accounts[supplier].standing
+    now.plan == was.standing.plan
+      and now.results == was.standing.results + [was.histories[grade].grade.passes(lab.reading)]
+      and @tickets[lab.load].first_test?.number == was.standing.results.size
+  }
+
   edit ticket = @tickets.get(lab.load) else fail Refusal.unknown_load
   if ticket.first_test is not none { fail Refusal.already_tested }
   if lab.date < ticket.delivery.date { fail Refusal.before_delivery }
@@ -316,6 +332,20 @@ pub fn Ledger.record_retest(edit self, lab: LabResult) -> List<Note> {
       and are_issued(@notes, (old @notes).size, step.repricings, @tickets, lab.date, lab.load)
   }
 
+  // For the testing level, a retest that passes turns the first test into a pass.
+  claim if succeeds {
+    Ticket { delivery, first_test: first, .. } = (old @tickets)[lab.load]
+    was = (old @accounts)[delivery.supplier]
+    now = @accounts[delivery.supplier].standing
+    if was.histories[delivery.grade].grade.passes(lab.reading) {
+      first is some(failed)
+        and now.plan == was.standing.plan
+        and now.results == was.standing.results.with_item_at(failed.number, true)
+    } else {
+      now == was.standing
+    }
+  }
+
   ticket = @tickets.get(lab.load) else fail Refusal.unknown_load
   first_test = ticket.first_test else fail Refusal.nothing_to_appeal
   edit account = @accounts[ticket.delivery.supplier]
@@ -357,7 +387,7 @@ pub fn Ledger.record_payment(edit self, payment: Payment) {
   }
 
   // A payment changes no load's worth.
-  claim @notes == old @notes
+  claim @notes == old @notes and keeps_standings(old self, self)
   claim every supplier: Text, grade: Text {
     identical(@history(supplier, grade), (old self).history(supplier, grade))
   }
@@ -374,6 +404,8 @@ pub fn Ledger.record_payment(edit self, payment: Payment) {
 }
 
 pub fn Ledger.testing_level(self, supplier: Str) -> Level? {
+  claim result == @accounts.get(supplier)?.standing.level()
+
   (try @accounts.get(supplier)).standing.level()
 }
 

@@ -121,6 +121,12 @@ spec fn keeps_terms(before: Ledger, after: Ledger) -> Bool {
   }
 }
 
+spec fn keeps_standings(before: Ledger, after: Ledger) -> Bool {
+  every supplier: Text {
+    after.accounts.get(supplier)?.standing == before.accounts.get(supplier)?.standing
+  }
+}
+
 spec fn differ_only_in_last_note(before: Map<Text, Ticket>, after: Map<Text, Ticket>) -> Bool {
   after.size == before.size
     and every name: Text { has_at_most_had_a_note(before.get(name), after.get(name)) }
