@@ -33,6 +33,20 @@ test "a mistake in an agreement is named" {
     == `"[0].reach_back_days": must be at least 0, and not too large`
 }
 
+test "each other flaw in an agreement is named" {
+  expect mistake_in_agreements(`"name": "mixed"`, `"name": "cardboard"`)
+    == "Acme: the grade cardboard is listed twice"
+  expect mistake_in_agreements("70.00", "120.00")
+    == "Acme: cardboard is downgraded to mixed, which isn't cheaper"
+  expect mistake_in_agreements(`"one_in": 3`, `"one_in": 11`)
+    == "Acme: the level tightened tests fewer loads than the one before it"
+
+  acme = agreements.trim()[1..agreements.trim().size - 1]
+  expect open_ledger(concat(["[", acme, ",", acme, "]"])) fails Mistake {
+    message: "Acme: the supplier already has an agreement",
+  }
+}
+
 test "a mistake in a record is named" {
   wet = `{"type":"test","date":"2027-01-20","load":"T4","reading":{"moisture":17,"unwanted":1}}`
   expect mistake_in(wet) == "accepted"

@@ -73,6 +73,34 @@ test "records that are entered late don't give notes that are dated too early" {
   expect brief(ledger.record_test(lab("A", 1, 10))) == ["2027-01-05 reversal A 50.00 for A"]
 }
 
+test "a late ticket's note is dated by the first test, though a retest has eased the failure" {
+  var ledger = three_loads()
+  _ = ledger.record_test(lab("C", 5, 17))
+  _ = ledger.record_retest(lab("C", 9, 14))
+  expect brief(ledger.record_delivery(cardboard("D", 2))) == ["2027-01-05 debit D 20.00 for C"]
+}
+
+test "a change that rounds to the same amount gets no note, but the statement shows it" {
+  var ledger = three_loads()
+  _ = ledger.record_delivery(Delivery { ..cardboard("tiny", 1), kg: 1 })
+  expect ledger.record_test(lab("A", 1, 10)).is_empty()
+  expect ledger.record_test(lab("B", 2, 13)).map(note => note.load) == ["B"]
+  expect ledger.load("tiny")?.judged_on == "B"
+  expect ledger.load("tiny")?.value
+    == Valuation { grade: "cardboard", payable_kg: 0.99, amount: 0.10 }
+}
+
+test "the time limit holds to the day across the whole calendar" {
+  first = Date.of(0, 1, 1) else panic("that's a date")
+  last = Date.of(9999, 12, 31) else panic("that's a date")
+  (reach_back_days, reached) = each((0, 1), (3_652_423, 1), (3_652_424, 2), (1 << 56, 2))
+  var ledger = Ledger.new()
+  ledger.add_agreement(Agreement { ..agreement_with("acme"), reach_back_days })
+  _ = ledger.record_delivery(Delivery { ..cardboard("new", 1), date: last })
+  _ = ledger.record_delivery(Delivery { ..cardboard("old", 1), date: first })
+  expect ledger.record_test(LabResult { ..lab("new", 1, 17), date: last }).size == reached
+}
+
 test "a record that makes no sense is refused, and changes nothing" {
   var ledger = three_loads()
   _ = ledger.record_test(lab("A", 1, 10))

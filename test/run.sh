@@ -36,3 +36,11 @@ test "$("$PROGRAM" suppliers agreements.json - < journal.jsonl | last_row)" \
 "$PROGRAM" notes agreements.json journal.jsonl > notes
 test "$(grep -c ' debit ' notes)" = 20000
 test "$(grep -c ' reversal ' notes)" = 20000
+
+# A report that can't be written isn't taken for a good one.
+if [ -w /dev/full ]; then
+  status=0
+  "$PROGRAM" notes agreements.json journal.jsonl > /dev/full 2> errors || status=$?
+  test "$status" = 3
+  grep -q '^wastepaper: output was lost' errors
+fi
