@@ -354,6 +354,7 @@ pub fn History.record_retest(edit self, at: Size, reading: Reading) -> List<Repr
     }
   }
 
+  // Before and after, each load is worth just what the failures that stand leave it.
   prove every was in old @loads {
     worth(was, @grade) == worth_under(old @failures, was, @grade)
   } by {

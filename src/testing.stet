@@ -53,6 +53,8 @@ pub fn Standing.record(edit self, passed: Bool) -> Size {
 
 // Puts the level where it would be if this test had passed in the first place.
 pub fn Standing.overturn(edit self, test_number: Size) {
+  require test_number < @results.size
+
   claim @results == (old @results).with_item_at(test_number, true)
 
   // Winning an appeal never tightens the checks.
