@@ -144,7 +144,9 @@ pub fn History.record_test(
   claim if @grade.passes(reading) {
     @loads[at].status is :passed and @loads[at].finding is none
   } else {
-    @loads[at].status is :failed and @loads[at].finding?.terms == @grade.terms_for(reading)
+    @loads[at].status is :failed
+      and @loads[at].finding?.terms == @grade.terms_for(reading)
+      and @loads[at].finding?.load == @loads[at].id
   }
 
   // A pass never costs the supplier anything, and a failure never raises another load.
@@ -324,6 +326,12 @@ pub fn History.record_retest(edit self, at: Size, reading: Reading) -> List<Repr
               finding: Finding { ..was.finding, terms: @grade.terms_for(reading) },
             })
       }
+  }
+
+  // One that pays no more changes nothing, even if it's a different reading at the same rate.
+  claim if not @grade.passes(reading)
+      and @grade.terms_for(reading).rate() <= rate_of((old @loads)[at], @grade) {
+    self == old self
   }
 
   position = @loads[at].position

@@ -134,3 +134,11 @@ test "a failure that's eased into a tie keeps its place in the order" {
   _ = earlier_is_eased.appeal(1, 17)
   expect later_is_eased.judged_on(0) == "L1" and earlier_is_eased.judged_on(0) == "L1"
 }
+
+test "a retest that pays the same leaves the first reading's weight and grade" {
+  var history = delivered_on([1])
+  _ = history.record_test(0, 1, Reading { moisture: 12, unwanted: 7 })
+  expect history.appeal(0, 55).is_empty()
+  expect history.loads[0].value(history.grade)
+    == Valuation { grade: "mixed", payable_kg: 9500, amount: 570 }
+}

@@ -111,6 +111,9 @@ pub type Ledger {
   // A supplier's total of payments is that of its loads.
   claim every supplier, account in @accounts { account.paid.units == paid_to(@tickets, supplier) }
 
+  // Only a payment uses up a reference, and nothing frees one.
+  claim every method except [record_payment] { identical(@payments, old @payments) }
+
   // No call changes a grade's table or time limit once they're agreed.
   claim every method { keeps_terms(old self, self) }
 
@@ -156,6 +159,14 @@ pub fn Ledger.add_agreement(edit self, agreement: Agreement) {
     standing.plan == agreement.testing and standing.results.is_empty()
   }
 
+  // Nothing else is added or changed.
+  claim if succeeds {
+    every name, _ in @accounts[agreement.supplier].histories {
+      any grade in agreement.grades { grade.name == name }
+    }
+  }
+
+  claim identical(self, Ledger { ..old self, accounts: @accounts })
   claim every other: Text {
     other == agreement.supplier or identical(@accounts.get(other), (old @accounts).get(other))
   }
