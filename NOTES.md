@@ -11,7 +11,8 @@
    same grade. A load that's downgraded still belongs to the grade that it was delivered as. The
    testing level does cover all of a supplier's grades.
 4. **What if several failures reach one load?** The one that pays least applies, and they don't add
-   up. In a tie, the load is put down to the one that was recorded first.
+   up. They're compared before rounding. In a tie, the load is put down to the one whose first test
+   was recorded first.
 5. **What if a retest fails too?** The failure stands. The retest's reading takes the place of the
    earlier one only if it pays more.
 6. **Can an agreement change?** The spec doesn't say so. A supplier has one agreement, with one price
@@ -32,17 +33,21 @@
 ## Other rules
 - Each point of moisture or unwanted material over its limit takes a point off the payable weight,
   down to nothing. The limits are those of the grade as delivered, even if the load is downgraded.
-- The cheapest downgrade that a reading is over sets the grade. The lower grade's own downgrades
-  aren't followed.
+- The cheapest downgrade that a reading is over sets the grade, and in a tie the first that's
+  listed. The lower grade's own downgrades aren't followed.
 - A load that's reached is paid as if it had the failed load's reading.
 - Only the amount is rounded, once for each load, with half a cent going up.
 - Loads of the same day are in the order in which they were recorded. A delivery that's entered late
-  takes its place by date, and gets a debit note at once if a known failure reaches it.
+  takes its place by date, and gets a debit note at once if a known failure reaches it. That note is
+  dated by the failure's first test, even if a retest has since eased it.
 - A first test that comes back late replaces any deduction on its load. If it passed, it also frees
   the loads before it from the failures of later loads.
 - A load has one first test. A failure can be retested at any time, and again while it stands.
 - A note is issued whenever a load's amount changes, whether or not the load has been paid for. It's
-  dated by the result that led to it, but never before the load's previous note.
+  dated by the result that led to it, but never before the load's previous note. A new grade or
+  weight that rounds to the same amount gets no note. One record's notes go from the oldest load to
+  the newest.
+- A test can't be dated before its load's delivery, or a retest before the first test.
 - A supplier starts at the first testing level. Each failure moves it up one, and each run of
   `passes_to_relax` passes moves it down one, in the order in which results were recorded. An
   overturned failure counts as a pass in its original place. The level is advice, and isn't enforced.

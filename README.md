@@ -65,24 +65,44 @@ fn main() {
 
 ## What's proved, and what's tested
 
-Proved, for any history of one supplier's loads of one grade (src/history.stet):
+Proved, for any agreements and any records that the library accepts:
 
-- A failed test reaches exactly the earlier untested loads that are within the time limit and after
-  the last pass. It never gets past a load that passed its first test, even if that result comes in
-  later.
-- A load with its own test is judged on that test alone. Any other bears just the harshest failure
-  that reaches it.
-- Overturning a failure removes it and no other, and leaves each load as the remaining failures
-  would have it. No retest lowers what any load is worth.
-- A load is never worth less than nothing, or more than it was on trust. Its amount is its payable
-  weight times its price, to the nearest cent.
+- **Grading.** A reading passes just when it's within both limits. Each point over takes a point off
+  the weight, and the cheapest downgrade that it's over sets the grade. A worse reading never pays
+  more. A load's amount is its payable weight times its price, to the nearest cent, and is never
+  less than nothing or more than it was on trust.
+- **Reach.** A failed test reaches exactly the earlier untested loads that are within the time limit
+  and after the last pass. It never gets past a load that passed its first test, even if that result
+  comes in later.
+- **Which test counts.** A load with its own test is judged on that test alone. Any other bears just
+  the harshest failure that reaches it, and in a tie the one that was recorded first.
+- **Appeals.** Overturning a failure gives each load back, to the cent, what that failure took
+  beyond what the others would have. No retest, and no test that passes, leads to a debit note.
+- **Notes.** Each change in a load's amount gets one note, with the right number, kind, values,
+  amount, date, `due` and tested load, and there are no others. A note is never changed. A load's
+  value on trust, less its debit notes, plus its reversals, is the amount on its statement.
+- **The right load.** Each record is applied to the load that it names, with its own date and
+  reading, under that supplier's agreed table and time limit. It changes nothing of another
+  supplier's, and no load of another grade.
+- **Payments.** A payment counts toward its own load alone, once for each reference, and changes no
+  load's worth. The mill never gets back more than it paid.
+- **Testing levels.** A supplier's level follows its plan and its results, with an overturned
+  failure counted as a pass. An appeal never tightens it.
+- **Refusals.** An agreement or a record is refused just when it breaks a rule in NOTES.md or
+  doesn't fit the load's past, as a second first test wouldn't. The ledger is then unchanged.
 
-It's also proved that the ledger is unchanged when it refuses an agreement or a record.
+The proofs stop at the library's calls, and are about the calls that return: they don't rule out a
+panic. Ranges are checked at run time, as values come in.
 
-Only tested: whether a reading passes, and the weight and grade that it earns; that the ledger hands
-each record to the right load; that the notes add up to what each load is worth; payments, balances
-and testing levels; and the command. A slow model checks the amounts, notes and levels after each
-record of random runs. Ranges are checked at run time, as values come in.
+Only tested:
+
+- The totals on a supplier's statement, and so the point at which deliveries are refused as too
+  large to count.
+- The order of the notes that one record leads to, and which reason a refusal gives.
+- Reading JSON, the reports and the command.
+
+A slow model (src/model.tests) predicts every field of every note and statement after each record of
+random runs, on random agreements. A script runs the built command on 100,000 loads.
 
 A million loads in date order replay in about two seconds. Deliveries may be entered out of order,
 but that's slower: 100,000 of one grade, newest first, take about 25 seconds.
