@@ -1,0 +1,54 @@
+#!/bin/sh
+# Adds the library to a project of its own, as a mill would, and runs a program that calls it.
+set -e
+
+library=$(cd "$(dirname "$0")/.." && pwd)
+work=$(mktemp -d)
+trap 'rm -rf "$work"' EXIT
+cd "$work"
+
+stet new . tool empty
+stet add "$library" mill/wastepaper
+cat > src/main.stet <<'END'
+import time { Date }
+import mill/wastepaper {
+  Agreement, Delivery, Downgrade, Grade, LabResult, Ledger, Level, Payment, Plan, Reading,
+}
+
+fn main() {
+  limits = Reading { moisture: 12, unwanted: 2 }
+  downgrade = Downgrade { measure: :unwanted, over: 5, to: "mixed" }
+  var books = Ledger.new()
+  books.add_agreement(Agreement {
+    supplier: "Acme",
+    reach_back_days: 14,
+    grades: [
+      Grade { name: "card", price_per_tonne: 100, limits, downgrades: [downgrade] },
+      Grade { name: "mixed", price_per_tonne: 60, limits },
+    ],
+    testing: Plan { levels: [Level { name: "normal", one_in: 10 }], passes_to_relax: 3 },
+  })
+
+  date = Date.of(2027, 1, 4) else panic("that's a date")
+  for load in ["T1", "T2"] {
+    _ = books.record_delivery(Delivery { date, load, supplier: "Acme", grade: "card", kg: 10_000 })
+  }
+
+  books.record_payment(Payment { load: "T1", reference: "week 1", amount: 1000 })
+  dirty = LabResult { date, load: "T2", reading: Reading { moisture: 12, unwanted: 7 } }
+  _ = books.record_test(dirty)
+  _ = books.record_test(dirty) catch refusal { Console.print(refusal.message) }
+  _ = books.record_retest(LabResult { ..dirty, reading: limits })
+  for note in books.notes { Console.print("{note.kind} {note.load} {note.amount} {note.due}") }
+}
+END
+
+stet build --dev -o caller
+./caller > printed
+diff - printed <<'END'
+the load has already been tested, so another result has to be a retest
+debit T1 430.00 -430.00
+debit T2 430.00 570.00
+reversal T1 430.00 0.00
+reversal T2 430.00 1000.00
+END
