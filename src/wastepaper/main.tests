@@ -1,8 +1,8 @@
 // These tests run the real main on a simulated machine.
 import server/scenarios { CommandResult, run_command, start_command, write_file }
 
-const agreements: [u8] = embed "../example/agreements.json"
-const records: [u8] = embed "../example/journal.jsonl"
+const agreements: [u8] = embed "../../example/agreements.json"
+const records: [u8] = embed "../../example/journal.jsonl"
 
 fn with_tool(scene: fn()) {
   scenarios.run(main, autostart: false, () => {

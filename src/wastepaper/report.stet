@@ -1,7 +1,6 @@
 // Lays out a ledger's notes and statements as tables of plain text.
 import unicode { Align }
-import ./grades { ExactKilograms }
-import ./ledger { Ledger }
+import wastepaper { ExactKilograms, Ledger }
 
 // The first `words` columns hold text, and the rest hold numbers, which line up on the right.
 fn lay_out(take headings: List<Text>, words: Size, take rows: List<List<Text>>) -> Text {

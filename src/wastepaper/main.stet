@@ -4,8 +4,7 @@
 import cli
 import io
 import system
-import ./journal { Mistake }
-import ./ledger { Ledger }
+import wastepaper { Ledger, Mistake }
 import ./report
 
 // Reprices a paper mill's wastepaper loads after failed spot checks.
@@ -17,14 +16,14 @@ type Command =
 Command is cli.Cli
 
 fn replay(agreements: cli.File, records: cli.FileOrDash) -> Ledger {
-  var ledger = journal.open_ledger(io.read(agreements.path())) catch Mistake(mistake) {
+  var ledger = wastepaper.open_ledger(io.read(agreements.path())) catch Mistake(mistake) {
     fail Mistake { message: "agreements: {mistake.message}" }
   }
 
   var line_number = 0
   io.reader_or_stdin(records.path()).each_line(line => {
     line_number += 1
-    journal.enter(edit ledger, line) catch mistake {
+    wastepaper.enter(edit ledger, line) catch mistake {
       fail Mistake { message: "journal line {line_number}: {mistake.message}" }
     }
   })
