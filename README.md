@@ -9,7 +9,8 @@ successful appeal, and keeps each supplier's testing level and balance.
 
 ## The command
 
-`stet build -o tmp/wastepaper` builds it. It replays a journal, prints one report and saves nothing.
+`stet build src/wastepaper/main.stet -o tmp/wastepaper` builds it. It replays a journal, prints one
+report and saves nothing.
 
     $ tmp/wastepaper notes example/agreements.json example/journal.jsonl
     note  date        kind      supplier  load  test  grade                 payable kg   amount       due
@@ -37,19 +38,19 @@ a file that it can't read, and with 3 if it can't write the report.
 
 ## The library
 
-[src/ledger.stet](src/ledger.stet) has the calls, and uses no files, clock or network. This program,
-saved in src/, prints `debit T1 120.00` and `debit T2 120.00`.
+Add it to your project with `stet add DIR mill/wastepaper`, where DIR is this folder. It uses no
+files, clock or network. [wastepaper.stet](wastepaper.stet) lists its types, and
+[src/ledger.stet](src/ledger.stet) has the calls. With a copy of the example's agreements, this
+program prints `debit T1 120.00` and `debit T2 120.00`.
 
 ```stet
 import io
 import time { Date }
-import ./grades { Reading }
-import ./journal
-import ./ledger { Delivery, LabResult }
+import mill/wastepaper { Delivery, LabResult, Reading }
 
 fn main() {
   // Or call Ledger.new() and add_agreement.
-  var books = journal.open_ledger(io.read("example/agreements.json"))
+  var books = wastepaper.open_ledger(io.read("agreements.json"))
   date = Date.of(2027, 1, 4) else panic("that's a date")
   for load in ["T1", "T2"] {
     _ = books.record_delivery(Delivery { date, load, supplier: "Acme", grade: "cardboard", kg: 20_000 })

@@ -82,7 +82,7 @@ pub spec fn is_sound(agreement: Agreement) -> Bool {
 
 // Returns each grade's table, with the prices of its downgrades filled in, or fails with the
 // agreement's first flaw.
-pub fn Agreement.checked_tables(self) -> List<GradeTable> {
+internal fn Agreement.checked_tables(self) -> List<GradeTable> {
   claim succeeds == is_sound(self)
   claim if succeeds {
     result.size == @grades.size

@@ -1,9 +1,9 @@
-// The library's front door. A Ledger takes agreements, deliveries, tests, retests and payments, and
-// issues the debit notes and reversals that follow. A call that fails changes nothing.
+// A Ledger takes agreements, deliveries, tests, retests and payments, and issues the debit notes
+// and reversals that follow. A call that fails changes nothing.
 part ledger_terms, ledger_lemmas
 
 import time { Date }
-import ./agreement { Agreement, Name, is_sound, is_table_of }
+import ./agreement { Agreement, Flaw, Name, is_sound, is_table_of }
 import ./grades { GradeTable, Kilograms, Money, Reading, Valuation, cents_at }
 import ./history {
   History, Load, Position, Repricing, Status, gain, have_distinct_ids, keeps_other_tests, reports,
@@ -140,7 +140,7 @@ data FirstTest { date: Date, number: Size }
 pub fn Ledger.new() -> Ledger { Ledger {} }
 
 // Fails with a Refusal, or with the agreement's Flaw.
-pub fn Ledger.add_agreement(edit self, agreement: Agreement) {
+pub fn Ledger.add_agreement(edit self, agreement: Agreement) fails Refusal | Flaw {
   claim if fails { identical(self, old self) }
   claim succeeds == (not (old @accounts).has(agreement.supplier) and is_sound(agreement))
 
@@ -180,7 +180,7 @@ pub fn Ledger.add_agreement(edit self, agreement: Agreement) {
 }
 
 // Returns no notes, unless the load is entered after a failure that reaches it.
-pub fn Ledger.record_delivery(edit self, delivery: Delivery) -> List<Note> {
+pub fn Ledger.record_delivery(edit self, delivery: Delivery) -> List<Note> fails Refusal {
   claim if fails { identical(self, old self) }
   claim succeeds == can_deliver(old self, delivery)
   claim leaves_others_alone(old self, self, delivery)
@@ -260,7 +260,7 @@ pub fn Ledger.record_delivery(edit self, delivery: Delivery) -> List<Note> {
 }
 
 // Records a load's first test, and returns the notes that it leads to.
-pub fn Ledger.record_test(edit self, lab: LabResult) -> List<Note> {
+pub fn Ledger.record_test(edit self, lab: LabResult) -> List<Note> fails Refusal {
   claim if fails { identical(self, old self) }
   claim succeeds == can_test(old self, lab)
   claim if succeeds {
@@ -324,7 +324,7 @@ pub fn Ledger.record_test(edit self, lab: LabResult) -> List<Note> {
 }
 
 // Records the retest in an appeal against a failed test, and returns the reversals that it wins.
-pub fn Ledger.record_retest(edit self, lab: LabResult) -> List<Note> {
+pub fn Ledger.record_retest(edit self, lab: LabResult) -> List<Note> fails Refusal {
   claim if fails { identical(self, old self) }
   claim succeeds == can_retest(old self, lab)
   claim differ_only_in_last_note(old @tickets, @tickets)
@@ -379,7 +379,7 @@ pub fn Ledger.record_retest(edit self, lab: LabResult) -> List<Note> {
 }
 
 // A payment for more than is due is accepted, since it may have left before a debit note came.
-pub fn Ledger.record_payment(edit self, payment: Payment) {
+pub fn Ledger.record_payment(edit self, payment: Payment) fails Refusal {
   claim if fails { identical(self, old self) }
   claim succeeds == can_pay(old self, payment)
 

@@ -193,6 +193,8 @@ fn delivered(history: History, id: Str, position: Position, weight: Kilograms) -
   proved require every load in history.loads { load.id != id }
 
   var next = copy history
+
+  // allow(slow-guard): only claims call this.
   repricings = next.deliver(id, position, weight)
   Step { history: next, repricings }
 }

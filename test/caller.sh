@@ -2,7 +2,7 @@
 # Adds the library to a project of its own, as a mill would, and runs a program that calls it.
 set -e
 
-library=$(cd "$(dirname "$0")/.." && pwd)
+library=$PWD
 work=$(mktemp -d)
 trap 'rm -rf "$work"' EXIT
 cd "$work"

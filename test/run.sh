@@ -2,6 +2,10 @@
 # Runs the built program on a long journal, in which every failure is later overturned.
 set -e
 
+work=$(mktemp -d)
+trap 'rm -rf "$work"' EXIT
+cd "$work"
+
 cat > agreements.json <<'END'
 [{"supplier": "Acme", "reach_back_days": 30,
   "grades": [{"name": "card", "price_per_tonne": 100, "limits": {"moisture": 12, "unwanted": 2}}],
