@@ -1,5 +1,5 @@
 #!/bin/sh
-# Runs the built program on a long journal, in which every failure is later overturned.
+# Runs the built program on long journals.
 set -e
 
 work=$(mktemp -d)
@@ -13,7 +13,8 @@ cat > agreements.json <<'END'
               "passes_to_relax": 3}}]
 END
 
-# There are 100,000 loads, at 40 a day. One in ten is tested, and every fifth test fails.
+# There are 100,000 loads, at 40 a day. One in ten is tested, and every fifth test fails. Each
+# failure is later overturned.
 awk 'BEGIN {
   for (n = 0; n < 100000; n++) {
     day = int(n / 40)
@@ -40,6 +41,21 @@ test "$("$PROGRAM" suppliers agreements.json - < journal.jsonl | last_row)" \
 "$PROGRAM" notes agreements.json journal.jsonl > notes
 test "$(grep -c ' debit ' notes)" = 20000
 test "$(grep -c ' reversal ' notes)" = 20000
+
+# Of 600,000 loads, all are tested, a third fail, and half of those are overturned the same day.
+# That takes a few seconds, or minutes if each result goes through all the earlier ones.
+awk 'BEGIN {
+  for (n = 0; n < 600000; n++) {
+    day = int(n / 40)
+    date = sprintf("\"date\":\"%d-%02d-%02d\"", 2020 + day / 336, 1 + day % 336 / 28, 1 + day % 28)
+    load = "\"load\":\"L" n "\""
+    print "{\"type\":\"delivery\"," date "," load ",\"supplier\":\"Acme\",\"grade\":\"card\",\"kg\":10000}"
+    result = date "," load ",\"reading\":{\"unwanted\":0,\"moisture\":"
+    print "{\"type\":\"test\"," result (n % 3 == 2 ? 17 : 10) "}}"
+    if (n % 6 == 5) print "{\"type\":\"retest\"," result "10}}"
+  }
+}' | timeout 40 "$PROGRAM" suppliers agreements.json - > suppliers
+test "$(last_row < suppliers)" = "Acme normal 1 in 10 600000000.00 5000000.00 0.00 595000000.00"
 
 # A report that can't be written isn't taken for a good one.
 if [ -w /dev/full ]; then
