@@ -1,0 +1,52 @@
+// Draws long runs of records at a steady pace, whose work test/growth.sh counts.
+import random
+import ./grades { Percent, Reading }
+import ./ledger { Delivery, LabResult, Ledger, Payment }
+import ./samples { agreement_with, day }
+
+// In percent: the loads that are tested, the tests that fail, the failures that are retested, and
+// the tickets that are entered late.
+table Habit  | tested: Int | failing: Int | retested: Int | late: Int {
+  trusted    | 10          | 10           | 0             | 0
+  watched    | 100         | 40           | 0             | 0
+  hopeless   | 50          | 100          | 0             | 0
+  litigious  | 60          | 60           | 100           | 0
+  disorderly | 50          | 50           | 50            | 50
+}
+
+// Three loads come each day. A load's test and retest are entered a few loads after its ticket.
+fn replay(habit: Habit, loads: Int) -> Ledger {
+  var ledger = Ledger.new(), rng = random.new(1)
+  ledger.add_agreement(agreement_with("acme"))
+  for n in 0..loads {
+    today = n / 3
+    date = day(if rng.below(100) < habit.late { today - rng.below(5) } else { today })
+    load = "L{n}"
+    _ = ledger.record_delivery(Delivery { date, load, supplier: "acme", grade: "mixed", kg: 9000 })
+    ledger.record_payment(Payment { load, reference: "on trust", amount: 540 })
+
+    sampled = "L{n - rng.below(8)}"
+    status = ledger.load(sampled)?.status else continue
+    if status is :untested and rng.below(100) < habit.tested {
+      _ = ledger.record_test(draw_result(edit rng, sampled, today, habit.failing))
+    } else if status is :failed and rng.below(100) < habit.retested {
+      _ = ledger.record_retest(draw_result(edit rng, sampled, today, 50))
+    }
+  }
+
+  ledger
+}
+
+const wet: List<Percent> = [13, 15, 17, 22]
+
+fn draw_result(edit rng: random.Rng, load: Str, today: Int, failing: Int) -> LabResult {
+  is_wet = rng.below(100) < failing
+  reading = Reading { moisture: if is_wet { wet[rng.below(wet.size)] } else { 10 }, unwanted: 0 }
+  LabResult { date: day(today), load, reading }
+}
+
+test "each habit leads to failures, and to appeals if it has them" {
+  habit = each(Habit.all)
+  statuses = replay(habit, 1000).loads().map(load => load.status)
+  expect statuses.has(:failed) and statuses.has(:overturned) == (habit.retested > 0)
+}
