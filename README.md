@@ -103,7 +103,8 @@ Only tested:
 - Reading JSON, the reports and the command.
 
 A slow model (src/model.tests) predicts every field of every note and statement after each record of
-random runs, on random agreements. A script runs the built command on 100,000 loads.
+random runs, on random agreements. Scripts run the built command on 600,000 loads, call the library
+from another project, and check that the work grows no faster than the journal.
 
-A million loads in date order replay in about two seconds. Deliveries may be entered out of order,
-but that's slower: 100,000 of one grade, newest first, take about 25 seconds.
+A million loads replay in about two seconds, if their records are entered promptly. The later a
+record comes, the more it costs: 100,000 deliveries of one grade, newest first, take about 25 seconds.

@@ -27,7 +27,8 @@ pub data Load {
 }
 
 // A failure reaches back as far as `first_day`, and stops short of the passed load at `last_pass`.
-pub data Failure { finding: Finding, first_day: Int, last_pass: Position? }
+// Neither it nor any failure that was recorded before it is of a load that came after `newest`.
+pub data Failure { finding: Finding, first_day: Int, last_pass: Position?, newest: Position }
 
 fn Failure.reaches(self, position: Position) -> Bool {
   position.is_before(@finding.position)
@@ -64,6 +65,7 @@ pub type History {
     if load.status is :failed { load.finding is not none }
   }
   claim are_distinct(@failures)
+  claim track_newest(@failures)
   claim every failure in @failures { failure.finding.terms.rate() <= @grade.on_trust().rate() }
 
   // No failure covers a load that passed, and so none gets past one.
@@ -118,12 +120,7 @@ pub fn History.deliver(
 
   at = @index_of(position)
   var load = Load { id, position, weight }, repricings = List<Repricing>()
-
-  // No failure comes after the newest load, so the usual delivery needs no search.
-  if at < @loads.size {
-    load.set_finding(harshest(@failures, load), @grade, edit repricings)
-  }
-
+  load.set_finding(harshest(@failures, load), @grade, edit repricings)
   @loads.insert(at, load)
   repricings
 }
@@ -200,7 +197,9 @@ fn History.record_failure(
   terms = @grade.terms_for(reading)
   finding = Finding { load: @loads[at].id, position: @loads[at].position, terms }
   first_day = day - @reach_back_days
-  failure = Failure { finding, first_day, last_pass: last_pass(@loads[..at], first_day) }
+  so_far = @failures.last()?.newest else finding.position
+  newest = if so_far.is_before(finding.position) { finding.position } else { so_far }
+  failure = Failure { finding, first_day, last_pass: last_pass(@loads[..at], first_day), newest }
   @failures.push(failure)
   @loads[at].status = :failed
 
@@ -227,7 +226,7 @@ fn History.record_pass(edit self, at: Size) -> List<Repricing> {
 
   position = @loads[at].position
   var start = at
-  for done, edit failure in @failures {
+  for done in count_before(@failures, position)..@failures.size {
     invariant every k, was in old @failures {
       if k < done and covers(was, position) {
         @failures[k] == Failure { ..was, last_pass: position }
@@ -237,6 +236,7 @@ fn History.record_pass(edit self, at: Size) -> List<Repricing> {
       }
     }
 
+    edit failure = @failures[done]
     if not failure.reaches(position) { continue }
     start = min(start, failure.first_reached(@loads[..at]))
     failure.last_pass = position
@@ -335,7 +335,7 @@ pub fn History.record_retest(edit self, at: Size, reading: Reading) -> List<Repr
   }
 
   position = @loads[at].position
-  appealed = @failures.find_where(failure => failure.finding.position == position)
+  appealed = @failures.find_last_where(failure => failure.finding.position == position)
     else panic("a failed load has a failure")
   start = @failures[appealed].first_reached(@loads[..at])
   terms = @grade.terms_for(reading)
@@ -418,15 +418,27 @@ fn Failure.first_reached(self, earlier: [Load]) -> Size {
   earlier.partition_point(load => not @reaches(load.position))
 }
 
+// Counts the failures at the start of the list that are of loads before this position. They can't
+// concern a load there, so a record needn't go through the supplier's whole past.
+fn count_before(failures: [Failure], position: Position) -> Size {
+  proved require track_newest(failures)
+
+  claim result <= failures.size
+  claim every i in 0..result { precedes(failures[i].finding.position, position) }
+
+  failures.partition_point(failure => failure.newest.is_before(position))
+}
+
 // Of the failures that apply to a load, returns the finding that pays least, and the first in a
 // tie.
 fn harshest(failures: [Failure], load: Load) -> Finding? {
-  proved require are_distinct(failures)
+  proved require are_distinct(failures) and track_newest(failures)
 
   claim is_harshest(result, load, failures)
 
   var worst: Finding? = none
-  for failure in failures {
+  for index in count_before(failures, load.position)..failures.size {
+    failure = failures[index]
     if failure.applies_to(load) and failure.finding.is_harsher_than(worst) {
       worst = failure.finding
     }

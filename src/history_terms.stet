@@ -23,6 +23,15 @@ spec fn are_distinct(failures: [Failure]) -> Bool {
   }
 }
 
+spec fn track_newest(failures: [Failure]) -> Bool {
+  every j in 0..failures.size {
+    every i in 0..=j {
+      not precedes(failures[j].newest, failures[i].finding.position)
+        and not precedes(failures[j].newest, failures[i].newest)
+    }
+  }
+}
+
 spec fn has_failed(loads: [Load], position: Position) -> Bool {
   any load in loads { load.position == position and load.status is :failed }
 }

@@ -16,9 +16,14 @@ pub type Standing {
   pub readonly plan: Plan,
   // Whether each test counts as a pass, in the order in which they were recorded.
   pub readonly results: List<Bool> = [],
-  progress: Progress = Progress {},
-} where progress.step < plan.levels.size
-  claim (@progress.step, @progress.passes_in_a_row) == progress_after(@results, @plan)
+  // Where the supplier stood at the start and after each result, so that an appeal needn't go
+  // through them all again.
+  trail: List<Progress> = [Progress {}],
+}
+  claim @trail.size == @results.size + 1
+  claim every n, progress in @trail {
+    (progress.step, progress.passes_in_a_row) == progress_after(@results[..n], @plan)
+  }
   claim every method { @plan == old @plan }
 
 // Each failure moves a supplier up a level, as far as the last, and each full run of passes moves
@@ -39,15 +44,15 @@ pub fn Standing.new(take plan: Plan) -> Standing { Standing { plan } }
 pub fn Standing.level(self) -> Level {
   claim result == @plan.levels[progress_after(@results, @plan).0]
 
-  @plan.levels[@progress.step]
+  @plan.levels[@trail[@results.size].step]
 }
 
 // Returns the test's number, which `overturn` takes.
 pub fn Standing.record(edit self, passed: Bool) -> Size {
   claim @results == old @results + [passed] and result == (old @results).size
 
+  @trail.push(@trail[@results.size].after(passed, @plan))
   @results.push(passed)
-  @progress.advance(passed, @plan)
   @results.size - 1
 }
 
@@ -58,31 +63,53 @@ pub fn Standing.overturn(edit self, test_number: Size) {
   claim @results == (old @results).with_item_at(test_number, true)
 
   // Winning an appeal never tightens the checks.
-  claim @progress.step <= old @progress.step
+  claim progress_after(@results, @plan).0 <= progress_after(old @results, @plan).0
 
   @results[test_number] = true
-  var progress = Progress {}
-  for done, passed in @results {
-    invariant (progress.step, progress.passes_in_a_row) == progress_after(@results[..done], @plan)
+  for n in test_number..@results.size {
+    invariant @trail.size == @results.size + 1
+    invariant every k in 0..=n {
+      (@trail[k].step, @trail[k].passes_in_a_row) == progress_after(@results[..k], @plan)
+    }
 
-    progress.advance(passed, @plan)
+    invariant every k in n + 1..@trail.size { @trail[k] == (old @trail)[k] }
+
+    // Once the new trail meets the old one, the rest is the same.
+    next = @trail[n].after(@results[n], @plan)
+    if next == @trail[n + 1] {
+      prove every k in n + 1..@trail.size {
+        progress_after(@results[..k], @plan) == progress_after((old @results)[..k], @plan)
+      } by {
+        stay_together(@results, old @results, n + 1, k, @plan)
+      }
+
+      break
+    }
+
+    @trail[n + 1] = next
   }
 
-  @progress = progress
   proof more_passes_never_tighten(old @results, @results, @plan)
 }
 
-fn Progress.advance(edit self, passed: Bool, plan: Plan) {
+fn Progress.after(self, passed: Bool, plan: Plan) -> Progress {
   if not passed {
-    @step = min(@step + 1, plan.levels.size - 1)
-    @passes_in_a_row = 0
-  } else if @step > 0 {
-    @passes_in_a_row += 1
-    if @passes_in_a_row == plan.passes_to_relax {
-      @step -= 1
-      @passes_in_a_row = 0
-    }
+    return Progress { step: min(@step + 1, plan.levels.size - 1) }
   }
+
+  if @step == 0 { return self }
+  if @passes_in_a_row + 1 == plan.passes_to_relax { return Progress { step: @step - 1 } }
+  Progress { step: @step, passes_in_a_row: @passes_in_a_row + 1 }
+}
+
+proof fn stay_together(a: [Bool], b: [Bool], met: Int, later: Int, plan: Plan) {
+  require 0 <= met <= later <= a.size and a.size == b.size
+  require progress_after(a[..met], plan) == progress_after(b[..met], plan)
+  require every i in met..later { a[i] == b[i] }
+
+  claim progress_after(a[..later], plan) == progress_after(b[..later], plan)
+
+  if later > met { stay_together(a, b, met, later - 1, plan) }
 }
 
 proof fn more_passes_never_tighten(fewer: [Bool], more: [Bool], plan: Plan) {
