@@ -436,11 +436,17 @@ pub fn Ledger.loads(self) -> List<LoadStatement> {
 }
 
 pub fn Ledger.supplier(self, name: Str) -> SupplierStatement? {
+  claim (result is not none) == @accounts.has(name)
+  claim if result is some(statement) { sums_up(statement, self, name) }
+
   (try @accounts.get(name)).statement(name)
 }
 
 // Lists the suppliers in the order of their agreements.
 pub fn Ledger.suppliers(self) -> List<SupplierStatement> {
+  claim result.size == @accounts.size
+  claim every at, name in @accounts.keys() { sums_up(result[at], self, name) }
+
   @accounts.map((name, account) => account.statement(name))
 }
 

@@ -154,6 +154,18 @@ spec fn is_statement_of(statement: LoadStatement, ledger: Ledger, ticket: Ticket
     }
 }
 
+// Whether a statement shows this supplier's level and totals, and they add up to what's due.
+spec fn sums_up(statement: SupplierStatement, ledger: Ledger, name: Text) -> Bool {
+  SupplierStatement { supplier, level, on_trust, deducted, paid, due } = statement
+  supplier == name
+    and ledger.accounts.get(name) is some(account)
+    and level == account.standing.level()
+    and on_trust == account.on_trust
+    and deducted == account.deducted
+    and paid.units == paid_to(ledger.tickets, name)
+    and due.units == on_trust.units - deducted.units - paid.units
+}
+
 // The records that the ledger has to accept, which are also the only ones that it may.
 
 spec fn can_deliver(ledger: Ledger, delivery: Delivery) -> Bool {
