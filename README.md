@@ -86,8 +86,9 @@ Proved, for any agreements and any records that the library accepts:
   reading, under that supplier's agreed table and time limit. It changes nothing of another
   supplier's, and no load of another grade.
 - **Payments.** A payment counts toward its own load alone, once for each reference, and changes no
-  load's worth. The mill never gets back more than it paid. A supplier's total paid is that of its
-  loads.
+  load's worth. The mill never gets back more than it paid.
+- **Balances.** A supplier's total deducted is its debit notes less its reversals, its total paid is
+  that of its loads, and what's due is its total on trust less both.
 - **Testing levels.** A supplier's level, on its statement too, follows its plan and its results,
   with an overturned failure counted as a pass. An appeal never tightens it.
 - **Refusals.** An agreement or a record is refused just when it breaks a rule in NOTES.md or
@@ -98,8 +99,8 @@ panic. Ranges are checked at run time, as values come in.
 
 Only tested:
 
-- A supplier's totals on trust and deducted, and so its balance, and the point at which deliveries
-  are refused as too large to count.
+- A supplier's total on trust, and so the point at which deliveries are refused as too large to
+  count.
 - The order of the notes that one record leads to, and which reason a refusal gives.
 - Reading JSON, the reports and the command.
 

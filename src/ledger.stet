@@ -111,6 +111,11 @@ pub type Ledger {
   // A supplier's total of payments is that of its loads.
   claim every supplier, account in @accounts { account.paid.units == paid_to(@tickets, supplier) }
 
+  // And its total deducted is its debit notes less its reversals.
+  claim every supplier: Text {
+    (@accounts.get(supplier)?.deducted.units else 0) == deducted_from(@notes, supplier)
+  }
+
   // Only a payment uses up a reference, and nothing frees one.
   claim every method except [record_payment] { identical(@payments, old @payments) }
 
@@ -503,6 +508,12 @@ fn issue_notes(
     net(notes, load) == net(old notes, load) + gain(repricings, load)
   }
 
+  claim every supplier: Text {
+    if are_all_for(repricings, old tickets, supplier) {
+      deducts_only_from(old notes, notes, supplier, deducted.units - (old deducted).units)
+    }
+  }
+
   claim differ_only_in_last_note(old tickets, tickets)
   claim every supplier: Text { paid_to(tickets, supplier) == paid_to(old tickets, supplier) }
   claim every loads: List<Load>, supplier: Text, grade: Text {
@@ -517,6 +528,12 @@ fn issue_notes(
     invariant every k in first..notes.size { tickets.has(notes[k].load) }
     invariant every name: Text {
       net(notes, name) == net(old notes, name) + gain(repricings[..done], name)
+    }
+
+    invariant every supplier: Text {
+      if are_all_for(repricings, old tickets, supplier) {
+        deducts_only_from(old notes, notes, supplier, deducted.units - (old deducted).units)
+      }
     }
 
     invariant are_issued(notes, first, repricings[..done], old tickets, date, tested_load)

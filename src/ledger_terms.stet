@@ -39,6 +39,22 @@ spec fn add_up(notes: [Note], loads: [Load], grade: GradeTable) -> Bool {
   }
 }
 
+// A supplier's debit notes less its reversals, in cents.
+spec fn deducted_from(notes: [Note], supplier: Text) -> Int {
+  notes.sum(note => if note.supplier == supplier { -effect(note) } else { 0 })
+}
+
+spec fn are_all_for(repricings: [Repricing], tickets: Map<Text, Ticket>, supplier: Text) -> Bool {
+  every repricing in repricings { tickets.get(repricing.load)?.delivery.supplier == supplier }
+}
+
+spec fn deducts_only_from(before: [Note], after: [Note], supplier: Text, cents: Int) -> Bool {
+  every name: Text {
+    deducted_from(after, name) - deducted_from(before, name)
+      == if name == supplier { cents } else { 0 }
+  }
+}
+
 spec fn paid_to(tickets: Map<Text, Ticket>, supplier: Text) -> Int {
   tickets.values()
     .sum(ticket => if ticket.delivery.supplier == supplier { ticket.paid.units } else { 0 })
@@ -161,7 +177,7 @@ spec fn sums_up(statement: SupplierStatement, ledger: Ledger, name: Text) -> Boo
     and ledger.accounts.get(name) is some(account)
     and level == account.standing.level()
     and on_trust == account.on_trust
-    and deducted == account.deducted
+    and deducted.units == deducted_from(ledger.notes, name)
     and paid.units == paid_to(ledger.tickets, name)
     and due.units == on_trust.units - deducted.units - paid.units
 }
