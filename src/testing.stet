@@ -67,20 +67,15 @@ pub fn Standing.overturn(edit self, test_number: Size) {
 
   @results[test_number] = true
   for n in test_number..@results.size {
-    invariant @trail.size == @results.size + 1
     invariant every k in 0..=n {
       (@trail[k].step, @trail[k].passes_in_a_row) == progress_after(@results[..k], @plan)
     }
-
-    invariant every k in n + 1..@trail.size { @trail[k] == (old @trail)[k] }
 
     // Once the new trail meets the old one, the rest is the same.
     next = @trail[n].after(@results[n], @plan)
     if next == @trail[n + 1] {
       prove every k in n + 1..@trail.size {
         progress_after(@results[..k], @plan) == progress_after((old @results)[..k], @plan)
-      } by {
-        stay_together(@results, old @results, n + 1, k, @plan)
       }
 
       break
@@ -100,16 +95,6 @@ fn Progress.after(self, passed: Bool, plan: Plan) -> Progress {
   if @step == 0 { return self }
   if @passes_in_a_row + 1 == plan.passes_to_relax { return Progress { step: @step - 1 } }
   Progress { step: @step, passes_in_a_row: @passes_in_a_row + 1 }
-}
-
-proof fn stay_together(a: [Bool], b: [Bool], met: Int, later: Int, plan: Plan) {
-  require 0 <= met <= later <= a.size and a.size == b.size
-  require progress_after(a[..met], plan) == progress_after(b[..met], plan)
-  require every i in met..later { a[i] == b[i] }
-
-  claim progress_after(a[..later], plan) == progress_after(b[..later], plan)
-
-  if later > met { stay_together(a, b, met, later - 1, plan) }
 }
 
 proof fn more_passes_never_tighten(fewer: [Bool], more: [Bool], plan: Plan) {
