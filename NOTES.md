@@ -3,7 +3,10 @@
 ## Open questions about the spec
 1. **Does an overturned failure count as "the last passed test"?** If it cut short a failure that
    had already reached past it, the appeal would give back deductions that it didn't cause, which
-   the spec forbids. So it stops only the failures that are recorded after the retest.
+   the spec forbids. So it stops only the failures that are recorded after the retest. The order of
+   entry decides, and not the dates: a retest that passed on the 4th, but is entered after a failure
+   of the 8th, doesn't stop that failure, even for a ticket that's entered later still. Should the
+   dates decide instead?
 2. **What is the time limit counted from?** From the date of the failed test, and not from the
    delivery of the tested load, so that a sample that's tested late can't reopen old payments. A
    load that was delivered exactly that many days before is reached. A retest doesn't move the limit.
@@ -16,11 +19,29 @@
 5. **What if a retest fails too?** The failure stands. The retest's reading takes the place of the
    earlier one only if it pays more.
 6. **Can an agreement change?** The spec doesn't say so. A supplier has one agreement, with one price
-   for each grade, and a second is refused.
+   for each grade, and a second is refused. Editing a price in the command's file rewrites every
+   earlier note.
+7. **How is a mistaken record put right?** No call withdraws one, and no date is too late. A failure
+   that's dated 2072 for 2027 reaches no earlier load, without a warning, and its appeal is refused
+   as too early. The journal can be edited, but that may change and renumber later notes. The
+   alternatives are a record that corrects another, or an agreed limit on how late a test may be.
+8. **What date should a late ticket's debit note have?** That of the failure's first test, even if a
+   later retest set the amount, since a delivery doesn't say when it was entered. So it may fall in a
+   period that's closed. The alternative is the date of entry, which records would have to give.
+9. **Should a load be able to say when in the day it came?** Loads of one day are in the order of
+   entry. So a late ticket counts as coming after that day's tested loads: their pass doesn't protect
+   it, and their failure doesn't reach it.
+10. **Should a new grade or weight get a note if the amount stays the same?** It gets none. So when
+    an appeal leaves a load under another failure that pays the same, its next note starts from a
+    grade and weight that no earlier note showed. The alternative is a note for 0.00.
+11. **Whose limits cut a downgraded load's weight?** Those of the grade as delivered, so that a
+    dirtier load never earns more. In the example, ten tonnes of cardboard with 7% unwanted are paid
+    661.50 as mixed, and would have been paid 700.00 if they'd been delivered as mixed.
 
 ## Rules that must always hold
 1. A failed test never reaches past the last passed test for that grade, or beyond the agreed time
-   limit. Inside those bounds, it reaches every earlier untested load.
+   limit. Inside those bounds, it reaches every earlier untested load. For a passed retest, see
+   question 1.
 2. A load with its own test is judged on that test alone.
 3. Overturning a failure restores exactly the deductions that it alone caused, and an appeal never
    costs the supplier anything.
@@ -32,21 +53,19 @@
 
 ## Other rules
 - Each point of moisture or unwanted material over its limit takes a point off the payable weight,
-  down to nothing. The limits are those of the grade as delivered, even if the load is downgraded.
+  down to nothing.
 - The cheapest downgrade that a reading is over sets the grade, and in a tie the first that's
   listed. The lower grade's own downgrades aren't followed.
 - A load that's reached is paid as if it had the failed load's reading.
 - Only the amount is rounded, once for each load, with half a cent going up.
-- Loads of the same day are in the order in which they were recorded. A delivery that's entered late
-  takes its place by date, and gets a debit note at once if a known failure reaches it. That note is
-  dated by the failure's first test, even if a retest has since eased it.
+- A delivery that's entered late takes its place by date, and gets a debit note at once if a known
+  failure reaches it.
 - A first test that comes back late replaces any deduction on its load. If it passed, it also frees
   the loads before it from the failures of later loads.
 - A load has one first test. A failure can be retested at any time, and again while it stands.
 - A note is issued whenever a load's amount changes, whether or not the load has been paid for. It's
-  dated by the result that led to it, but never before the load's previous note. A new grade or
-  weight that rounds to the same amount gets no note. One record's notes go from the oldest load to
-  the newest.
+  dated by the result that led to it, but never before the load's previous note. One record's notes
+  go from the oldest load to the newest.
 - A test can't be dated before its load's delivery, or a retest before the first test.
 - A supplier starts at the first testing level. Each failure moves it up one, and each run of
   `passes_to_relax` passes moves it down one, in the order in which results were recorded. An

@@ -74,7 +74,7 @@ Proved, for any agreements and any records that the library accepts:
   less than nothing or more than it was on trust.
 - **Reach.** A failed test reaches exactly the earlier untested loads that are within the time limit
   and after the last pass. It never gets past a load that passed its first test, even if that result
-  comes in later.
+  comes in later. A load that passed a retest stops only the failures that are entered afterward.
 - **Which test counts.** A load with its own test is judged on that test alone. Any other bears just
   the harshest failure that reaches it, and in a tie the one that was recorded first.
 - **Appeals.** Overturning a failure gives each load back, to the cent, what that failure took
@@ -95,7 +95,8 @@ Proved, for any agreements and any records that the library accepts:
   doesn't fit the load's past, as a second first test wouldn't. The ledger is then unchanged.
 
 The proofs stop at the library's calls, and are about the calls that return: they don't rule out a
-panic. Ranges are checked at run time, as values come in.
+panic. Ranges are checked at run time, as values come in. A weight of 0, say, is refused in JSON, but
+panics if a caller builds a record with it.
 
 Only tested:
 
@@ -109,4 +110,5 @@ random runs, on random agreements. Scripts run the built command on 600,000 load
 from another project, and check that the work grows no faster than the journal.
 
 A million loads replay in about two seconds, if their records are entered promptly. The later a
-record comes, the more it costs: 100,000 deliveries of one grade, newest first, take about 25 seconds.
+record comes, the more it costs: 100,000 deliveries of one grade, newest first, take about 25
+seconds.
