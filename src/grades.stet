@@ -135,6 +135,36 @@ pub fn GradeTable.terms_for(self, reading: Reading) -> Terms {
   Terms { ..terms, share: @payable_share(reading) }
 }
 
+// The terms of whichever of a failure's readings pays most, for the claims.
+pub spec fn best_of(grade: GradeTable, first: Reading, retests: [Reading]) -> Terms {
+  opaque
+
+  claim result.rate() <= grade.on_trust().rate()
+
+  last = retests.last() else return grade.terms_for(first)
+  so_far = best_of(grade, first, retests[..retests.size - 1])
+  if grade.terms_for(last).rate() > so_far.rate() { grade.terms_for(last) } else { so_far }
+}
+
+// Returns the terms of the reading that pays most at these prices, and of the first in a tie.
+pub fn GradeTable.best_terms(self, first: Reading, retests: [Reading]) -> Terms {
+  claim result == best_of(self, first, retests)
+
+  // A supplier is never paid less than one of its readings would give.
+  claim result.rate() >= @terms_for(first).rate()
+  claim every retest in retests { result.rate() >= @terms_for(retest).rate() }
+
+  var best = @terms_for(first)
+  for done, retest in retests {
+    invariant best == best_of(self, first, retests[..done])
+
+    terms = @terms_for(retest)
+    if terms.rate() > best.rate() { best = terms }
+  }
+
+  best
+}
+
 // Terms with a lower rate never pay more for a load, despite rounding, and none pay less than 0.
 pub proof fn a_lower_rate_never_pays_more(low: Terms, high: Terms, weight: Kilograms) {
   require low.rate() <= high.rate()

@@ -43,6 +43,17 @@ test "of two bands at one price, the first sets the grade" {
   expect grade.terms_for(Reading { moisture: 31, unwanted: 6 }).grade == "mixed"
 }
 
+test "which of a failure's readings pays most depends on the prices, and a tie goes to the first" {
+  wet = Reading { moisture: 29.5, unwanted: 0 }
+  dirty = Reading { moisture: 0, unwanted: 11.5 }
+  (mixed, wet_first, dirty_first) =
+    each((109, "cardboard", "cardboard"), (110, "cardboard", "mixed"), (111, "mixed", "mixed"))
+  var grade = cardboard()
+  grade.bands[1].price = Money(mixed)
+  expect grade.best_terms(wet, [dirty]).grade == wet_first
+  expect grade.best_terms(dirty, [wet]).grade == dirty_first
+}
+
 test "an amount is rounded once, with half a cent going up" {
   expect Terms { grade: "a", price: 5, share: 100 }.value(1).amount == 0.01
   expect Terms { grade: "a", price: 5, share: 99.99 }.value(1).amount == 0

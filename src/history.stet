@@ -2,7 +2,7 @@
 part history_terms
 
 import time { DayNumber }
-import ./grades { GradeTable, Kilograms, Reading, Terms, Valuation, cents_at }
+import ./grades { GradeTable, Kilograms, Reading, Terms, Valuation, best_of, cents_at }
 
 // Orders loads by the day of delivery, and within a day by when they were recorded.
 pub data Position { day: DayNumber, number: Size }
@@ -14,7 +14,7 @@ fn Position.is_before(self, other: Position) -> Bool {
 // What became of a load's own test.
 pub type Status = untested | passed | failed | overturned
 
-// The terms that a failed test sets, and the load that it was made on.
+// The terms that a failed test sets for a load, and the load that it was made on.
 pub data Finding { load: Text, position: Position, terms: Terms }
 
 // A load with no finding is paid in full.
@@ -22,51 +22,63 @@ pub data Load {
   id: Text,
   position: Position,
   weight: Kilograms,
+  grade: Frozen<GradeTable>,  // at this load's prices
   status: Status = :untested,
   finding: Finding? = none,
 }
 
 // A failure reaches back as far as `first_day`, and stops short of the passed load at `last_pass`.
 // Neither it nor any failure that was recorded before it is of a load that came after `newest`.
-pub data Failure { finding: Finding, first_day: Int, last_pass: Position?, newest: Position }
+pub data Failure {
+  load: Text,
+  position: Position,
+  reading: Reading,
+  // Every retest that failed is kept, since which reading pays most depends on a load's prices.
+  retests: List<Reading> = [],
+  first_day: Int,
+  last_pass: Position?,
+  newest: Position,
+}
+
+fn Failure.finding_at(self, grade: GradeTable) -> Finding {
+  claim result == finding_of(self, grade)
+
+  Finding { load: @load, position: @position, terms: grade.best_terms(@reading, @retests) }
+}
 
 fn Failure.reaches(self, position: Position) -> Bool {
-  position.is_before(@finding.position)
+  position.is_before(@position)
     and position.day >= @first_day
     and not (@last_pass is some(pass) and not pass.is_before(position))
 }
 
 fn Failure.applies_to(self, load: Load) -> Bool {
-  if load.status is :untested {
-    @reaches(load.position)
-  } else {
-    @finding.position == load.position
-  }
+  if load.status is :untested { @reaches(load.position) } else { @position == load.position }
 }
 
 // A change in what a load is worth.
 pub data Repricing { load: Text, before: Valuation, after: Valuation }
 
 pub type History {
-  pub readonly grade: GradeTable,
+  pub readonly grade: Frozen<GradeTable>,
   pub readonly reach_back_days: Size,
   pub readonly loads: List<Load> = [],  // in order of position
   failures: List<Failure> = [],         // in the order in which they were recorded
 }
   claim is_in_order(@loads)
   claim have_distinct_ids(@loads)
+  claim every load in @loads { load.grade == @grade }
   claim every method {
     @grade == old @grade and @reach_back_days == old @reach_back_days
   }
 
   // The failures are those of the failed loads, one for each.
-  claim every failure in @failures { has_failed(@loads, failure.finding.position) }
+  claim every failure in @failures { has_failed(@loads, failure.position) }
   claim every load in @loads {
     if load.status is :failed { load.finding is not none }
   }
   claim are_distinct(@failures)
   claim track_newest(@failures)
-  claim every failure in @failures { failure.finding.terms.rate() <= @grade.on_trust().rate() }
 
   // No failure covers a load that passed, and so none gets past one.
   claim every failure in @failures {
@@ -80,7 +92,7 @@ pub type History {
   claim every load in @loads { is_judged(load, @failures) }
 
 pub fn History.new(take grade: GradeTable, reach_back_days: Size) -> History {
-  History { grade, reach_back_days }
+  History { grade: Frozen.of(grade), reach_back_days }
 }
 
 // Returns the index that the load at this position has, or would have.
@@ -91,12 +103,14 @@ pub fn History.index_of(self, position: Position) -> Size {
   @loads.partition_point(load => load.position.is_before(position))
 }
 
-pub fn Load.value(self, grade: GradeTable) -> Valuation {
-  claim result == (@finding?.terms else grade.on_trust()).value(@weight)
-  claim result.amount.units == worth(self, grade)
+pub fn Load.on_trust(self) -> Valuation { @grade.on_trust().value(@weight) }
+
+pub fn Load.value(self) -> Valuation {
+  claim result == (@finding?.terms else @grade.on_trust()).value(@weight)
+  claim result.amount.units == worth(self)
 
   if @finding is some(finding) { return finding.terms.value(@weight) }
-  grade.on_trust().value(@weight)
+  @on_trust()
 }
 
 // Adds a load. If its ticket came in late, a failure that's already known may reach it.
@@ -112,15 +126,16 @@ pub fn History.deliver(
   // The other loads and the failures stay as they were.
   spec place = (old self).index_of(position)
   claim @loads.size == (old @loads).size + 1 and @loads[..place] + @loads[place + 1..] == old @loads
-  claim @loads[place] == Load { id, position, weight, finding: @loads[place].finding }
+  spec fresh = Load { id, position, weight, grade: old @grade }
+  claim @loads[place] == Load { ..fresh, finding: @loads[place].finding }
   claim @failures == old @failures
 
   // A load starts at its value on trust.
-  claim reports(result, [Load { id, position, weight }], [@loads[place]], @grade)
+  claim reports(result, [fresh], [@loads[place]])
 
   at = @index_of(position)
-  var load = Load { id, position, weight }, repricings = List<Repricing>()
-  load.set_finding(harshest(@failures, load), @grade, edit repricings)
+  var load = Load { id, position, weight, grade: @grade }, repricings = List<Repricing>()
+  load.set_finding(harshest(@failures, load), edit repricings)
   @loads.insert(at, load)
   repricings
 }
@@ -134,7 +149,7 @@ pub fn History.record_test(
 ) -> List<Repricing> {
   require at < @loads.size and @loads[at].status is :untested and @loads[at].position.day <= day
 
-  claim reports(result, old @loads, @loads, @grade)
+  claim reports(result, old @loads, @loads)
 
   // A load with its own test is judged on that test alone.
   claim keeps_other_tests(old @loads, @loads, at)
@@ -142,7 +157,7 @@ pub fn History.record_test(
     @loads[at].status is :passed and @loads[at].finding is none
   } else {
     @loads[at].status is :failed
-      and @loads[at].finding?.terms == @grade.terms_for(reading)
+      and @loads[at].finding?.terms == @loads[at].grade.terms_for(reading)
       and @loads[at].finding?.load == @loads[at].id
   }
 
@@ -161,7 +176,10 @@ pub fn History.record_test(
   claim if not @grade.passes(reading) {
     @failures.size == count + 1
       and @failures[..count] == old @failures
-      and @failures[count].finding == @loads[at].finding
+      and @failures[count].load == @loads[at].id
+      and @failures[count].position == tested
+      and @failures[count].reading == reading
+      and @failures[count].retests.is_empty()
       and every position: Position {
         covers(@failures[count], position)
           == (precedes(position, tested)
@@ -173,11 +191,12 @@ pub fn History.record_test(
   // A pass takes from each failure's reach just what lies at or past it.
   claim if @grade.passes(reading) {
     @failures.size == count and every k, was in old @failures {
-      @failures[k].finding == was.finding and every position: Position {
-        covers(@failures[k], position)
-          == (covers(was, position)
-            and (precedes(tested, position) or precedes(was.finding.position, tested)))
-      }
+      @failures[k] == Failure { ..was, last_pass: @failures[k].last_pass }
+        and every position: Position {
+          covers(@failures[k], position)
+            == (covers(was, position)
+              and (precedes(tested, position) or precedes(was.position, tested)))
+        }
     }
   }
 
@@ -192,29 +211,41 @@ fn History.record_failure(
 ) -> List<Repricing> {
   proved require at < @loads.size and @loads[at].status is :untested
 
-  claim reports(result, old @loads, @loads, @grade)
+  claim reports(result, old @loads, @loads)
 
-  terms = @grade.terms_for(reading)
-  finding = Finding { load: @loads[at].id, position: @loads[at].position, terms }
+  position = @loads[at].position
   first_day = day - @reach_back_days
-  so_far = @failures.last()?.newest else finding.position
-  newest = if so_far.is_before(finding.position) { finding.position } else { so_far }
-  failure = Failure { finding, first_day, last_pass: last_pass(@loads[..at], first_day), newest }
+  so_far = @failures.last()?.newest else position
+  failure = Failure {
+    load: @loads[at].id,
+    position,
+    reading,
+    first_day,
+    last_pass: last_pass(@loads[..at], first_day),
+    newest: if so_far.is_before(position) { position } else { so_far },
+  }
+
   @failures.push(failure)
   @loads[at].status = :failed
 
-  var repricings = List<Repricing>()
+  // Loads of one day have the same prices, so the finding is worked out once for each day.
+  own = failure.finding_at(@loads[at].grade)
+  var repricings = List<Repricing>(), finding = own, finding_day = position.day
   for index in failure.first_reached(@loads[..at])..at {
-    invariant reports(repricings, old @loads, @loads, @grade)
+    invariant reports(repricings, old @loads, @loads)
     invariant every i in index..@loads.size { @loads[i].finding == (old @loads)[i].finding }
 
     edit load = @loads[index]
-    if load.status is :untested and finding.is_harsher_than(load.finding) {
-      load.set_finding(finding, @grade, edit repricings)
+    if load.status is not :untested { continue }
+    if load.position.day != finding_day {
+      finding = failure.finding_at(load.grade)
+      finding_day = load.position.day
     }
+
+    if finding.is_harsher_than(load.finding) { load.set_finding(finding, edit repricings) }
   }
 
-  @loads[at].set_finding(finding, @grade, edit repricings)
+  @loads[at].set_finding(own, edit repricings)
   repricings
 }
 
@@ -222,7 +253,7 @@ fn History.record_failure(
 fn History.record_pass(edit self, at: Size) -> List<Repricing> {
   proved require at < @loads.size and @loads[at].status is :untested
 
-  claim reports(result, old @loads, @loads, @grade)
+  claim reports(result, old @loads, @loads)
 
   position = @loads[at].position
   var start = at
@@ -246,7 +277,7 @@ fn History.record_pass(edit self, at: Size) -> List<Repricing> {
 
   var repricings = List<Repricing>()
   for index in start..at {
-    invariant reports(repricings, old @loads, @loads, @grade)
+    invariant reports(repricings, old @loads, @loads)
     invariant every i in index..@loads.size { @loads[i].finding == (old @loads)[i].finding }
     invariant every i, each in @loads {
       i == at
@@ -256,27 +287,27 @@ fn History.record_pass(edit self, at: Size) -> List<Repricing> {
 
     edit load = @loads[index]
     if load.finding is some(finding) and position.is_before(finding.position) {
-      load.set_finding(harshest(@failures, load), @grade, edit repricings)
+      load.set_finding(harshest(@failures, load), edit repricings)
     }
   }
 
-  @loads[at].set_finding(none, @grade, edit repricings)
+  @loads[at].set_finding(none, edit repricings)
   repricings
 }
 
-// Records a retest of a failed load. One that passes overturns the failure. One that fails takes
-// the place of the earlier reading if it pays more. Either way, the other failures keep their
-// reach.
+// Records a retest of a failed load. One that passes overturns the failure. One that fails counts
+// for each load that it pays more than the earlier readings do. Either way, the other failures keep
+// their reach.
 pub fn History.record_retest(edit self, at: Size, reading: Reading) -> List<Repricing> {
   require at < @loads.size and @loads[at].status is :failed
 
-  claim reports(result, old @loads, @loads, @grade)
+  claim reports(result, old @loads, @loads)
 
   // An appeal never costs the supplier anything, and leaves alone the loads that bear another
   // failure or none.
   spec tested = (old @loads)[at].position
   claim keeps_other_tests(old @loads, @loads, at)
-  claim every i, was in old @loads { rate_of(@loads[i], @grade) >= rate_of(was, @grade) }
+  claim every i, was in old @loads { rate_of(@loads[i]) >= rate_of(was) }
   claim every repricing in result { repricing.after.amount > repricing.before.amount }
   claim every i, was in old @loads {
     if was.finding?.position != tested { @loads[i] == was }
@@ -287,27 +318,22 @@ pub fn History.record_retest(edit self, at: Size, reading: Reading) -> List<Repr
     @loads[at].status is :overturned
       and @loads[at].finding is none
       and (every failure in @failures {
-        failure.finding.position != tested and (old @failures).has(failure)
+        failure.position != tested and (old @failures).has(failure)
       })
-      and every failure in old @failures {
-        failure.finding.position == tested or @failures.has(failure)
-      }
+      and every failure in old @failures { failure.position == tested or @failures.has(failure) }
   }
 
   // The rest keep their order, which settles ties.
   claim every k, was in old @failures {
-    if @grade.passes(reading) and was.finding.position == tested {
-      @failures == (old @failures).without(k)
-    }
+    if @grade.passes(reading) and was.position == tested { @failures == (old @failures).without(k) }
   }
 
   // Each load gets back, to the cent, what this failure took beyond what the others would have.
   claim every k, appeal in old @failures {
-    if @grade.passes(reading) and appeal.finding.position == tested {
+    if @grade.passes(reading) and appeal.position == tested {
       every was in old @loads {
         gain(result, was.id)
-          == worth_under((old @failures).without(k), was, @grade)
-            - worth_under(old @failures, was, @grade)
+          == worth_under((old @failures).without(k), was) - worth_under(old @failures, was)
       }
     }
   }
@@ -315,64 +341,57 @@ pub fn History.record_retest(edit self, at: Size, reading: Reading) -> List<Repr
   // A retest that fails changes no failure's reach, and the load is paid by its better reading.
   claim if not @grade.passes(reading) {
     @loads[at].status is :failed
-      and rate_of(@loads[at], @grade)
-        == max(rate_of((old @loads)[at], @grade), @grade.terms_for(reading).rate())
+      and rate_of(@loads[at])
+        == max(rate_of((old @loads)[at]), @loads[at].grade.terms_for(reading).rate())
       and @failures.size == (old @failures).size
       and every k, was in old @failures {
-        @failures[k] == was
-          or (was.finding.position == tested
-            and @failures[k] == Failure {
-              ..was,
-              finding: Finding { ..was.finding, terms: @grade.terms_for(reading) },
-            })
+        now = @failures[k]
+        now == Failure { ..was, retests: now.retests }
+          and now.retests
+            == if was.position == tested { was.retests + [reading] } else { was.retests }
       }
   }
 
-  // One that pays no more changes nothing, even if it's a different reading at the same rate.
-  claim if not @grade.passes(reading)
-      and @grade.terms_for(reading).rate() <= rate_of((old @loads)[at], @grade) {
-    self == old self
+  // It changes no load that it pays no more, even if it's a different reading at the same rate.
+  claim every i, was in old @loads {
+    if not @grade.passes(reading) and was.grade.terms_for(reading).rate() <= rate_of(was) {
+      @loads[i] == was
+    }
   }
 
   position = @loads[at].position
-  appealed = @failures.find_last_where(failure => failure.finding.position == position)
+  appealed = @failures.find_last_where(failure => failure.position == position)
     else panic("a failed load has a failure")
   start = @failures[appealed].first_reached(@loads[..at])
-  terms = @grade.terms_for(reading)
-  if @grade.passes(reading) {
+  passes = @grade.passes(reading)
+  if passes {
     @failures.remove(appealed)
     @loads[at].status = :overturned
-  } else if terms.rate() > @failures[appealed].finding.terms.rate() {
-    @failures[appealed].finding.terms = terms
   } else {
-    return []
+    @failures[appealed].retests.push(reading)
   }
 
   var repricings = List<Repricing>()
   for index in start..at + 1 {
-    invariant reports(repricings, old @loads, @loads, @grade)
+    invariant reports(repricings, old @loads, @loads)
     invariant every i in index..@loads.size { @loads[i].finding == (old @loads)[i].finding }
     invariant every i, each in @loads {
       is_judged(each, @failures) or (index <= i <= at and each.rests_on(position))
     }
 
     edit load = @loads[index]
-    if load.rests_on(position) {
-      load.set_finding(harshest(@failures, load), @grade, edit repricings)
+    if load.rests_on(position) and (passes or load.gains_by(reading)) {
+      load.set_finding(harshest(@failures, load), edit repricings)
     }
   }
 
   // Before and after, each load is worth just what the failures that stand leave it.
-  prove every was in old @loads {
-    worth(was, @grade) == worth_under(old @failures, was, @grade)
-  } by {
-    harshest_pays_least(old @failures, was, was.finding, @grade)
+  prove every was in old @loads { worth(was) == worth_under(old @failures, was) } by {
+    harshest_pays_least(old @failures, was, was.finding)
   }
 
-  prove every i, was in old @loads {
-    worth(@loads[i], @grade) == worth_under(@failures, was, @grade)
-  } by {
-    harshest_pays_least(@failures, was, @loads[i].finding, @grade)
+  prove every i, was in old @loads { worth(@loads[i]) == worth_under(@failures, was) } by {
+    harshest_pays_least(@failures, was, @loads[i].finding)
   }
 
   repricings
@@ -380,6 +399,10 @@ pub fn History.record_retest(edit self, at: Size, reading: Reading) -> List<Repr
 
 fn Load.rests_on(self, failed: Position) -> Bool {
   @finding is some(finding) and finding.position == failed
+}
+
+fn Load.gains_by(self, reading: Reading) -> Bool {
+  @finding is some(finding) and @grade.terms_for(reading).rate() > finding.terms.rate()
 }
 
 // Finds the last of these loads to have passed a test or a retest, unless it came before
@@ -410,7 +433,7 @@ fn last_pass(loads: [Load], first_day: Int) -> Position? {
 // Of loads that came before the failed one, returns the index of the first that it reaches.
 fn Failure.first_reached(self, earlier: [Load]) -> Size {
   proved require is_in_order(earlier)
-  proved require every load in earlier { precedes(load.position, @finding.position) }
+  proved require every load in earlier { precedes(load.position, @position) }
 
   claim result <= earlier.size
   claim every i in 0..earlier.size { (i >= result) == covers(self, earlier[i].position) }
@@ -424,12 +447,12 @@ fn count_before(failures: [Failure], position: Position) -> Size {
   proved require track_newest(failures)
 
   claim result <= failures.size
-  claim every i in 0..result { precedes(failures[i].finding.position, position) }
+  claim every i in 0..result { precedes(failures[i].position, position) }
 
   failures.partition_point(failure => failure.newest.is_before(position))
 }
 
-// Of the failures that apply to a load, returns the finding that pays least, and the first in a
+// Of the failures that apply to a load, returns the finding that pays it least, and the first in a
 // tie.
 fn harshest(failures: [Failure], load: Load) -> Finding? {
   proved require are_distinct(failures) and track_newest(failures)
@@ -439,9 +462,9 @@ fn harshest(failures: [Failure], load: Load) -> Finding? {
   var worst: Finding? = none
   for index in count_before(failures, load.position)..failures.size {
     failure = failures[index]
-    if failure.applies_to(load) and failure.finding.is_harsher_than(worst) {
-      worst = failure.finding
-    }
+    if not failure.applies_to(load) { continue }
+    finding = failure.finding_at(load.grade)
+    if finding.is_harsher_than(worst) { worst = finding }
   }
 
   worst
@@ -453,15 +476,10 @@ fn Finding.is_harsher_than(self, other: Finding?) -> Bool {
 }
 
 // Every change to a load's finding comes through here, so that none goes unreported.
-fn Load.set_finding(
-  edit self,
-  take finding: Finding?,
-  grade: GradeTable,
-  edit repricings: List<Repricing>,
-) {
-  before = @value(grade)
+fn Load.set_finding(edit self, take finding: Finding?, edit repricings: List<Repricing>) {
+  before = @value()
   @finding = finding
-  after = @value(grade)
+  after = @value()
   if after.amount != before.amount { repricings.push(Repricing { load: @id, before, after }) }
 }
 
@@ -480,32 +498,29 @@ pub proof fn worth_stays_in_bounds(history: History, at: Size) {
   require at < history.loads.size
 
   spec load = history.loads[at]
-  claim 0 <= load.value(history.grade).amount <= history.grade.on_trust().value(load.weight).amount
+  claim 0 <= load.value().amount <= load.on_trust().amount
 }
 
 // Ranking failures by their rates finds the one that pays least, despite rounding.
-proof fn harshest_pays_least(
-  failures: [Failure],
-  load: Load,
-  finding: Finding?,
-  grade: GradeTable,
-) {
+proof fn harshest_pays_least(failures: [Failure], load: Load, finding: Finding?) {
   require is_harshest(finding, load, failures)
-  require every failure in failures { failure.finding.terms.rate() <= grade.on_trust().rate() }
 
-  claim worth(Load { ..load, finding }, grade) == worth_under(failures, load, grade)
+  claim worth(Load { ..load, finding }) == worth_under(failures, load)
 
-  worth_under_is_least(failures, load, grade)
+  worth_under_is_least(failures, load)
 }
 
-proof fn worth_under_is_least(failures: [Failure], load: Load, grade: GradeTable) {
-  spec least = worth_under(failures, load, grade)
-  spec on_trust = cents_at(grade.on_trust().rate(), load.weight)
+proof fn worth_under_is_least(failures: [Failure], load: Load) {
+  spec least = worth_under(failures, load)
+  spec on_trust = cents_at(load.grade.on_trust().rate(), load.weight)
   claim least <= on_trust and every failure in failures {
-    if concerns(failure, load) { least <= cents_at(failure.finding.terms.rate(), load.weight) }
+    if concerns(failure, load) {
+      least <= cents_at(finding_of(failure, load.grade).terms.rate(), load.weight)
+    }
   }
 
   claim least == on_trust or any failure in failures {
-    concerns(failure, load) and least == cents_at(failure.finding.terms.rate(), load.weight)
+    concerns(failure, load)
+      and least == cents_at(finding_of(failure, load.grade).terms.rate(), load.weight)
   }
 }

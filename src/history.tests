@@ -17,7 +17,7 @@ fn History.check(edit self, at: Size, moisture: Percent) -> List<Text> {
   @record_test(at, @loads[at].position.day, reading).map(repricing => repricing.load)
 }
 
-fn History.amounts(self) -> List<Money> { @loads.map(load => load.value(@grade).amount) }
+fn History.amounts(self) -> List<Money> { @loads.map(load => load.value().amount) }
 
 test "a failure reaches earlier loads, back to the last pass" {
   var history = delivered_on([1, 2, 2, 3, 4, 4])
@@ -139,6 +139,5 @@ test "a retest that pays the same leaves the first reading's weight and grade" {
   var history = delivered_on([1])
   _ = history.record_test(0, 1, Reading { moisture: 12, unwanted: 7 })
   expect history.appeal(0, 55).is_empty()
-  expect history.loads[0].value(history.grade)
-    == Valuation { grade: "mixed", payable_kg: 9500, amount: 570 }
+  expect history.loads[0].value() == Valuation { grade: "mixed", payable_kg: 9500, amount: 570 }
 }

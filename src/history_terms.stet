@@ -19,14 +19,14 @@ pub spec fn have_distinct_ids(loads: [Load]) -> Bool {
 
 spec fn are_distinct(failures: [Failure]) -> Bool {
   every j in 0..failures.size {
-    every i in 0..j { failures[i].finding.position != failures[j].finding.position }
+    every i in 0..j { failures[i].position != failures[j].position }
   }
 }
 
 spec fn track_newest(failures: [Failure]) -> Bool {
   every j in 0..failures.size {
     every i in 0..=j {
-      not precedes(failures[j].newest, failures[i].finding.position)
+      not precedes(failures[j].newest, failures[i].position)
         and not precedes(failures[j].newest, failures[i].newest)
     }
   }
@@ -38,7 +38,7 @@ spec fn has_failed(loads: [Load], position: Position) -> Bool {
 
 spec fn covers(failure: Failure, position: Position) -> Bool {
   failure.first_day <= position.day
-    and precedes(position, failure.finding.position)
+    and precedes(position, failure.position)
     and if failure.last_pass is some(pass) { precedes(pass, position) } else { true }
 }
 
@@ -46,15 +46,25 @@ spec fn concerns(failure: Failure, load: Load) -> Bool {
   if load.status is :untested {
     covers(failure, load.position)
   } else {
-    failure.finding.position == load.position
+    failure.position == load.position
   }
+}
+
+// What a failure comes to at these prices.
+spec fn finding_of(failure: Failure, grade: GradeTable) -> Finding {
+  terms = best_of(grade, failure.reading, failure.retests)
+  Finding { load: failure.load, position: failure.position, terms }
 }
 
 spec fn is_harshest(finding: Finding?, load: Load, failures: [Failure]) -> Bool {
   borne = finding else return every failure in failures { not concerns(failure, load) }
-  (any failure in failures { concerns(failure, load) and failure.finding == borne })
+  (any failure in failures {
+    concerns(failure, load) and finding_of(failure, load.grade) == borne
+  })
     and every failure in failures {
-      if concerns(failure, load) { borne.terms.rate() <= failure.finding.terms.rate() }
+      if concerns(failure, load) {
+        borne.terms.rate() <= finding_of(failure, load.grade).terms.rate()
+      }
     }
     and is_milder_before(borne, load, failures)
 }
@@ -63,8 +73,8 @@ spec fn is_harshest(finding: Finding?, load: Load, failures: [Failure]) -> Bool 
 spec fn is_milder_before(borne: Finding, load: Load, failures: [Failure]) -> Bool {
   every j in 0..failures.size {
     every i in 0..j {
-      if failures[j].finding == borne and concerns(failures[i], load) {
-        borne.terms.rate() < failures[i].finding.terms.rate()
+      if finding_of(failures[j], load.grade) == borne and concerns(failures[i], load) {
+        borne.terms.rate() < finding_of(failures[i], load.grade).terms.rate()
       }
     }
   }
@@ -74,21 +84,19 @@ spec fn is_judged(load: Load, failures: [Failure]) -> Bool {
   is_harshest(load.finding, load, failures)
 }
 
-spec fn rate_of(load: Load, grade: GradeTable) -> Int {
-  if load.finding is some(finding) { finding.terms.rate() } else { grade.on_trust().rate() }
+spec fn rate_of(load: Load) -> Int {
+  if load.finding is some(finding) { finding.terms.rate() } else { load.grade.on_trust().rate() }
 }
 
 // What a load is worth, in cents.
-pub spec fn worth(load: Load, grade: GradeTable) -> Int {
-  cents_at(rate_of(load, grade), load.weight)
-}
+pub spec fn worth(load: Load) -> Int { cents_at(rate_of(load), load.weight) }
 
 // What a load would be worth if just these failures stood: the least that any of them leaves it.
-spec fn worth_under(failures: [Failure], load: Load, grade: GradeTable) -> Int {
-  last = failures.last() else return cents_at(grade.on_trust().rate(), load.weight)
-  rest = worth_under(failures[..failures.size - 1], load, grade)
+spec fn worth_under(failures: [Failure], load: Load) -> Int {
+  last = failures.last() else return cents_at(load.grade.on_trust().rate(), load.weight)
+  rest = worth_under(failures[..failures.size - 1], load)
   if concerns(last, load) {
-    min(rest, cents_at(last.finding.terms.rate(), load.weight))
+    min(rest, cents_at(finding_of(last, load.grade).terms.rate(), load.weight))
   } else {
     rest
   }
@@ -104,28 +112,23 @@ pub spec fn gain(repricings: [Repricing], id: Text) -> Int {
 }
 
 // Whether a repricing gives this load's values before and after, and its amount has changed.
-pub spec fn describes(repricing: Repricing, was: Load, now: Load, grade: GradeTable) -> Bool {
+pub spec fn describes(repricing: Repricing, was: Load, now: Load) -> Bool {
   repricing.load == now.id
-    and repricing.before == (was.finding?.terms else grade.on_trust()).value(was.weight)
-    and repricing.after == (now.finding?.terms else grade.on_trust()).value(now.weight)
+    and repricing.before == (was.finding?.terms else was.grade.on_trust()).value(was.weight)
+    and repricing.after == (now.finding?.terms else now.grade.on_trust()).value(now.weight)
     and repricing.before.amount != repricing.after.amount
 }
 
 // Every repricing is a true one, and they add up to each load's change. So there's just one for
 // each load whose amount has changed, and none for any other.
-pub spec fn reports(
-  repricings: [Repricing],
-  before: [Load],
-  after: [Load],
-  grade: GradeTable,
-) -> Bool {
+pub spec fn reports(repricings: [Repricing], before: [Load], after: [Load]) -> Bool {
   opaque
   after.size == before.size
     and (every repricing in repricings {
-      any i in 0..after.size { describes(repricing, before[i], after[i], grade) }
+      any i in 0..after.size { describes(repricing, before[i], after[i]) }
     })
     and every i in 0..after.size {
-      gain(repricings, after[i].id) == worth(after[i], grade) - worth(before[i], grade)
+      gain(repricings, after[i].id) == worth(after[i]) - worth(before[i])
     }
 }
 

@@ -97,7 +97,7 @@ pub type Ledger {
 
   // The notes add up to what each load is worth, and there are none for a load that hasn't come.
   claim every _, account in @accounts {
-    every _, history in account.histories { add_up(@notes, history.loads, history.grade) }
+    every _, history in account.histories { add_up(@notes, history.loads) }
   }
   claim every note in @notes { @tickets.has(note.load) }
   claim every name, ticket in @tickets { ticket.last_note == last_date(@notes, name) }
@@ -233,11 +233,9 @@ pub fn Ledger.record_delivery(edit self, delivery: Delivery) -> List<Note> fails
   proof others_keep_tickets(old @tickets, @tickets, delivery)
 
   at = history.index_of(position)
-  spec fresh = Load { id: delivery.load, position, weight: delivery.kg }
+  spec fresh = Load { id: delivery.load, position, weight: delivery.kg, grade: history.grade }
   finding = history.loads[at].finding else {
-    proof new_notes_add_up(
-      @notes, @notes, repricings, earlier, history.loads, at, fresh, history.grade,
-    )
+    proof new_notes_add_up(@notes, @notes, repricings, earlier, history.loads, at, fresh)
     return []
   }
 
@@ -250,16 +248,7 @@ pub fn Ledger.record_delivery(edit self, delivery: Delivery) -> List<Note> fails
     failed_test.date,
     finding.load,
   )
-  proof new_notes_add_up(
-    old @notes,
-    @notes,
-    repricings,
-    earlier,
-    history.loads,
-    at,
-    fresh,
-    history.grade,
-  )
+  proof new_notes_add_up(old @notes, @notes, repricings, earlier, history.loads, at, fresh)
   proof other_notes_add_up(old @notes, @notes, repricings, history.loads, delivery, @tickets)
   notes
 }
@@ -323,7 +312,7 @@ pub fn Ledger.record_test(edit self, lab: LabResult) -> List<Note> fails Refusal
   proof a_test_keeps_tickets(earlier, history.loads, at, own, old @tickets, @tickets)
   notes =
     issue_notes(edit @notes, edit @tickets, edit account.deducted, repricings, lab.date, lab.load)
-  proof own_notes_add_up(old @notes, @notes, repricings, earlier, history.loads, history.grade)
+  proof own_notes_add_up(old @notes, @notes, repricings, earlier, history.loads)
   proof other_notes_add_up(old @notes, @notes, repricings, earlier, own, old @tickets)
   notes
 }
@@ -378,7 +367,7 @@ pub fn Ledger.record_retest(edit self, lab: LabResult) -> List<Note> fails Refus
   if history.loads[at].status is :overturned { account.standing.overturn(first_test.number) }
   notes =
     issue_notes(edit @notes, edit @tickets, edit account.deducted, repricings, lab.date, lab.load)
-  proof own_notes_add_up(old @notes, @notes, repricings, earlier, history.loads, history.grade)
+  proof own_notes_add_up(old @notes, @notes, repricings, earlier, history.loads)
   proof other_notes_add_up(old @notes, @notes, repricings, earlier, own, old @tickets)
   notes
 }
@@ -465,12 +454,12 @@ fn Ledger.statement_of(self, ticket: Ticket) -> LoadStatement {
   prove at < history.loads.size and history.loads[at].id == ticket.delivery.load
   proof worth_stays_in_bounds(history, at)
   load = history.loads[at]
-  value = load.value(history.grade)
+  value = load.value()
   LoadStatement {
     delivery: ticket.delivery,
     status: load.status,
     judged_on: load.finding?.load,
-    on_trust: history.grade.on_trust().value(load.weight).amount,
+    on_trust: load.on_trust().amount,
     value,
     paid: ticket.paid,
     due: value.amount - ticket.paid,

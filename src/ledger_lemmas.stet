@@ -51,15 +51,16 @@ proof fn own_notes_add_up(
   repricings: [Repricing],
   earlier: [Load],
   loads: [Load],
-  grade: GradeTable,
 ) {
-  require add_up(before, earlier, grade) and are_added(before, after, repricings)
-  require reports(repricings, earlier, loads, grade)
+  require add_up(before, earlier) and are_added(before, after, repricings)
+  require reports(repricings, earlier, loads)
   require every i in 0..earlier.size {
-    loads[i].id == earlier[i].id and loads[i].weight == earlier[i].weight
+    loads[i].id == earlier[i].id
+      and loads[i].weight == earlier[i].weight
+      and loads[i].grade == earlier[i].grade
   }
 
-  claim add_up(after, loads, grade)
+  claim add_up(after, loads)
   claim every repricing in repricings {
     any load in earlier { load.id == repricing.load }
   }
@@ -73,15 +74,14 @@ proof fn new_notes_add_up(
   loads: [Load],
   at: Int,
   fresh: Load,
-  grade: GradeTable,
 ) {
-  require add_up(before, earlier, grade) and are_added(before, after, repricings)
+  require add_up(before, earlier) and are_added(before, after, repricings)
   require 0 <= at < loads.size and loads[..at] + loads[at + 1..] == earlier
-  require loads[at].id == fresh.id and loads[at].weight == fresh.weight and fresh.finding is none
+  require loads[at] == Load { ..fresh, finding: loads[at].finding } and fresh.finding is none
   require net(before, fresh.id) == 0 and every load in earlier { load.id != fresh.id }
-  require reports(repricings, [fresh], [loads[at]], grade)
+  require reports(repricings, [fresh], [loads[at]])
 
-  claim add_up(after, loads, grade)
+  claim add_up(after, loads)
   claim every repricing in repricings { repricing.load == fresh.id }
 }
 
@@ -100,11 +100,11 @@ proof fn other_notes_add_up(
     any load in own { load.id == repricing.load }
   }
 
-  claim every loads: List<Load>, supplier: Text, grade: Text, terms: GradeTable {
+  claim every loads: List<Load>, supplier: Text, grade: Text {
     if (supplier != delivery.supplier or grade != delivery.grade)
         and have_tickets(loads, supplier, grade, tickets)
-        and add_up(before, loads, terms) {
-      add_up(after, loads, terms)
+        and add_up(before, loads) {
+      add_up(after, loads)
     }
   }
 }

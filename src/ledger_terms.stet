@@ -32,10 +32,10 @@ spec fn net(notes: [Note], load: Text) -> Int {
   notes.sum(note => if note.load == load { effect(note) } else { 0 })
 }
 
-spec fn add_up(notes: [Note], loads: [Load], grade: GradeTable) -> Bool {
+spec fn add_up(notes: [Note], loads: [Load]) -> Bool {
   opaque
   every load in loads {
-    cents_at(grade.on_trust().rate(), load.weight) + net(notes, load.id) == worth(load, grade)
+    cents_at(load.grade.on_trust().rate(), load.weight) + net(notes, load.id) == worth(load)
   }
 }
 
@@ -166,7 +166,7 @@ spec fn is_statement_of(statement: LoadStatement, ledger: Ledger, ticket: Ticket
       load.id == delivery.load
         and status == load.status
         and judged_on == load.finding?.load
-        and value == (load.finding?.terms else history.grade.on_trust()).value(delivery.kg)
+        and value == (load.finding?.terms else load.grade.on_trust()).value(delivery.kg)
     }
 }
 
