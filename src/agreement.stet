@@ -27,12 +27,14 @@ pub data Grade {
 // A load with more than `over` percent of this measure is paid as the grade `to`.
 pub data Downgrade { measure: Measure, over: Percent, to: Name }
 
+// What's wrong with an agreement or a price list.
 pub type Flaw =
   | repeated_grade(grade: Text)
   | unknown_downgrade(grade: Text, to: Text)
   | downgrade_is_not_cheaper(grade: Text, to: Text)
   | downgrade_within_limit(grade: Text, to: Text)
   | looser_level(level: Text)
+  | unpriced_grade(grade: Text)
 
 Flaw is Shown {
   fn text(self) -> Text {
@@ -42,6 +44,7 @@ Flaw is Shown {
       :downgrade_is_not_cheaper(grade, to) => "{grade} is downgraded to {to}, which isn't cheaper"
       :downgrade_within_limit(grade, to) => "{grade} is downgraded to {to} by a reading that passes"
       :looser_level(level) => "the level {level} tests fewer loads than the one before it"
+      :unpriced_grade(grade) => "the grade {grade} has no price"
     }
   }
 }

@@ -1,7 +1,8 @@
 // What the other tests share.
 import time { Date }
 import ./agreement { Agreement, Downgrade, Grade }
-import ./grades { Reading }
+import ./grades { PricePerTonne, Reading }
+import ./prices { GradePrice, PriceList }
 import ./testing { Level, Plan }
 
 // Day 1 is 2027-01-01.
@@ -33,6 +34,15 @@ pub fn agreement_with(supplier: Str) -> Agreement {
     grades: [cardboard, mixed],
     testing: Plan { levels, passes_to_relax: 2 },
   }
+}
+
+// Acme's prices from this day, on which they were also agreed.
+pub fn price_list(from: Int, cardboard: PricePerTonne, mixed: PricePerTonne) -> PriceList {
+  prices: List<GradePrice> = [
+    GradePrice { grade: "cardboard", price_per_tonne: cardboard },
+    GradePrice { grade: "mixed", price_per_tonne: mixed },
+  ]
+  PriceList { date: day(from), supplier: "acme", from: day(from), prices }
 }
 
 expect "{day(1)}" == "2027-01-01"
