@@ -3,6 +3,7 @@ part history_terms
 
 import time { DayNumber }
 import ./grades { GradeTable, Kilograms, Reading, Terms, Valuation, best_of, cents_at }
+import ./schedule { Period, Schedule, in_force, would_have }
 
 // Orders loads by the day of delivery, and within a day by when they were recorded.
 pub data Position { day: DayNumber, number: Size }
@@ -56,21 +57,34 @@ fn Failure.applies_to(self, load: Load) -> Bool {
   if load.status is :untested { @reaches(load.position) } else { @position == load.position }
 }
 
-// A change in what a load is worth.
-pub data Repricing { load: Text, before: Valuation, after: Valuation }
+// A change in what a load is worth. It's put down to the result of `tested_load`, or with none, to
+// a change in the load's value on trust.
+pub data Repricing {
+  load: Text,
+  position: Position,
+  tested_load: Text?,
+  before: Valuation,
+  after: Valuation,
+}
 
 pub type History {
-  pub readonly grade: Frozen<GradeTable>,
+  pub readonly grade: Frozen<GradeTable>,  // at the agreement's own prices
+  pub readonly schedule: Schedule = Schedule.new(),
   pub readonly reach_back_days: Size,
   pub readonly loads: List<Load> = [],  // in order of position
   failures: List<Failure> = [],         // in the order in which they were recorded
 }
   claim is_in_order(@loads)
   claim have_distinct_ids(@loads)
-  claim every load in @loads { load.grade == @grade }
   claim every method {
     @grade == old @grade and @reach_back_days == old @reach_back_days
   }
+
+  // Each load has the prices that are in force on its day, whenever they were recorded.
+  claim every load in @loads {
+    load.grade == (in_force(@schedule.periods, load.position.day) else @grade)
+  }
+  claim every method except [record_prices] { @schedule == old @schedule }
 
   // The failures are those of the failed loads, one for each.
   claim every failure in @failures { has_failed(@loads, failure.position) }
@@ -103,6 +117,26 @@ pub fn History.index_of(self, position: Position) -> Size {
   @loads.partition_point(load => load.position.is_before(position))
 }
 
+pub fn History.table_on(self, day: DayNumber) -> Frozen<GradeTable> {
+  claim result == (in_force(@schedule.periods, day) else @grade)
+
+  @schedule.table_on(day) else @grade
+}
+
+// Returns the range of the loads that a price list from this day would price.
+pub fn History.priced_from(self, from: DayNumber) -> (Size, Size) {
+  claim result.0 <= result.1 <= @loads.size
+  claim every i, load in @loads {
+    (result.0 <= i < result.1) == would_have(@schedule.periods, from, load.position.day)
+  }
+
+  end = @schedule.end_after(from)
+  (
+    @loads.partition_point(load => load.position.day < from),
+    @loads.partition_point(load => load.position.day < end),
+  )
+}
+
 pub fn Load.on_trust(self) -> Valuation { @grade.on_trust().value(@weight) }
 
 pub fn Load.value(self) -> Valuation {
@@ -126,16 +160,20 @@ pub fn History.deliver(
   // The other loads and the failures stay as they were.
   spec place = (old self).index_of(position)
   claim @loads.size == (old @loads).size + 1 and @loads[..place] + @loads[place + 1..] == old @loads
-  spec fresh = Load { id, position, weight, grade: old @grade }
+  spec fresh = Load { id, position, weight, grade: (old self).table_on(position.day) }
   claim @loads[place] == Load { ..fresh, finding: @loads[place].finding }
   claim @failures == old @failures
 
   // A load starts at its value on trust.
-  claim reports(result, [fresh], [@loads[place]])
+  claim reports(result, [fresh], [@loads[place]], @loads[place].finding?.load)
 
   at = @index_of(position)
-  var load = Load { id, position, weight, grade: @grade }, repricings = List<Repricing>()
-  load.set_finding(harshest(@failures, load), edit repricings)
+  var load = Load { id, position, weight, grade: @table_on(position.day) }
+  var repricings = List<Repricing>()
+  if harshest(@failures, load) is some(finding) {
+    load.set_finding(finding, finding.load, edit repricings)
+  }
+
   @loads.insert(at, load)
   repricings
 }
@@ -149,7 +187,7 @@ pub fn History.record_test(
 ) -> List<Repricing> {
   require at < @loads.size and @loads[at].status is :untested and @loads[at].position.day <= day
 
-  claim reports(result, old @loads, @loads)
+  claim reports(result, old @loads, @loads, (old @loads)[at].id)
 
   // A load with its own test is judged on that test alone.
   claim keeps_other_tests(old @loads, @loads, at)
@@ -211,13 +249,14 @@ fn History.record_failure(
 ) -> List<Repricing> {
   proved require at < @loads.size and @loads[at].status is :untested
 
-  claim reports(result, old @loads, @loads)
+  claim reports(result, old @loads, @loads, (old @loads)[at].id)
 
+  id = copy @loads[at].id
   position = @loads[at].position
   first_day = day - @reach_back_days
   so_far = @failures.last()?.newest else position
   failure = Failure {
-    load: @loads[at].id,
+    load: id,
     position,
     reading,
     first_day,
@@ -232,7 +271,7 @@ fn History.record_failure(
   own = failure.finding_at(@loads[at].grade)
   var repricings = List<Repricing>(), finding = own, finding_day = position.day
   for index in failure.first_reached(@loads[..at])..at {
-    invariant reports(repricings, old @loads, @loads)
+    invariant reports(repricings, old @loads, @loads, id)
     invariant every i in index..@loads.size { @loads[i].finding == (old @loads)[i].finding }
 
     edit load = @loads[index]
@@ -242,10 +281,10 @@ fn History.record_failure(
       finding_day = load.position.day
     }
 
-    if finding.is_harsher_than(load.finding) { load.set_finding(finding, edit repricings) }
+    if finding.is_harsher_than(load.finding) { load.set_finding(finding, id, edit repricings) }
   }
 
-  @loads[at].set_finding(own, edit repricings)
+  @loads[at].set_finding(own, id, edit repricings)
   repricings
 }
 
@@ -253,8 +292,9 @@ fn History.record_failure(
 fn History.record_pass(edit self, at: Size) -> List<Repricing> {
   proved require at < @loads.size and @loads[at].status is :untested
 
-  claim reports(result, old @loads, @loads)
+  claim reports(result, old @loads, @loads, (old @loads)[at].id)
 
+  id = copy @loads[at].id
   position = @loads[at].position
   var start = at
   for done in count_before(@failures, position)..@failures.size {
@@ -277,7 +317,7 @@ fn History.record_pass(edit self, at: Size) -> List<Repricing> {
 
   var repricings = List<Repricing>()
   for index in start..at {
-    invariant reports(repricings, old @loads, @loads)
+    invariant reports(repricings, old @loads, @loads, id)
     invariant every i in index..@loads.size { @loads[i].finding == (old @loads)[i].finding }
     invariant every i, each in @loads {
       i == at
@@ -287,11 +327,11 @@ fn History.record_pass(edit self, at: Size) -> List<Repricing> {
 
     edit load = @loads[index]
     if load.finding is some(finding) and position.is_before(finding.position) {
-      load.set_finding(harshest(@failures, load), edit repricings)
+      load.set_finding(harshest(@failures, load), id, edit repricings)
     }
   }
 
-  @loads[at].set_finding(none, edit repricings)
+  @loads[at].set_finding(none, id, edit repricings)
   repricings
 }
 
@@ -301,7 +341,7 @@ fn History.record_pass(edit self, at: Size) -> List<Repricing> {
 pub fn History.record_retest(edit self, at: Size, reading: Reading) -> List<Repricing> {
   require at < @loads.size and @loads[at].status is :failed
 
-  claim reports(result, old @loads, @loads)
+  claim reports(result, old @loads, @loads, (old @loads)[at].id)
 
   // An appeal never costs the supplier anything, and leaves alone the loads that bear another
   // failure or none.
@@ -359,6 +399,7 @@ pub fn History.record_retest(edit self, at: Size, reading: Reading) -> List<Repr
     }
   }
 
+  id = copy @loads[at].id
   position = @loads[at].position
   appealed = @failures.find_last_where(failure => failure.position == position)
     else panic("a failed load has a failure")
@@ -373,7 +414,7 @@ pub fn History.record_retest(edit self, at: Size, reading: Reading) -> List<Repr
 
   var repricings = List<Repricing>()
   for index in start..at + 1 {
-    invariant reports(repricings, old @loads, @loads)
+    invariant reports(repricings, old @loads, @loads, id)
     invariant every i in index..@loads.size { @loads[i].finding == (old @loads)[i].finding }
     invariant every i, each in @loads {
       is_judged(each, @failures) or (index <= i <= at and each.rests_on(position))
@@ -381,7 +422,7 @@ pub fn History.record_retest(edit self, at: Size, reading: Reading) -> List<Repr
 
     edit load = @loads[index]
     if load.rests_on(position) and (passes or load.gains_by(reading)) {
-      load.set_finding(harshest(@failures, load), edit repricings)
+      load.set_finding(harshest(@failures, load), id, edit repricings)
     }
   }
 
@@ -395,6 +436,106 @@ pub fn History.record_retest(edit self, at: Size, reading: Reading) -> List<Repr
   }
 
   repricings
+}
+
+// Records this grade's table under a price list, and reprices the loads that it prices.
+pub fn History.record_prices(
+  edit self,
+  from: DayNumber,
+  take grade: GradeTable,
+) -> List<Repricing> {
+  claim reports_prices(result, old @loads, @loads)
+
+  // It replaces only a list from the same day.
+  spec new = Period { from, grade: Frozen.of(old grade) }
+  claim @schedule.periods.has(new)
+  claim every period in old @schedule.periods {
+    period.from == from or @schedule.periods.has(period)
+  }
+
+  claim every period in @schedule.periods { period == new or (old @schedule.periods).has(period) }
+
+  // It changes no test's result, no failure's reach, and no load that it doesn't price.
+  claim @failures == old @failures
+  claim @loads.size == (old @loads).size and every i, was in old @loads {
+    if would_have(old @schedule.periods, from, was.position.day) {
+      @loads[i] == Load { ..was, grade: new.grade, finding: @loads[i].finding }
+    } else {
+      @loads[i] == was
+    }
+  }
+
+  period = Period { from, grade: Frozen.of(grade) }
+  (start, end) = @priced_from(from)
+  judged = judged_at(period.grade, @loads[start..end], @failures)
+  @schedule.put(period)
+
+  var repricings = List<Repricing>()
+  for done, load in take judged { @loads[start + done].reprice(load, edit repricings) }
+  repricings
+}
+
+// Judges these loads afresh at other prices. Each failure visits just the loads that it reaches, as
+// it did when it was recorded. Asking `harshest` for each load would go through all the later
+// failures each time.
+fn judged_at(grade: Frozen<GradeTable>, loads: [Load], failures: [Failure]) -> List<Load> {
+  proved require is_in_order(loads) and are_distinct(failures) and track_newest(failures)
+
+  claim result.size == loads.size and every i, load in result {
+    load == Load { ..loads[i], grade, finding: load.finding } and is_judged(load, failures)
+  }
+
+  var judged = loads.map(load => Load { ..load, grade, finding: none })
+  last = loads.last()?.position else return judged
+  for index in count_before(failures, loads[0].position)..failures.size {
+    failure = failures[index]
+    if last.is_before(failure.position) and not failure.reaches(last) { continue }
+    failure.impose(failure.finding_at(grade), edit judged)
+  }
+
+  judged
+}
+
+// Gives this failure's finding to each load that it applies to, unless that has one that's as
+// harsh.
+fn Failure.impose(self, finding: Finding, edit loads: List<Load>) {
+  proved require is_in_order(loads)
+
+  at = loads.partition_point(load => load.position.is_before(@position))
+  for index in @first_reached(loads[..at])..min(at + 1, loads.size) {
+    edit load = loads[index]
+    if @applies_to(load) and finding.is_harsher_than(load.finding) { load.finding = finding }
+  }
+}
+
+// Moves a load to other prices in two steps, which keep the change in its value on trust apart from
+// the change in its deduction.
+fn Load.reprice(edit self, take now: Load, edit repricings: List<Repricing>) {
+  before = @value()
+  after = now.value()
+  as_delivered = now.on_trust()
+  between = before.amount + as_delivered.amount - @on_trust().amount
+  if between != before.amount {
+    repricings.push(Repricing {
+      load: @id,
+      position: @position,
+      tested_load: none,
+      before: Valuation { ..as_delivered, amount: before.amount },
+      after: Valuation { ..as_delivered, amount: between },
+    })
+  }
+
+  if after.amount != between {
+    repricings.push(Repricing {
+      load: @id,
+      position: @position,
+      tested_load: now.finding?.load else panic("no list changes whether a failure reaches a load"),
+      before: Valuation { ..before, amount: between },
+      after,
+    })
+  }
+
+  self = now
 }
 
 fn Load.rests_on(self, failed: Position) -> Bool {
@@ -475,12 +616,19 @@ fn Finding.is_harsher_than(self, other: Finding?) -> Bool {
   @terms.rate() < current.terms.rate()
 }
 
-// Every change to a load's finding comes through here, so that none goes unreported.
-fn Load.set_finding(edit self, take finding: Finding?, edit repricings: List<Repricing>) {
+// Every change that a result makes to a finding comes through here, so that none goes unreported.
+fn Load.set_finding(
+  edit self,
+  take finding: Finding?,
+  tested_load: Str,
+  edit repricings: List<Repricing>,
+) {
   before = @value()
   @finding = finding
   after = @value()
-  if after.amount != before.amount { repricings.push(Repricing { load: @id, before, after }) }
+  if after.amount != before.amount {
+    repricings.push(Repricing { load: @id, position: @position, tested_load, before, after })
+  }
 }
 
 // No load is repriced by a test of a load that came after a passed one, or of an earlier load.

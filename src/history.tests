@@ -1,5 +1,6 @@
-import ./grades { Money, Percent }
-import ./samples { agreement_with }
+import ./grades { Money, Percent, PricePerTonne }
+import ./prices
+import ./samples { agreement_with, price_list }
 
 // Ten tonnes of cardboard, worth 1,000, on each of these days. A failure reaches back ten days.
 fn delivered_on(days: [DayNumber]) -> History {
@@ -140,4 +141,64 @@ test "a retest that pays the same leaves the first reading's weight and grade" {
   _ = history.record_test(0, 1, Reading { moisture: 12, unwanted: 7 })
   expect history.appeal(0, 55).is_empty()
   expect history.loads[0].value() == Valuation { grade: "mixed", payable_kg: 9500, amount: 570 }
+}
+
+// Returns each step's load, the test that it's put down to, and its change.
+fn History.set_prices(
+  edit self,
+  from: DayNumber,
+  cardboard: PricePerTonne,
+  mixed: PricePerTonne,
+) -> List<Text> {
+  grade = prices.at_prices(@grade.value, price_list(from, cardboard, mixed).by_grade())
+  @record_prices(from, grade).map(step => {
+    test = step.tested_load else "-"
+    "{step.load} {test} {step.after.amount - step.before.amount}"
+  })
+}
+
+test "a list prices the loads from its day until the next list's, even those entered later" {
+  var history = delivered_on([1, 2, 3, 4])
+  expect history.set_prices(4, 140, 60) == ["L3 - 400.00"]
+  expect history.set_prices(2, 90, 60) == ["L1 - -100.00", "L2 - -100.00"]
+  expect history.deliver("late", Position { day: 3, number: 4 }, 10_000).is_empty()
+  expect history.amounts() == [1000, 900, 900, 900, 1400]
+}
+
+test "a change in the value on trust comes first, and apart from the change in the deduction" {
+  var history = delivered_on([1, 2, 3])
+  _ = history.check(1, 17)
+  expect history.set_prices(1, 120, 60)
+    == ["L0 - 200.00", "L0 L1 -10.00", "L1 - 200.00", "L1 L1 -10.00", "L2 - 200.00"]
+  expect history.set_prices(1, 120, 70).is_empty()
+}
+
+test "the harshest failure is chosen at each load's own prices, whenever the list comes" {
+  var history = delivered_on([1, 2, 3, 4])
+  listed_at = each(0..3)
+  if listed_at == 0 { _ = history.set_prices(2, 100, 90) }
+  _ = history.check(2, 42)
+  if listed_at == 1 { _ = history.set_prices(2, 100, 90) }
+  _ = history.record_test(3, 4, Reading { moisture: 0, unwanted: 7 })
+  if listed_at == 2 { _ = history.set_prices(2, 100, 90) }
+  expect history.amounts() == [570, 700, 700, 855]
+  expect history.judged_on(0) == "L3" and history.judged_on(1) == "L2"
+}
+
+test "a retest can ease a failure for the loads that it reaches, and not for its own" {
+  var history = delivered_on([1, 2])
+  _ = history.set_prices(2, 100, 90)
+  _ = history.record_test(1, 2, Reading { moisture: 0, unwanted: 7 })
+  expect history.appeal(1, 42) == ["L0"]
+  expect history.amounts() == [700, 855]
+
+  // Its reading is still there when the prices change.
+  expect history.set_prices(2, 100, 10) == ["L1 L1 -155.00"]
+}
+
+test "a list reprices a failed load whose test came too late to reach anything" {
+  var history = delivered_on([1, 2])
+  _ = history.record_test(1, 90, Reading { moisture: 17, unwanted: 0 })
+  _ = history.set_prices(1, 200, 60)
+  expect history.amounts() == [2000, 1900]
 }

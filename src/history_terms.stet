@@ -102,33 +102,93 @@ spec fn worth_under(failures: [Failure], load: Load) -> Int {
   }
 }
 
-// By how many cents these repricings raise the load with this id, all told.
+// What a load is worth on trust at its own prices, in cents.
+pub spec fn trust(load: Load) -> Int { cents_at(load.grade.on_trust().rate(), load.weight) }
+
+spec fn deduction(load: Load) -> Int { trust(load) - worth(load) }
+
+spec fn change(repricing: Repricing) -> Int {
+  repricing.after.amount.units - repricing.before.amount.units
+}
+
+// By how many cents these repricings lower the deduction of the load with this id, all told.
 pub spec fn gain(repricings: [Repricing], id: Text) -> Int {
-  repricings.sum(each => if each.load == id {
-    each.after.amount.units - each.before.amount.units
+  repricings.sum(each => if each.load == id and each.tested_load is not none {
+    change(each)
   } else {
     0
   })
 }
 
+// And by how many they raise its value on trust.
+pub spec fn movement(repricings: [Repricing], id: Text) -> Int {
+  repricings.sum(each => if each.load == id and each.tested_load is none {
+    change(each)
+  } else {
+    0
+  })
+}
+
+spec fn valuation(load: Load) -> Valuation {
+  (load.finding?.terms else load.grade.on_trust()).value(load.weight)
+}
+
 // Whether a repricing gives this load's values before and after, and its amount has changed.
 pub spec fn describes(repricing: Repricing, was: Load, now: Load) -> Bool {
   repricing.load == now.id
-    and repricing.before == (was.finding?.terms else was.grade.on_trust()).value(was.weight)
-    and repricing.after == (now.finding?.terms else now.grade.on_trust()).value(now.weight)
+    and repricing.before == valuation(was)
+    and repricing.after == valuation(now)
     and repricing.before.amount != repricing.after.amount
 }
 
-// Every repricing is a true one, and they add up to each load's change. So there's just one for
-// each load whose amount has changed, and none for any other.
-pub spec fn reports(repricings: [Repricing], before: [Load], after: [Load]) -> Bool {
+// Every repricing is a true one that's put down to this load's result, and they add up to each
+// load's change. So there's just one for each load whose amount has changed, and none for any
+// other.
+pub spec fn reports(repricings: [Repricing], before: [Load], after: [Load], tested: Text?) -> Bool {
   opaque
   after.size == before.size
     and (every repricing in repricings {
-      any i in 0..after.size { describes(repricing, before[i], after[i]) }
+      repricing.tested_load == tested
+        and any i in 0..after.size { describes(repricing, before[i], after[i]) }
     })
     and every i in 0..after.size {
       gain(repricings, after[i].id) == worth(after[i]) - worth(before[i])
+    }
+}
+
+// Whether a repricing is one of a load's two steps to new prices. The first changes its value on
+// trust and keeps its deduction, and the second changes its deduction.
+pub spec fn describes_step(repricing: Repricing, was: Load, now: Load) -> Bool {
+  opaque
+  Repricing { load, tested_load, before, after, .. } = repricing
+  between = trust(now) - deduction(was)
+  load == now.id
+    and before.amount != after.amount
+    and if tested_load is none {
+      before.amount.units == worth(was)
+        and after.amount.units == between
+        and before.grade == now.grade.grade
+        and before.payable_kg.units == now.weight * 10_000
+        and after == Valuation { ..before, amount: after.amount }
+    } else {
+      tested_load == now.finding?.load
+        and before.amount.units == between
+        and before == Valuation { ..valuation(was), amount: before.amount }
+        and after == valuation(now)
+    }
+}
+
+// Every repricing is a true step, and each kind adds up to its part of each load's change. So
+// there's just one for each value on trust and each deduction that has changed, and no other.
+pub spec fn reports_prices(repricings: [Repricing], before: [Load], after: [Load]) -> Bool {
+  opaque
+  after.size == before.size
+    and (every repricing in repricings {
+      any i in 0..after.size { describes_step(repricing, before[i], after[i]) }
+    })
+    and every i in 0..after.size {
+      movement(repricings, after[i].id) == trust(after[i]) - trust(before[i])
+        and gain(repricings, after[i].id) == deduction(before[i]) - deduction(after[i])
     }
 }
 

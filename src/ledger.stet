@@ -312,7 +312,7 @@ pub fn Ledger.record_test(edit self, lab: LabResult) -> List<Note> fails Refusal
   proof a_test_keeps_tickets(earlier, history.loads, at, own, old @tickets, @tickets)
   notes =
     issue_notes(edit @notes, edit @tickets, edit account.deducted, repricings, lab.date, lab.load)
-  proof own_notes_add_up(old @notes, @notes, repricings, earlier, history.loads)
+  proof own_notes_add_up(old @notes, @notes, repricings, earlier, history.loads, lab.load)
   proof other_notes_add_up(old @notes, @notes, repricings, earlier, own, old @tickets)
   notes
 }
@@ -367,7 +367,7 @@ pub fn Ledger.record_retest(edit self, lab: LabResult) -> List<Note> fails Refus
   if history.loads[at].status is :overturned { account.standing.overturn(first_test.number) }
   notes =
     issue_notes(edit @notes, edit @tickets, edit account.deducted, repricings, lab.date, lab.load)
-  proof own_notes_add_up(old @notes, @notes, repricings, earlier, history.loads)
+  proof own_notes_add_up(old @notes, @notes, repricings, earlier, history.loads, lab.load)
   proof other_notes_add_up(old @notes, @notes, repricings, earlier, own, old @tickets)
   notes
 }
@@ -530,7 +530,7 @@ fn issue_notes(
     invariant differ_only_in_last_note(old tickets, tickets)
     invariant every supplier: Text { paid_to(tickets, supplier) == paid_to(old tickets, supplier) }
 
-    Repricing { load, before, after } = repricing
+    Repricing { load, before, after, .. } = repricing
     edit ticket = tickets[load]
     deducted += before.amount - after.amount
 

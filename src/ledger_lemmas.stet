@@ -51,9 +51,10 @@ proof fn own_notes_add_up(
   repricings: [Repricing],
   earlier: [Load],
   loads: [Load],
+  tested: Text,
 ) {
   require add_up(before, earlier) and are_added(before, after, repricings)
-  require reports(repricings, earlier, loads)
+  require reports(repricings, earlier, loads, tested)
   require every i in 0..earlier.size {
     loads[i].id == earlier[i].id
       and loads[i].weight == earlier[i].weight
@@ -79,7 +80,7 @@ proof fn new_notes_add_up(
   require 0 <= at < loads.size and loads[..at] + loads[at + 1..] == earlier
   require loads[at] == Load { ..fresh, finding: loads[at].finding } and fresh.finding is none
   require net(before, fresh.id) == 0 and every load in earlier { load.id != fresh.id }
-  require reports(repricings, [fresh], [loads[at]])
+  require reports(repricings, [fresh], [loads[at]], loads[at].finding?.load)
 
   claim add_up(after, loads)
   claim every repricing in repricings { repricing.load == fresh.id }
