@@ -7,6 +7,7 @@ import ./src/grades
 import ./src/history
 import ./src/journal
 import ./src/ledger
+import ./src/prices
 import ./src/testing
 
 pub type Ledger = ledger.Ledger
@@ -24,6 +25,8 @@ pub type Delivery = ledger.Delivery
 pub type LabResult = ledger.LabResult
 pub type Reading = grades.Reading
 pub type Payment = ledger.Payment
+pub type PriceList = prices.PriceList
+pub type GradePrice = prices.GradePrice
 
 // What it gives back.
 pub type Note = ledger.Note

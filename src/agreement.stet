@@ -35,6 +35,7 @@ pub type Flaw =
   | downgrade_within_limit(grade: Text, to: Text)
   | looser_level(level: Text)
   | unpriced_grade(grade: Text)
+  | unagreed_grade(grade: Text)
 
 Flaw is Shown {
   fn text(self) -> Text {
@@ -45,6 +46,7 @@ Flaw is Shown {
       :downgrade_within_limit(grade, to) => "{grade} is downgraded to {to} by a reading that passes"
       :looser_level(level) => "the level {level} tests fewer loads than the one before it"
       :unpriced_grade(grade) => "the grade {grade} has no price"
+      :unagreed_grade(grade) => "the grade {grade} isn't in the supplier's agreement"
     }
   }
 }

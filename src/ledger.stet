@@ -1,14 +1,16 @@
-// A Ledger takes agreements, deliveries, tests, retests and payments, and issues the debit notes
-// and reversals that follow. A call that fails changes nothing.
+// A Ledger takes agreements, price lists, deliveries, tests, retests and payments, and issues the
+// notes that follow. A call that fails changes nothing.
 part ledger_terms, ledger_lemmas
 
-import time { Date }
+import time { Date, DayNumber }
 import ./agreement { Agreement, Flaw, Name, is_sound, is_table_of }
-import ./grades { GradeTable, Kilograms, Money, Reading, Valuation, cents_at }
+import ./grades { GradeTable, Kilograms, Money, PricePerTonne, Reading, Valuation, cents_at }
 import ./history {
-  History, Load, Position, Repricing, Status, gain, have_distinct_ids, keeps_other_tests, reports,
-  worth, worth_stays_in_bounds,
+  History, Load, Position, Repricing, Status, gain, have_distinct_ids, keeps_other_tests, movement,
+  reports, reports_prices, trust, worth, worth_stays_in_bounds,
 }
+import ./prices { PriceList, at_prices, is_at_prices, suit }
+import ./schedule { would_have }
 import ./testing { Level, Standing }
 
 // No two loads have the same name, even from different suppliers.
@@ -21,8 +23,9 @@ pub data LabResult { date: Date, load: Name, reading: Reading }
 // set-off. A transfer that covers several loads is a Payment for each, with the same reference.
 pub data Payment { load: Name, reference: Name, amount: Money }
 
-// A debit note lowers what a load is worth, and a reversal gives some or all of that back.
-pub type NoteKind = debit | reversal
+// A debit note adds to a load's deduction, and a reversal gives some or all of that back. A rise or
+// a cut is what a price list does to its value on trust.
+pub type NoteKind = debit | reversal | rise | cut
 
 pub data Note {
   number: Int,  // counts from 1, across all suppliers
@@ -30,7 +33,12 @@ pub data Note {
   date: Date,
   supplier: Text,
   load: Text,
-  tested_load: Text,  // the load whose test or retest led to this note
+  // The load whose test or retest led to this note. After a price list, it's the one that the load
+  // is now judged on, and a rise or a cut has none.
+  tested_load: Text?,
+  // Their amounts run on from one of a load's notes to the next. So after a rise or a cut, which
+  // has the grade and weight as delivered, the amount is the new value on trust less the old
+  // deduction.
   before: Valuation,
   after: Valuation,
   amount: Money,  // always above 0
@@ -95,7 +103,8 @@ pub type Ledger {
       and any load in history.loads { load.id == name }
   }
 
-  // The notes add up to what each load is worth, and there are none for a load that hasn't come.
+  // The debit notes and reversals add up to each load's deduction, and there are no notes for a
+  // load that hasn't come.
   claim every _, account in @accounts {
     every _, history in account.histories { add_up(@notes, history.loads) }
   }
@@ -119,7 +128,7 @@ pub type Ledger {
   // Only a payment uses up a reference, and nothing frees one.
   claim every method except [record_payment] { identical(@payments, old @payments) }
 
-  // No call changes a grade's table or time limit once they're agreed.
+  // No call changes a grade's own table or time limit once they're agreed.
   claim every method { keeps_terms(old self, self) }
 
 type Account {
@@ -156,6 +165,7 @@ pub fn Ledger.add_agreement(edit self, agreement: Agreement) fails Refusal | Fla
         and is_table_of(history.grade, grade, agreement.grades)
         and history.reach_back_days == agreement.reach_back_days
         and history.loads.is_empty()
+        and history.schedule.periods.is_empty()
     }
   }
 
@@ -202,14 +212,7 @@ pub fn Ledger.record_delivery(edit self, delivery: Delivery) -> List<Note> fails
       and @notes == old @notes + result
       and if step.history.loads[was.index_of(position)].finding is some(finding) {
         @tickets.get(finding.load)?.first_test is some(failed_test)
-          and are_issued(
-            @notes,
-            (old @notes).size,
-            step.repricings,
-            @tickets,
-            failed_test.date,
-            finding.load,
-          )
+          and are_issued(@notes, (old @notes).size, step.repricings, @tickets, failed_test.date)
       } else {
         result.is_empty()
       }
@@ -218,7 +221,7 @@ pub fn Ledger.record_delivery(edit self, delivery: Delivery) -> List<Note> fails
   if @tickets.has(delivery.load) { fail Refusal.repeated_load }
   edit account = @accounts.get(delivery.supplier) else fail Refusal.unknown_supplier
   edit history = account.histories.get(delivery.grade) else fail Refusal.unknown_grade
-  on_trust = history.grade.on_trust().value(delivery.kg).amount
+  on_trust = history.table_on(delivery.date.day_number()).on_trust().value(delivery.kg).amount
   account.on_trust = account.on_trust.checked_add(on_trust) else fail Refusal.total_too_large
 
   position = Position { day: delivery.date.day_number(), number: @tickets.size }
@@ -233,21 +236,21 @@ pub fn Ledger.record_delivery(edit self, delivery: Delivery) -> List<Note> fails
   proof others_keep_tickets(old @tickets, @tickets, delivery)
 
   at = history.index_of(position)
-  spec fresh = Load { id: delivery.load, position, weight: delivery.kg, grade: history.grade }
+  spec fresh = Load {
+    id: delivery.load,
+    position,
+    weight: delivery.kg,
+    grade: history.table_on(position.day),
+  }
+
   finding = history.loads[at].finding else {
     proof new_notes_add_up(@notes, @notes, repricings, earlier, history.loads, at, fresh)
     return []
   }
 
   failed_test = @tickets[finding.load].first_test else panic("a finding comes from a test")
-  notes = issue_notes(
-    edit @notes,
-    edit @tickets,
-    edit account.deducted,
-    repricings,
-    failed_test.date,
-    finding.load,
-  )
+  notes =
+    issue_notes(edit @notes, edit @tickets, edit account.deducted, repricings, failed_test.date)
   proof new_notes_add_up(old @notes, @notes, repricings, earlier, history.loads, at, fresh)
   proof other_notes_add_up(old @notes, @notes, repricings, history.loads, delivery, @tickets)
   notes
@@ -278,7 +281,7 @@ pub fn Ledger.record_test(edit self, lab: LabResult) -> List<Note> fails Refusal
       and @history(delivery.supplier, delivery.grade) == step.history
       and leaves_others_alone(old self, self, delivery)
       and @notes == old @notes + result
-      and are_issued(@notes, (old @notes).size, step.repricings, @tickets, lab.date, lab.load)
+      and are_issued(@notes, (old @notes).size, step.repricings, @tickets, lab.date)
   }
 
   // It counts toward the supplier's testing level.
@@ -310,8 +313,7 @@ pub fn Ledger.record_test(edit self, lab: LabResult) -> List<Note> fails Refusal
   spec own = (old @tickets)[lab.load].delivery
   proof others_keep_tickets(old @tickets, @tickets, own)
   proof a_test_keeps_tickets(earlier, history.loads, at, own, old @tickets, @tickets)
-  notes =
-    issue_notes(edit @notes, edit @tickets, edit account.deducted, repricings, lab.date, lab.load)
+  notes = issue_notes(edit @notes, edit @tickets, edit account.deducted, repricings, lab.date)
   proof own_notes_add_up(old @notes, @notes, repricings, earlier, history.loads, lab.load)
   proof other_notes_add_up(old @notes, @notes, repricings, earlier, own, old @tickets)
   notes
@@ -334,7 +336,7 @@ pub fn Ledger.record_retest(edit self, lab: LabResult) -> List<Note> fails Refus
       and @history(delivery.supplier, delivery.grade) == step.history
       and leaves_others_alone(old self, self, delivery)
       and @notes == old @notes + result
-      and are_issued(@notes, (old @notes).size, step.repricings, @tickets, lab.date, lab.load)
+      and are_issued(@notes, (old @notes).size, step.repricings, @tickets, lab.date)
   }
 
   // For the testing level, a retest that passes turns the first test into a pass.
@@ -365,11 +367,74 @@ pub fn Ledger.record_retest(edit self, lab: LabResult) -> List<Note> fails Refus
   repricings = history.record_retest(at, lab.reading)
   proof a_test_keeps_tickets(earlier, history.loads, at, own, @tickets, @tickets)
   if history.loads[at].status is :overturned { account.standing.overturn(first_test.number) }
-  notes =
-    issue_notes(edit @notes, edit @tickets, edit account.deducted, repricings, lab.date, lab.load)
+  notes = issue_notes(edit @notes, edit @tickets, edit account.deducted, repricings, lab.date)
   proof own_notes_add_up(old @notes, @notes, repricings, earlier, history.loads, lab.load)
   proof other_notes_add_up(old @notes, @notes, repricings, earlier, own, old @tickets)
   notes
+}
+
+// Records a price list, and returns the notes for the loads that are already entered. Fails with a
+// Refusal, or with the list's Flaw.
+pub fn Ledger.record_prices(edit self, list: PriceList) -> List<Note> fails Refusal | Flaw {
+  claim if fails { identical(self, old self) }
+
+  edit account = @accounts.get(list.supplier) else fail Refusal.unknown_supplier
+  tables = account.tables_at(list.by_grade())
+  from = list.from.day_number()
+  account.on_trust = account.on_trust_at(from, tables, @tickets) else fail Refusal.total_too_large
+
+  repricings = reprice_all(edit account.histories, from, tables)
+  issue_notes(edit @notes, edit @tickets, edit account.deducted, repricings, list.date)
+}
+
+// Returns each agreed grade's table at these prices.
+fn Account.tables_at(self, prices: Map<Text, PricePerTonne>) -> Map<Text, GradeTable> fails Flaw {
+  for grade, _ in prices {
+    if not @histories.has(grade) { fail :unagreed_grade(grade) }
+  }
+
+  var tables = Map<Text, GradeTable>()
+  for grade, history in @histories { tables[grade] = at_prices(history.grade.value, prices) }
+  tables
+}
+
+// Returns what the total on trust would be with these tables from this day, or none if that or the
+// `due` after a cut would be too large to count.
+fn Account.on_trust_at(
+  self,
+  from: DayNumber,
+  tables: Map<Text, GradeTable>,
+  tickets: Map<Text, Ticket>,
+) -> Money? {
+  // Only the end result has to fit, since one grade may rise while another falls.
+  var total = i128(@on_trust.units)
+  for grade, history in @histories {
+    terms = tables[grade].on_trust()
+    (start, end) = history.priced_from(from)
+    for load in history.loads[start..end] {
+      rise = terms.value(load.weight).amount - load.on_trust().amount
+      _ = try (load.value().amount + rise).checked_sub(tickets[load.id].paid)
+      total += rise.units
+    }
+  }
+
+  Money.units(try Int.of(total))
+}
+
+// Gives each of a supplier's histories its table, and returns the repricings, oldest load first.
+fn reprice_all(
+  edit histories: Map<Text, History>,
+  from: DayNumber,
+  tables: Map<Text, GradeTable>,
+) -> List<Repricing> {
+  var repricings = List<Repricing>()
+  for grade, edit history in histories {
+    repricings.append(history.record_prices(from, tables[grade]))
+  }
+
+  // The sort is stable, so a load's two steps keep their order.
+  repricings.sort_by(each => (each.position.day, each.position.number))
+  repricings
 }
 
 // A payment for more than is due is accepted, since it may have left before a debit note came.
@@ -485,12 +550,11 @@ fn issue_notes(
   edit deducted: Money,
   repricings: [Repricing],
   date: Date,
-  tested_load: Str,
 ) -> List<Note> {
   proved require every name, ticket in tickets { ticket.last_note == last_date(notes, name) }
 
   claim notes == old notes + result
-  claim are_issued(notes, (old notes).size, repricings, tickets, date, tested_load)
+  claim are_issued(notes, (old notes).size, repricings, tickets, date)
   claim every name, ticket in tickets { ticket.last_note == last_date(notes, name) }
   claim every note in result { tickets.has(note.load) }
   claim every load: Text {
@@ -511,6 +575,8 @@ fn issue_notes(
     }
   }
 
+  // A list's debit notes may take the total past 64 bits before its reversals bring it back.
+  var total = i128(deducted.units)
   first = notes.size
   for done, repricing in repricings {
     invariant notes.size == first + done and notes[..first] == old notes
@@ -521,25 +587,27 @@ fn issue_notes(
 
     invariant every supplier: Text {
       if are_all_for(repricings, old tickets, supplier) {
-        deducts_only_from(old notes, notes, supplier, deducted.units - (old deducted).units)
+        deducts_only_from(old notes, notes, supplier, total - (old deducted).units)
       }
     }
 
-    invariant are_issued(notes, first, repricings[..done], old tickets, date, tested_load)
+    invariant are_issued(notes, first, repricings[..done], old tickets, date)
     invariant every name, each in tickets { each.last_note == last_date(notes, name) }
     invariant differ_only_in_last_note(old tickets, tickets)
     invariant every supplier: Text { paid_to(tickets, supplier) == paid_to(old tickets, supplier) }
 
-    Repricing { load, before, after, .. } = repricing
+    Repricing { load, tested_load, before, after, .. } = repricing
     edit ticket = tickets[load]
-    deducted += before.amount - after.amount
+    if tested_load is not none { total += (before.amount - after.amount).units }
 
-    // Results can be entered out of order, but a reversal mustn't be dated before its debit note.
-    issued = if ticket.last_note is some(last) and last > date { last } else { date }
+    // Records can be entered out of order, but a reversal mustn't be dated before its debit note,
+    // or any note before its load came.
+    earliest = max(date, ticket.delivery.date)
+    issued = if ticket.last_note is some(last) and last > earliest { last } else { earliest }
     ticket.last_note = issued
     notes.push(Note {
       number: notes.size + 1,
-      kind: if after.amount < before.amount { :debit } else { :reversal },
+      kind: note_kind(tested_load is none, after.amount < before.amount),
       date: issued,
       supplier: ticket.delivery.supplier,
       load,
@@ -551,5 +619,13 @@ fn issue_notes(
     })
   }
 
+  deducted = Money.units(Int(total))
   notes[first..]
+}
+
+table note_kind(is_price_move: Bool, is_down: Bool) -> NoteKind {
+  false | true  => :debit
+  false | false => :reversal
+  true  | true  => :cut
+  true  | false => :rise
 }

@@ -1,5 +1,5 @@
 import ./grades { Percent }
-import ./samples { agreement_with, day }
+import ./samples { agreement_with, day, price_list }
 
 fn cardboard(load: Name, on: Int) -> Delivery {
   Delivery { date: day(on), load, supplier: "acme", grade: "cardboard", kg: 10_000 }
@@ -18,7 +18,10 @@ fn three_loads() -> Ledger {
 }
 
 fn brief(notes: [Note]) -> List<Text> {
-  notes.map(note => "{note.date} {note.kind} {note.load} {note.amount} for {note.tested_load}")
+  notes.map(note => {
+    test = note.tested_load else "-"
+    "{note.date} {note.kind} {note.load} {note.amount} for {test}"
+  })
 }
 
 test "a failure issues debit notes, and tightens the checks" {
@@ -193,4 +196,102 @@ test "the largest loads are refused once their total can't be counted" {
 
   expect ledger.record_test(lab("L9222", 1, 100, 100)).size == 9223
   expect ledger.supplier("acme")?.due == 0
+}
+
+test "a list's notes run on from each other, even through an amount that's below nothing" {
+  var ledger = three_loads()
+  _ = ledger.record_test(lab("A", 1, 12, 7))
+  ledger.record_payment(pay("A", "week 1", 570))
+  notes = ledger.record_prices(price_list(1, 20, 10)).filter(note => note.load == "A")
+  expect brief(notes) == ["2027-01-01 cut A 800.00 for -", "2027-01-01 reversal A 325.00 for A"]
+  expect notes.map(note => note.due) == [-800, -475]
+  expect notes.flat_map(note => [note.before, note.after]) == [
+    Valuation { grade: "cardboard", payable_kg: 10_000, amount: 570 },
+    Valuation { grade: "cardboard", payable_kg: 10_000, amount: -230 },
+    Valuation { grade: "mixed", payable_kg: 9500, amount: -230 },
+    Valuation { grade: "mixed", payable_kg: 9500, amount: 95 },
+  ]
+}
+
+test "a list's notes are never dated before a load's delivery or its previous note" {
+  var ledger = three_loads()
+  _ = ledger.record_test(lab("A", 9, 17))
+  expect brief(ledger.record_prices(PriceList { ..price_list(1, 120, 60), date: day(-30) })) == [
+    "2027-01-09 rise A 200.00 for -",
+    "2027-01-09 debit A 10.00 for A",
+    "2027-01-02 rise B 200.00 for -",
+    "2027-01-03 rise C 200.00 for -",
+  ]
+}
+
+test "a list that makes no sense is refused, and changes nothing" {
+  var ledger = three_loads()
+  before = copy ledger
+  good = price_list(1, 130, 60)
+  var short = copy good, long = copy good, strange = copy good
+  _ = short.prices.pop()
+  long.prices.push(good.prices[0])
+  strange.prices.push(good.prices[0])
+  strange.prices[2].grade = "news"
+  expect ledger.record_prices(PriceList { ..good, supplier: "bolt" }) fails Refusal.unknown_supplier
+  expect ledger.record_prices(short) fails Flaw.unpriced_grade("mixed")
+  expect ledger.record_prices(long) fails Flaw.repeated_grade("cardboard")
+  expect ledger.record_prices(strange) fails Flaw.unagreed_grade("news")
+  expect ledger.record_prices(price_list(1, 70, 70)) fails Flaw.downgrade_is_not_cheaper(_, _)
+  expect ledger == before
+}
+
+// Acme's grades are both free, and neither is downgraded. It has delivered 5,000 of the largest
+// loads of each, and either lot at the highest price is over half of what can be counted.
+fn huge_loads() -> Ledger {
+  var ledger = Ledger.new(), agreement = agreement_with("acme")
+  agreement.grades[0].downgrades = []
+  ledger.add_agreement(agreement)
+  _ = ledger.record_prices(price_list(1, 0, 0))
+  for grade in ["cardboard", "mixed"] {
+    for number in 0..5000 {
+      _ = ledger.record_delivery(Delivery {
+        ..cardboard("{grade} {number}", 1),
+        grade,
+        kg: 100_000_000,
+      })
+    }
+  }
+
+  ledger
+}
+
+test "a list is refused just when the total on trust at its prices can't be counted" {
+  var ledger = huge_loads()
+  before = copy ledger
+  expect ledger.record_prices(
+    price_list(1, 100_000_000, 84_467_440.74)
+  ) fails Refusal.total_too_large
+  expect ledger == before
+  _ = ledger.record_prices(price_list(1, 100_000_000, 84_467_440.73))
+  expect ledger.supplier("acme")?.on_trust == Money.units(9_223_372_036_500_000_000)
+
+  // A later delivery is counted at its own prices.
+  heavy = Delivery { ..cardboard("last", 1), kg: 100_000 }
+  expect ledger.record_delivery(heavy) fails :total_too_large
+  _ = ledger.record_delivery(Delivery { ..heavy, date: day(0) })
+}
+
+test "a list is accepted if the totals fit in the end, though its first notes go past them" {
+  var ledger = huge_loads()
+  for load in ["cardboard 4999", "mixed 4999"] { _ = ledger.record_test(lab(load, 1, 100, 100)) }
+  _ = ledger.record_prices(price_list(1, 0, 100_000_000))
+  expect ledger.record_prices(price_list(1, 100_000_000, 0)).size == 20_000
+  expect ledger.supplier("acme")?.deducted == Money.units(5_000_000_000_000_000_000)
+  expect ledger.supplier("acme")?.due == 0
+}
+
+test "a list is refused just when what's due after one of its cuts can't be counted" {
+  var ledger = three_loads()
+  _ = ledger.record_test(lab("A", 1, 100, 100))
+  ledger.record_payment(pay("A", "far too much", Money.units(Int.max_value() - 9)))
+  before = copy ledger
+  expect ledger.record_prices(price_list(1, 99.98, 60)) fails Refusal.total_too_large
+  expect ledger == before
+  expect ledger.record_prices(price_list(1, 99.99, 60))[0].due == Money.units(Int.min_value())
 }

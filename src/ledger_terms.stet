@@ -24,24 +24,27 @@ spec fn have_tickets(
 
 // By how many cents a note raises what its load is worth.
 spec fn effect(note: Note) -> Int {
-  if note.kind is :debit { -note.amount.units } else { note.amount.units }
+  if note.kind is :debit | :cut { -note.amount.units } else { note.amount.units }
+}
+
+// By how many cents it lowers its load's deduction.
+spec fn relief(note: Note) -> Int {
+  if note.kind is :debit | :reversal { effect(note) } else { 0 }
 }
 
 // A load's reversals less its debit notes, in cents.
 spec fn net(notes: [Note], load: Text) -> Int {
-  notes.sum(note => if note.load == load { effect(note) } else { 0 })
+  notes.sum(note => if note.load == load { relief(note) } else { 0 })
 }
 
 spec fn add_up(notes: [Note], loads: [Load]) -> Bool {
   opaque
-  every load in loads {
-    cents_at(load.grade.on_trust().rate(), load.weight) + net(notes, load.id) == worth(load)
-  }
+  every load in loads { trust(load) + net(notes, load.id) == worth(load) }
 }
 
 // A supplier's debit notes less its reversals, in cents.
 spec fn deducted_from(notes: [Note], supplier: Text) -> Int {
-  notes.sum(note => if note.supplier == supplier { -effect(note) } else { 0 })
+  notes.sum(note => if note.supplier == supplier { -relief(note) } else { 0 })
 }
 
 spec fn are_all_for(repricings: [Repricing], tickets: Map<Text, Ticket>, supplier: Text) -> Bool {
@@ -79,30 +82,32 @@ spec fn is_note_for(
   note.number == earlier.size + 1
     and note.supplier == ticket.delivery.supplier
     and note.load == repricing.load
+    and note.tested_load == repricing.tested_load
+    and (note.kind is :rise | :cut) == (note.tested_load is none)
     and note.before == repricing.before
     and note.after == repricing.after
     and note.amount >= 0
     and effect(note) == note.after.amount.units - note.before.amount.units
     and note.due.units == note.after.amount.units - ticket.paid.units
-    and (note.date == date or note.date == last_date(earlier, note.load))
+    and (note.date == date
+      or note.date == ticket.delivery.date
+      or note.date == last_date(earlier, note.load))
     and note.date >= date
+    and note.date >= ticket.delivery.date
     and if last_date(earlier, note.load) is some(last) { note.date >= last } else { true }
 }
 
-// The notes from `first` on are one for each repricing, put down to this load's result of this
-// date.
+// The notes from `first` on are one for each repricing that a record of this date led to.
 spec fn are_issued(
   notes: [Note],
   first: Int,
   repricings: [Repricing],
   tickets: Map<Text, Ticket>,
   date: Date,
-  tested_load: Text,
 ) -> Bool {
   opaque
   first >= 0 and notes.size == first + repricings.size and every k in first..notes.size {
-    notes[k].tested_load == tested_load
-      and tickets.get(notes[k].load) is some(ticket)
+    tickets.get(notes[k].load) is some(ticket)
       and is_note_for(notes[k], repricings[k - first], ticket, notes[..k], date)
   }
 }
@@ -188,7 +193,7 @@ spec fn can_deliver(ledger: Ledger, delivery: Delivery) -> Bool {
   not ledger.tickets.has(delivery.load)
     and ledger.history(delivery.supplier, delivery.grade) is some(history)
     and ledger.accounts[delivery.supplier].on_trust.units
-        + cents_at(history.grade.on_trust().rate(), delivery.kg)
+        + cents_at(history.table_on(delivery.date.day_number()).on_trust().rate(), delivery.kg)
       <= Int.max_value()
 }
 

@@ -23,7 +23,7 @@ pub fn notes(ledger: Ledger) -> Text {
     note.kind.name,
     note.supplier,
     note.load,
-    note.tested_load,
+    note.tested_load else "-",
     change(note.before.grade, note.after.grade),
     change(kilograms(note.before.payable_kg), kilograms(note.after.payable_kg)),
     "{note.amount}",
