@@ -3,8 +3,15 @@
 import json { Json }
 import ./agreement { Agreement, Flaw }
 import ./ledger { Delivery, LabResult, Ledger, Payment, Refusal }
+import ./prices { PriceList }
 
-type Record = delivery(Delivery) | test(LabResult) | retest(LabResult) | payment(Payment)
+type Record =
+  | delivery(Delivery)
+  | test(LabResult)
+  | retest(LabResult)
+  | payment(Payment)
+  | prices(PriceList)
+
 Record is Json { tag = :member("type") }
 
 // Says what's wrong with the input, for the person who wrote it.
@@ -35,7 +42,12 @@ pub fn open_ledger(source: [u8]) -> Ledger {
 pub fn enter(edit ledger: Ledger, line: [u8]) {
   if line.trim().is_empty() { return }
   record = json.decode_strict<Record>(line) catch e { fail Mistake { message: "{e}" } }
-  apply(edit ledger, record) catch refusal { fail Mistake { message: refusal.message } }
+  apply(edit ledger, record) catch e {
+    match e {
+      Refusal(refusal) => fail Mistake { message: refusal.message }
+      Flaw(flaw) => fail Mistake { message: "{flaw}" }
+    }
+  }
 }
 
 fn apply(edit ledger: Ledger, record: Record) {
@@ -44,5 +56,6 @@ fn apply(edit ledger: Ledger, record: Record) {
     :test(result) => _ = ledger.record_test(result)
     :retest(result) => _ = ledger.record_retest(result)
     :payment(payment) => ledger.record_payment(payment)
+    :prices(list) => _ = ledger.record_prices(list)
   }
 }

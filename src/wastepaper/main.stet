@@ -9,7 +9,7 @@ import ./report
 
 // Reprices a paper mill's wastepaper loads after failed spot checks.
 type Command =
-  | notes(agreements: cli.File, journal: cli.FileOrDash)      // list the debit notes and reversals
+  | notes(agreements: cli.File, journal: cli.FileOrDash)      // list the notes that were issued
   | loads(agreements: cli.File, journal: cli.FileOrDash)      // list what each load is worth now
   | suppliers(agreements: cli.File, journal: cli.FileOrDash)  // list testing levels and balances
 

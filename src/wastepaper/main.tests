@@ -80,3 +80,222 @@ test "a reader that goes away ends the tool with 141" with scenarios {
     expect process.wait_for_exit(1m) == 141
   })
 }
+
+// The tests of price lists write their own journals, of Acme's ten-tonne loads in 2027.
+
+fn delivery(load: Str, date: Str, grade: Str = "cardboard", kg: Int = 10_000) -> Text {
+  `{"type":"delivery","supplier":"Acme",`
+    + "\"date\":\"2027-{date}\",\"load\":\"{load}\",\"grade\":\"{grade}\",\"kg\":{kg}}"
+}
+
+fn lab(kind: Str, load: Str, date: Str, moisture: F64, unwanted: F64) -> Text {
+  "\{\"type\":\"{kind}\",\"date\":\"2027-{date}\",\"load\":\"{load}\","
+    + "\"reading\":\{\"moisture\":{moisture},\"unwanted\":{unwanted}}}"
+}
+
+// A load that's tested on its day of delivery.
+fn tested(load: Str, date: Str, moisture: F64, unwanted: F64, kg: Int = 10_000) -> Text {
+  delivery(load, date, kg: kg) + "\n" + lab("test", load, date, moisture, unwanted)
+}
+
+fn list_of(date: Str, from: Str, prices: [(Str, Int)]) -> Text {
+  items = prices.map(((grade, price)) => "\{\"grade\":\"{grade}\",\"price_per_tonne\":{price}}")
+  `{"type":"prices","supplier":"Acme",`
+    + "\"date\":\"2027-{date}\",\"from\":\"2027-{from}\",\"prices\":[{items.join(",")}]}"
+}
+
+fn list(date: Str, from: Str, cardboard: Int, mixed: Int) -> Text {
+  list_of(date, from, [("cardboard", cardboard), ("mixed", mixed)])
+}
+
+fn printed(name: Str, journal: [Text]) -> Text {
+  result = run_command("{name} terms -", input: journal.join("\n"))
+  expect result.exit_code == 0 and result.stderr == ""
+  result.stdout
+}
+
+// A report's rows, without the headings or the padding.
+fn rows(name: Str, journal: [Text]) -> List<Text> {
+  printed(name, journal).lines()[1..].map(line => line.words().list().join(" "))
+}
+
+test "each load is judged at its own prices, whatever those of the failed load" with scenarios {
+  with_tool(() => {
+    var journal: List<Text> = [
+      list("01-28", "02-01", 130, 60),
+      delivery("A", "01-31"),
+      delivery("B", "02-01"),
+    ]
+    expect rows("notes", journal).is_empty()
+    expect rows("loads", journal) == [
+      "A 2027-01-31 Acme untested - cardboard 10000 1200.00 0.00 1200.00",
+      "B 2027-02-01 Acme untested - cardboard 10000 1300.00 0.00 1300.00",
+    ]
+
+    journal.push(tested("C", "02-02", 10.0, 6.5))
+    expect rows("notes", journal) == [
+      "1 2027-02-02 debit Acme A C cardboard > mixed 10000 > 9500 535.00 665.00",
+      "2 2027-02-02 debit Acme B C cardboard > mixed 10000 > 9500 730.00 570.00",
+      "3 2027-02-02 debit Acme C C cardboard > mixed 10000 > 9500 730.00 570.00",
+    ]
+  })
+}
+
+fn paid_then_repriced() -> List<Text> {
+  [
+    delivery("A", "02-01"),
+    `{"type":"payment","load":"A","reference":"week 5","amount":1200.00}`,
+    tested("B", "02-02", 17.0, 1.0),
+    list("02-05", "02-01", 130, 60),
+  ]
+}
+
+const repriced_notes = """
+  note  date        kind   supplier  load  test  grade        payable kg  amount      due
+  1     2027-02-02  debit  Acme      A     B     cardboard  10000 > 9500   60.00   -60.00
+  2     2027-02-02  debit  Acme      B     B     cardboard  10000 > 9500   60.00  1140.00
+  3     2027-02-05  rise   Acme      A     -     cardboard         10000  100.00    40.00
+  4     2027-02-05  debit  Acme      A     B     cardboard          9500    5.00    35.00
+  5     2027-02-05  rise   Acme      B     -     cardboard         10000  100.00  1240.00
+  6     2027-02-05  debit  Acme      B     B     cardboard          9500    5.00  1235.00
+
+  """
+
+test "a list reprices loads that are already entered, and an appeal gives all back" with scenarios {
+  with_tool(() => {
+    var journal = paid_then_repriced()
+    expect printed("notes", journal) == repriced_notes
+    expect rows("suppliers", journal) == ["Acme tightened 1 in 3 2600.00 130.00 1200.00 1270.00"]
+
+    journal.push(lab("retest", "B", "02-08", 10.0, 1.0))
+    expect rows("notes", journal)[6..] == [
+      "7 2027-02-08 reversal Acme A B cardboard 9500 > 10000 65.00 100.00",
+      "8 2027-02-08 reversal Acme B B cardboard 9500 > 10000 65.00 1300.00",
+    ]
+    expect rows("suppliers", journal) == ["Acme normal 1 in 10 2600.00 0.00 1200.00 1400.00"]
+  })
+}
+
+test "a list replaces one from the same day, and the same again gives no notes" with scenarios {
+  with_tool(() => {
+    var journal = paid_then_repriced()
+    for _ in 0..2 {
+      journal.push(list("02-06", "02-01", 110, 60))
+      expect rows("notes", journal)[6..] == [
+        "7 2027-02-06 cut Acme A - cardboard 10000 200.00 -165.00",
+        "8 2027-02-06 reversal Acme A B cardboard 9500 10.00 -155.00",
+        "9 2027-02-06 cut Acme B - cardboard 10000 200.00 1035.00",
+        "10 2027-02-06 reversal Acme B B cardboard 9500 10.00 1045.00",
+      ]
+    }
+  })
+}
+
+test "a lower grade's new price can change which failure a load bears" with scenarios {
+  with_tool(() => {
+    var journal: List<Text> = [
+      delivery("A", "02-01"),
+      tested("B", "02-02", 47.0, 1.0),
+      tested("C", "02-03", 10.0, 6.5),
+    ]
+    expect rows("loads", journal)[0]
+      == "A 2027-02-01 Acme untested C cardboard > mixed 10000 > 9500 665.00 0.00 665.00"
+
+    journal.push(list("02-05", "02-01", 120, 100))
+    expect rows("notes", journal)[4..] == [
+      "5 2027-02-05 reversal Acme A B mixed > cardboard 9500 > 6500 115.00 780.00",
+      "6 2027-02-05 reversal Acme C C mixed 9500 285.00 950.00",
+    ]
+  })
+}
+
+test "a failure counts for each load as the reading that pays it most" with scenarios {
+  with_tool(() => {
+    journal: List<Text> = [
+      list("01-28", "02-01", 120, 100),
+      delivery("A", "01-31"),
+      tested("B", "02-01", 47.0, 1.0),
+      lab("retest", "B", "02-03", 10.0, 6.5),
+      list("02-05", "02-01", 120, 70),
+    ]
+    expect rows("notes", journal) == [
+      "1 2027-02-01 debit Acme A B cardboard 10000 > 6500 420.00 780.00",
+      "2 2027-02-01 debit Acme B B cardboard 10000 > 6500 420.00 780.00",
+      "3 2027-02-03 reversal Acme B B cardboard > mixed 6500 > 9500 170.00 950.00",
+      "4 2027-02-05 debit Acme B B mixed > cardboard 9500 > 6500 170.00 780.00",
+    ]
+  })
+}
+
+test "a list's notes go from the oldest load to the newest, across all grades" with scenarios {
+  with_tool(() => {
+    journal: List<Text> = [
+      list("02-10", "03-01", 140, 80),
+      delivery("A", "01-31"),
+      delivery("C", "02-20"),
+      delivery("B", "02-10", "mixed"),
+      delivery("D", "03-01"),
+      list("02-15", "02-01", 130, 60),
+      delivery("E", "02-05"),
+    ]
+    expect rows("notes", journal) == [
+      "1 2027-02-15 cut Acme B - mixed 10000 100.00 600.00",
+      "2 2027-02-20 rise Acme C - cardboard 10000 100.00 1300.00",
+    ]
+    expect rows("loads", journal) == [
+      "A 2027-01-31 Acme untested - cardboard 10000 1200.00 0.00 1200.00",
+      "C 2027-02-20 Acme untested - cardboard 10000 1300.00 0.00 1300.00",
+      "B 2027-02-10 Acme untested - mixed 10000 600.00 0.00 600.00",
+      "D 2027-03-01 Acme untested - cardboard 10000 1400.00 0.00 1400.00",
+      "E 2027-02-05 Acme untested - cardboard 10000 1300.00 0.00 1300.00",
+    ]
+  })
+}
+
+test "a list's notes are the differences of rounded amounts" with scenarios {
+  with_tool(() => {
+    expect rows("notes", [tested("A", "02-01", 12.5, 1.0, 1001), list("02-05", "02-01", 125, 70)])
+      == [
+        "1 2027-02-01 debit Acme A A cardboard 1001 > 995.995 0.60 119.52",
+        "2 2027-02-05 rise Acme A - cardboard 1001 5.01 124.53",
+        "3 2027-02-05 debit Acme A A cardboard 995.995 0.03 124.50",
+      ]
+  })
+}
+
+fn expect_refusal(line: Str, reason: Str) {
+  expect run_command("notes terms -", input: delivery("A", "02-01") + "\n" + line)
+    == CommandResult { exit_code: 1, stderr: "wastepaper: journal line 2: {reason}\n" }
+}
+
+test "a list that's refused is named by its line, with the reason" with scenarios {
+  with_tool(() => {
+    card: (Str, Int) = ("cardboard", 130)
+    mixed: (Str, Int) = ("mixed", 0)
+    good = list_of("02-05", "02-01", [mixed, card])
+    expect rows("notes", [delivery("A", "02-01"), good]).size == 1
+
+    expect_refusal(good.replace("Acme", "Bolt"), "the supplier has no agreement")
+    expect_refusal(list_of("02-05", "02-01", [card]), "the grade mixed has no price")
+    expect_refusal(
+      list_of("02-05", "02-01", [card, card, mixed]),
+      "the grade cardboard is listed twice",
+    )
+    expect_refusal(
+      list_of("02-05", "02-01", [card, mixed, ("news", 50)]),
+      "the grade news isn't in the supplier's agreement",
+    )
+    expect_refusal(
+      list("02-05", "02-01", 70, 70),
+      "cardboard is downgraded to mixed, which isn't cheaper",
+    )
+    expect_refusal(
+      list("02-05", "02-01", 130, -1),
+      `"prices[1].price_per_tonne": must be 0 to 100000000`,
+    )
+    expect_refusal(
+      list("02-05", "02-01", 100_000_001, 60),
+      `"prices[0].price_per_tonne": must be 0 to 100000000`,
+    )
+  })
+}
