@@ -33,6 +33,7 @@ pub type Note = ledger.Note
 pub type NoteKind = ledger.NoteKind
 pub type LoadStatement = ledger.LoadStatement
 pub type SupplierStatement = ledger.SupplierStatement
+pub type PriceStatement = ledger.PriceStatement
 pub type Status = history.Status
 pub type Valuation = grades.Valuation
 

@@ -66,6 +66,9 @@ pub data SupplierStatement {
   due: Money,
 }
 
+// A grade's price for each tonne that's delivered from a day on. The agreement's own has no `from`.
+pub data PriceStatement { supplier: Text, from: Date?, grade: Text, price: PricePerTonne }
+
 pub table Refusal    | message: Str {
   repeated_agreement | "the supplier already has an agreement"
   unknown_supplier   | "the supplier has no agreement"
@@ -509,6 +512,14 @@ pub fn Ledger.suppliers(self) -> List<SupplierStatement> {
   @accounts.map((name, account) => account.statement(name))
 }
 
+// Lists each supplier's prices: its agreement's own, and then those of the lists that stand, by
+// `from`. Suppliers and grades are in the order of the agreements.
+pub fn Ledger.prices(self) -> List<PriceStatement> {
+  var all = List<PriceStatement>()
+  for supplier, account in @accounts { all.append(account.prices(supplier)) }
+  all
+}
+
 fn Ledger.statement_of(self, ticket: Ticket) -> LoadStatement {
   proved require @tickets.get(ticket.delivery.load) == ticket
 
@@ -540,6 +551,21 @@ fn Account.statement(self, supplier: Str) -> SupplierStatement {
     paid: @paid,
     due: @on_trust - @deducted - @paid,
   }
+}
+
+fn Account.prices(self, supplier: Str) -> List<PriceStatement> {
+  var rows = List<PriceStatement>()
+  for grade, history in @histories {
+    rows.push(PriceStatement { supplier, from: none, grade, price: history.grade.price })
+    for period in history.schedule.periods {
+      from = Date.from_day_number(period.from)
+      rows.push(PriceStatement { supplier, from, grade, price: period.grade.price })
+    }
+  }
+
+  // The sort is stable, so each list's grades keep their order.
+  rows.sort_by(row => row.from?.day_number() else Int.min_value())
+  rows
 }
 
 // The repriced loads are all one supplier's, and `deducted` is that supplier's total. This takes

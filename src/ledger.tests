@@ -295,3 +295,28 @@ test "a list is refused just when what's due after one of its cuts can't be coun
   expect ledger == before
   expect ledger.record_prices(price_list(1, 99.99, 60))[0].due == Money.units(Int.min_value())
 }
+
+test "prices are listed in the agreements' order, and then by date" {
+  var ledger = Ledger.new(), backward = agreement_with("zeta")
+  backward.grades.reverse()
+  for agreement in [backward, agreement_with("acme")] { ledger.add_agreement(agreement) }
+  for list in [price_list(5, 150, 50), price_list(-20_819, 110, 10), price_list(5, 155, 55)] {
+    _ = ledger.record_prices(PriceList { ..list, supplier: "zeta" })
+  }
+
+  rows = ledger.prices().map(row => {
+    from = row.from.map(date => "{date}") else "-"
+    "{row.supplier} {from} {row.grade} {row.price}"
+  })
+
+  expect rows == [
+    "zeta - mixed 60.00",
+    "zeta - cardboard 100.00",
+    "zeta 1969-12-31 mixed 10.00",
+    "zeta 1969-12-31 cardboard 110.00",
+    "zeta 2027-01-05 mixed 55.00",
+    "zeta 2027-01-05 cardboard 155.00",
+    "acme - cardboard 100.00",
+    "acme - mixed 60.00",
+  ]
+}

@@ -12,7 +12,8 @@ stet add "$library" mill/wastepaper
 cat > src/main.stet <<'END'
 import time { Date }
 import mill/wastepaper {
-  Agreement, Delivery, Downgrade, Grade, LabResult, Ledger, Level, Payment, Plan, Reading,
+  Agreement, Delivery, Downgrade, Grade, GradePrice, LabResult, Ledger, Level, Payment, Plan,
+  PriceList, Reading,
 }
 
 fn main() {
@@ -39,6 +40,17 @@ fn main() {
   _ = books.record_test(dirty)
   _ = books.record_test(dirty) catch refusal { Console.print(refusal.message) }
   _ = books.record_retest(LabResult { ..dirty, reading: limits })
+  _ = books.record_prices(PriceList {
+    date,
+    supplier: "Acme",
+    from: date,
+    prices: [
+      GradePrice { grade: "mixed", price_per_tonne: 65 },
+      GradePrice { grade: "card", price_per_tonne: 110 },
+    ],
+  })
+
+  for row in books.prices() { Console.print("{row.grade} {row.price}") }
   for note in books.notes { Console.print("{note.kind} {note.load} {note.amount} {note.due}") }
 }
 END
@@ -47,8 +59,14 @@ stet build --dev -o caller
 ./caller > printed
 diff - printed <<'END'
 the load has already been tested, so another result has to be a retest
+card 100.00
+mixed 60.00
+card 110.00
+mixed 65.00
 debit T1 430.00 -430.00
 debit T2 430.00 570.00
 reversal T1 430.00 0.00
 reversal T2 430.00 1000.00
+rise T1 100.00 100.00
+rise T2 100.00 1100.00
 END

@@ -1,4 +1,4 @@
-// wastepaper notes|loads|suppliers AGREEMENTS JOURNAL
+// wastepaper notes|loads|suppliers|prices AGREEMENTS JOURNAL
 //
 // Replays a journal of records through the library, and prints one report. It saves nothing.
 import cli
@@ -12,6 +12,7 @@ type Command =
   | notes(agreements: cli.File, journal: cli.FileOrDash)      // list the notes that were issued
   | loads(agreements: cli.File, journal: cli.FileOrDash)      // list what each load is worth now
   | suppliers(agreements: cli.File, journal: cli.FileOrDash)  // list testing levels and balances
+  | prices(agreements: cli.File, journal: cli.FileOrDash)     // list the prices that stand
 
 Command is cli.Cli
 
@@ -36,6 +37,7 @@ fn run(command: Command) -> Text {
     :notes(agreements, records) => report.notes(replay(agreements, records))
     :loads(agreements, records) => report.loads(replay(agreements, records))
     :suppliers(agreements, records) => report.suppliers(replay(agreements, records))
+    :prices(agreements, records) => report.prices(replay(agreements, records))
   }
 }
 

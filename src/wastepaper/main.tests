@@ -176,6 +176,15 @@ test "a list reprices loads that are already entered, and an appeal gives all ba
   })
 }
 
+const expected_prices = """
+  supplier  from        grade       price
+  Acme      -           cardboard  120.00
+  Acme      -           mixed       70.00
+  Acme      2027-02-01  cardboard  110.00
+  Acme      2027-02-01  mixed       60.00
+
+  """
+
 test "a list replaces one from the same day, and the same again gives no notes" with scenarios {
   with_tool(() => {
     var journal = paid_then_repriced()
@@ -187,6 +196,7 @@ test "a list replaces one from the same day, and the same again gives no notes" 
         "9 2027-02-06 cut Acme B - cardboard 10000 200.00 1035.00",
         "10 2027-02-06 reversal Acme B B cardboard 9500 10.00 1045.00",
       ]
+      expect printed("prices", journal) == expected_prices
     }
   })
 }

@@ -71,3 +71,9 @@ pub fn suppliers(ledger: Ledger) -> Text {
   ])
   lay_out(["supplier", "level", "testing", "on trust", "deducted", "paid", "due"], 3, rows)
 }
+
+pub fn prices(ledger: Ledger) -> Text {
+  rows: List<List<Text>> = ledger.prices()
+    .map(row => [row.supplier, row.from.map(from => "{from}") else "-", row.grade, "{row.price}"])
+  lay_out(["supplier", "from", "grade", "price"], 3, rows)
+}
