@@ -1,15 +1,27 @@
 // Compares the ledger with a slow model, which works everything out afresh from the records. The
 // model is written from the spec and NOTES.md, and calls none of the library's code.
 import random
-import ./agreement { Agreement, Downgrade, Grade }
+import time { Date }
+import ./agreement { Agreement, Downgrade, Flaw, Grade }
 import ./grades { ExactKilograms, Measure, Money, Percent, Percentage, Reading, Valuation }
 import ./history { Status }
-import ./ledger { Delivery, LabResult, Ledger, LoadStatement, Note, Payment, SupplierStatement }
+import ./ledger {
+  Delivery, LabResult, Ledger, LoadStatement, Note, NoteKind, Payment, PriceStatement,
+  SupplierStatement,
+}
+import ./prices { GradePrice, PriceList }
 import ./samples { agreement_with, day }
 import ./testing { Level, Plan }
 
-// `tested_at` and `overturned_at` count the steps of a run.
-data Tested { day: Int, reading: Reading, tested_at: Int, overturned_at: Int? = none }
+// `tested_at` and `overturned_at` count the steps of a run. `reading` is the first test's, until a
+// retest passes.
+data Tested {
+  day: Int,
+  reading: Reading,
+  failed_retests: List<Reading> = [],
+  tested_at: Int,
+  overturned_at: Int? = none,
+}
 
 data Truck {
   name: Text,
@@ -17,6 +29,7 @@ data Truck {
   grade: Grade,
   day: Int,
   kg: Int,
+  list: PriceList? = none,  // the one that prices it
   tested: Tested? = none,
   paid: Money = 0,
 }
@@ -32,16 +45,34 @@ fn Truck.excess(self, reading: Reading) -> Int {
 
 fn Truck.share(self, reading: Reading) -> Int { max(10_000 - @excess(reading), 0) }
 
+// Of lists in the order of entry, returns the last of those with the latest `from` that's in time.
+fn list_for(lists: [PriceList], supplier: Str, date: Date) -> PriceList? {
+  in_time = lists.filter(list => list.supplier == supplier and list.from <= date)
+  latest = try in_time.map(list => list.from).max()
+  in_time.last_where(list => list.from == latest)
+}
+
+fn price_in(list: PriceList?, grade: Grade) -> Money {
+  prices = list?.prices else return grade.price_per_tonne
+  prices.filter(each => each.grade == grade.name)[0].price_per_tonne
+}
+
 fn Truck.paid_as(self, reading: Reading) -> Grade {
   lower = @grade.downgrades
     .filter(downgrade => found(reading, downgrade.measure) > downgrade.over.units)
     .flat_map(downgrade => @agreement.grades.filter(grade => grade.name == downgrade.to))
-  lower.sorted_by(grade => grade.price_per_tonne.units).first() else @grade
+  lower.sorted_by(grade => price_in(@list, grade).units).first() else @grade
 }
 
 // What a tonne would fetch, in ten-thousandths of a cent.
 fn Truck.rate(self, reading: Reading) -> Int {
-  @paid_as(reading).price_per_tonne.units * @share(reading)
+  price_in(@list, @paid_as(reading)).units * @share(reading)
+}
+
+// Returns the failure's reading that pays this load most, and the first in a tie.
+fn Truck.best_reading(self, failure: Tested) -> Reading {
+  readings = [failure.reading] + failure.failed_retests
+  readings.sorted_by(reading => -@rate(reading))[0]
 }
 
 fn Truck.value(self, reading: Reading) -> Valuation {
@@ -92,7 +123,7 @@ fn judged_on(trucks: [Truck], load: Int) -> Truck? {
   var reaching = List<(Int, Int, Int)>()
   for failed, other in trucks {
     if other.tested is some(failure) and reaches(trucks, failed, load) {
-      reaching.push((truck.rate(failure.reading), failure.tested_at, failed))
+      reaching.push((truck.rate(truck.best_reading(failure)), failure.tested_at, failed))
     }
   }
 
@@ -103,7 +134,7 @@ fn judged_on(trucks: [Truck], load: Int) -> Truck? {
 fn statement_of(trucks: [Truck], load: Int) -> LoadStatement {
   truck = trucks[load]
   failed = judged_on(trucks, load)
-  value = truck.value(failed?.tested?.reading else clean)
+  value = truck.value(failed?.tested.map(failure => truck.best_reading(failure)) else clean)
   LoadStatement {
     delivery: truck.delivery(),
     status: truck.status(),
@@ -175,14 +206,16 @@ fn draw_agreement(edit rng: random.Rng, supplier: Str) -> Agreement {
 type Run {
   ledger: Ledger = Ledger.new(),
   agreements: List<Agreement>,
+  has_lists: Bool,
+  lists: List<PriceList> = [],  // in the order of entry
   trucks: List<Truck> = [],
   statements: List<LoadStatement> = [],  // as the model had them after the last step
   notes: List<Note> = [],                // all that the model has expected
   rng: random.Rng,
 }
 
-// The result that a step's notes are put down to.
-data Cause { load: Text, day: Int }
+// The result that a step's notes are put down to, or with no load, the price list.
+data Cause { load: Text?, day: Int }
 
 // What the ledger returned for a record, and what the model takes to be the cause.
 data Outcome { notes: List<Note> = [], cause: Cause? = none }
@@ -199,12 +232,52 @@ fn Run.deliver(edit self) -> Outcome {
   }
 
   @trucks.push(truck)
+  @apply_lists()
   var outcome = Outcome { notes: @ledger.record_delivery(truck.delivery()) }
   if judged_on(@trucks, @trucks.size - 1) is some(failed) and failed.tested is some(failure) {
     outcome.cause = Cause { load: failed.name, day: failure.day }
   }
 
   outcome
+}
+
+fn Run.apply_lists(edit self) {
+  for edit truck in @trucks {
+    truck.list = list_for(@lists, truck.agreement.supplier, day(truck.day))
+  }
+}
+
+// Lists often start on the same few days. Their prices often tie, or stay as they were agreed, and
+// some make a downgrade too dear.
+fn Run.agree_prices(edit self) -> Outcome {
+  agreement = favor_first(edit @rng, @agreements)
+  var prices = List<GradePrice>()
+  for grade in agreement.grades {
+    agreed = grade.price_per_tonne.units
+    cents = pick(edit @rng, [agreed, agreed, agreed + 1, agreed / 7, agreed * 8 / 5, 6_033, 0])
+    prices.push(GradePrice {
+      grade: grade.name,
+      price_per_tonne: Money.units(min(cents, 10_000_000_000)),
+    })
+  }
+
+  @rng.shuffle(edit prices)
+  agreed_on = @trucks.size + pick(edit @rng, [-20, -2, 0, 3])
+  from = pick(edit @rng, [-50, 4, 4, 9, @rng.below(@trucks.size + 3)])
+  list = PriceList { date: day(agreed_on), supplier: agreement.supplier, from: day(from), prices }
+  is_sound = agreement.grades.all(grade => grade.downgrades.all(downgrade => {
+    lower = agreement.grades.filter(each => each.name == downgrade.to)[0]
+    price_in(list, lower) < price_in(list, grade)
+  }))
+
+  if not is_sound {
+    expect @ledger.record_prices(list) fails Flaw.downgrade_is_not_cheaper(_, _)
+    return Outcome {}
+  }
+
+  @lists.push(list)
+  @apply_lists()
+  Outcome { notes: @ledger.record_prices(list), cause: Cause { load: none, day: agreed_on } }
 }
 
 fn Truck.delivery(self) -> Delivery {
@@ -255,8 +328,8 @@ fn Run.sample(edit self, load: Int, step: Int) -> Outcome {
 
   if truck.excess(reading) == 0 {
     truck.tested = Tested { ..first, reading, overturned_at: step }
-  } else if truck.rate(reading) > truck.rate(first.reading) {
-    truck.tested = Tested { ..first, reading }
+  } else {
+    truck.tested = Tested { ..first, failed_retests: first.failed_retests + [reading] }
   }
 
   notes = @ledger.record_retest(result)
@@ -273,6 +346,7 @@ fn Run.settle(edit self, load: Int, step: Int) {
 }
 
 fn Run.take_step(edit self, step: Int) -> Outcome {
+  if @has_lists and @rng.below(5) == 0 { return @agree_prices() }
   action = @rng.below(10)
   if @trucks.is_empty() or action < 4 { return @deliver() }
   load = @rng.below(@trucks.size)
@@ -281,32 +355,61 @@ fn Run.take_step(edit self, step: Int) -> Outcome {
   Outcome {}
 }
 
-// Works out every load afresh, and adds a note for each whose amount has changed, oldest first.
+// Works out every load afresh, oldest first. It gets a note if its value on trust has changed, and
+// then one if its deduction has.
 fn Run.update_model(edit self, cause: Cause?) {
   statements = List.filled_by(@trucks.size, load => statement_of(@trucks, load))
   for (_, load) in List.filled_by(@trucks.size, load => (@trucks[load].day, load)).sorted() {
-    truck = @trucks[load]
-    before = @statements.get(load)?.value else truck.value(clean)
-    after = statements[load].value
-    if after.amount == before.amount { continue }
+    now = statements[load]
+    as_delivered = @trucks[load].value(clean)
+    before = @statements.get(load)?.value else as_delivered
+    was_on_trust = @statements.get(load)?.on_trust else now.on_trust
+    rise = now.on_trust - was_on_trust
+    debit = (now.on_trust - now.value.amount) - (was_on_trust - before.amount)
+    if rise == 0 and debit == 0 { continue }
 
-    result = cause else panic("only a test's result changes what a load is worth")
-    dates = @notes.filter(note => note.load == truck.name).map(note => note.date)
-    @notes.push(Note {
+    record = cause else panic("only a result or a list changes what a load is worth")
+    dates = @notes.filter(note => note.load == now.delivery.load).map(note => note.date)
+    between = before.amount + rise
+    price_note = Note {
       number: @notes.size + 1,
-      kind: if after.amount > before.amount { :reversal } else { :debit },
-      date: dates.max().map(last => max(last, day(result.day))) else day(result.day),
-      supplier: truck.agreement.supplier,
-      load: truck.name,
-      tested_load: result.load,
-      before,
-      after,
-      amount: max(before.amount, after.amount) - min(before.amount, after.amount),
-      due: statements[load].due,
+      kind: if rise > 0 { :rise } else { :cut },
+      date: dates.max().map(last => max(last, day(record.day))) else day(record.day),
+      supplier: now.delivery.supplier,
+      load: now.delivery.load,
+      tested_load: none,
+      before: Valuation { ..as_delivered, amount: before.amount },
+      after: Valuation { ..as_delivered, amount: between },
+      amount: rise.abs(),
+      due: between - now.paid,
+    }
+
+    date = if record.load is none {
+      max(price_note.date, now.delivery.date)
+    } else {
+      price_note.date
+    }
+
+    if rise != 0 { @notes.push(Note { ..price_note, date }) }
+    if debit == 0 { continue }
+    @notes.push(Note {
+      ..price_note,
+      number: @notes.size + 1,
+      kind: if debit > 0 { :debit } else { :reversal },
+      date,
+      tested_load: record.load else now.judged_on,
+      before: Valuation { ..before, amount: between },
+      after: now.value,
+      amount: debit.abs(),
+      due: now.due,
     })
   }
 
   @statements = statements
+}
+
+fn total_of(notes: [Note], kind: NoteKind) -> Money {
+  notes.filter(note => note.kind == kind).sum(note => note.amount)
 }
 
 fn Run.check_loads(self) {
@@ -314,11 +417,16 @@ fn Run.check_loads(self) {
   for statement in @statements {
     expect @ledger.load(statement.delivery.load) == statement
 
+    // The debit notes and reversals explain the load's deduction at its present prices.
+    notes = @ledger.notes.filter(note => note.load == statement.delivery.load)
+    expect statement.on_trust - total_of(notes, :debit) + total_of(notes, :reversal)
+      == statement.value.amount
+
     // Each note starts where the last one ended, and together they explain the load's worth.
-    var noted = statement.on_trust
-    for note in @ledger.notes.filter(note => note.load == statement.delivery.load) {
+    var noted = statement.on_trust - total_of(notes, :rise) + total_of(notes, :cut)
+    for note in notes {
       expect note.amount > 0 and note.before.amount == noted
-      noted += if note.kind is :debit { -note.amount } else { note.amount }
+      noted += if note.kind is :debit | :cut { -note.amount } else { note.amount }
       expect note.after.amount == noted
     }
 
@@ -343,8 +451,26 @@ fn Run.check_suppliers(self) {
   }
 }
 
-fn compare_on(take agreements: List<Agreement>, take rng: random.Rng) {
-  var run = Run { agreements, rng }
+fn Run.check_prices(self) {
+  var expected = List<PriceStatement>()
+  for agreement in @agreements {
+    supplier = agreement.supplier
+    days = Set.of(@lists.filter(list => list.supplier == supplier).map(list => list.from)).keys()
+    var standing: List<PriceList?> = [none]
+    for from in days.sorted() { standing.push(list_for(@lists, supplier, from)) }
+    for list in standing {
+      for grade in agreement.grades {
+        price = price_in(list, grade)
+        expected.push(PriceStatement { supplier, from: list?.from, grade: grade.name, price })
+      }
+    }
+  }
+
+  expect @ledger.prices() == expected
+}
+
+fn compare_on(take agreements: List<Agreement>, take rng: random.Rng, has_lists: Bool = false) {
+  var run = Run { agreements, has_lists, rng }
   for agreement in agreements { run.ledger.add_agreement(agreement) }
   for step in 0..50 {
     issued_before = run.notes.size
@@ -353,6 +479,7 @@ fn compare_on(take agreements: List<Agreement>, take rng: random.Rng) {
     expect outcome.notes == run.notes[issued_before..] and run.ledger.notes == run.notes
     run.check_loads()
     run.check_suppliers()
+    run.check_prices()
   }
 }
 
@@ -364,4 +491,14 @@ test "the ledger agrees with the model on any agreements" (seed: u32) {
   var rng = random.new(seed)
   agreements = ["acme", "bale"].map(supplier => draw_agreement(edit rng, supplier))
   compare_on(agreements, rng)
+}
+
+test "the ledger agrees with the model under price lists" (seed: u32) {
+  compare_on([agreement_with("acme"), agreement_with("bale")], random.new(seed), has_lists: true)
+}
+
+test "the ledger agrees with the model under price lists on any agreements" (seed: u32) {
+  var rng = random.new(seed)
+  agreements = ["acme", "bale"].map(supplier => draw_agreement(edit rng, supplier))
+  compare_on(agreements, rng, has_lists: true)
 }
