@@ -1,8 +1,8 @@
 // Draws long runs of records at a steady pace, whose work test/growth.sh counts.
 import random
-import ./grades { Percent, Reading }
+import ./grades { Money, Percent, Reading }
 import ./ledger { Delivery, LabResult, Ledger, Payment }
-import ./samples { agreement_with, day }
+import ./samples { agreement_with, day, price_list }
 
 // In percent: the loads that are tested, the tests that fail, the failures that are retested, and
 // the tickets that are entered late.
@@ -15,11 +15,16 @@ table Habit  | tested: Int | failing: Int | retested: Int | late: Int {
 }
 
 // Three loads come each day. A load's test and retest are entered a few loads after its ticket.
-fn replay(habit: Habit, loads: Int) -> Ledger {
+// With `has_lists`, each month's prices are agreed on its twentieth day.
+fn replay(habit: Habit, has_lists: Bool, loads: Int) -> Ledger {
   var ledger = Ledger.new(), rng = random.new(1)
   ledger.add_agreement(agreement_with("acme"))
   for n in 0..loads {
     today = n / 3
+    if has_lists and n % 90 == 57 {
+      _ = ledger.record_prices(price_list(today - 19, 100, Money.units(5000 + rng.below(2000))))
+    }
+
     date = day(if rng.below(100) < habit.late { today - rng.below(5) } else { today })
     load = "L{n}"
     _ = ledger.record_delivery(Delivery { date, load, supplier: "acme", grade: "mixed", kg: 9000 })
@@ -47,6 +52,11 @@ fn draw_result(edit rng: random.Rng, load: Str, today: Int, failing: Int) -> Lab
 
 test "each habit leads to failures, and to appeals if it has them" {
   habit = each(Habit.all)
-  statuses = replay(habit, 1000).loads().map(load => load.status)
+  statuses = replay(habit, has_lists: false, loads: 1000).loads().map(load => load.status)
   expect statuses.has(:failed) and statuses.has(:overturned) == (habit.retested > 0)
+}
+
+test "each habit's lists lead to rises and cuts" {
+  kinds = replay(each(Habit.all), has_lists: true, loads: 1000).notes.map(note => note.kind)
+  expect kinds.has(:rise) and kinds.has(:cut)
 }

@@ -57,6 +57,25 @@ awk 'BEGIN {
 }' | timeout 40 "$PROGRAM" suppliers agreements.json - > suppliers
 test "$(last_row < suppliers)" = "Acme normal 1 in 10 600000000.00 5000000.00 0.00 595000000.00"
 
+# A million loads come in ten months, and each month's price is agreed at its end. Every other load
+# is tested, and every other test fails. So half the loads lose 5%, and the price goes from 100 to
+# 120 and back. That takes a few seconds, or minutes if each load goes through the month's failures.
+awk 'BEGIN {
+  for (n = 0; n < 1000000; n++) {
+    month = sprintf("2027-%02d", 1 + n / 100000)
+    date = sprintf("\"date\":\"%s-%02d\"", month, 1 + n % 100000 / 4000)
+    load = "\"load\":\"L" n "\""
+    print "{\"type\":\"delivery\"," date "," load ",\"supplier\":\"Acme\",\"grade\":\"card\",\"kg\":10000}"
+    result = date "," load ",\"reading\":{\"unwanted\":0,\"moisture\":"
+    if (n % 2 == 1) print "{\"type\":\"test\"," result (n % 4 == 3 ? 17 : 10) "}}"
+    if (n % 100000 == 99999) {
+      prices = "\"prices\":[{\"grade\":\"card\",\"price_per_tonne\":" (n % 200000 == 99999 ? 120 : 100) "}]"
+      print "{\"type\":\"prices\"," date ",\"supplier\":\"Acme\",\"from\":\"" month "-01\"," prices "}"
+    }
+  }
+}' | timeout 40 "$PROGRAM" suppliers agreements.json - > suppliers
+test "$(last_row < suppliers)" = "Acme tight 1 in 1 1100000000.00 27500000.00 0.00 1072500000.00"
+
 # A report that can't be written isn't taken for a good one.
 if [ -w /dev/full ]; then
   status=0
