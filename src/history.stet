@@ -273,8 +273,11 @@ fn History.record_failure(
   for index in failure.first_reached(@loads[..at])..at {
     invariant reports(repricings, old @loads, @loads, id)
     invariant every i in index..@loads.size { @loads[i].finding == (old @loads)[i].finding }
+    invariant finding == finding_of(failure, in_force(@schedule.periods, finding_day) else @grade)
+    invariant every i, each in @loads { index <= i <= at or is_judged(each, @failures) }
 
     edit load = @loads[index]
+    proof one_more_failure(old @failures, failure, (old @loads)[index])
     if load.status is not :untested { continue }
     if load.position.day != finding_day {
       finding = failure.finding_at(load.grade)
@@ -410,6 +413,17 @@ pub fn History.record_retest(edit self, at: Size, reading: Reading) -> List<Repr
     @loads[at].status = :overturned
   } else {
     @failures[appealed].retests.push(reading)
+    prove every load in @loads {
+      is_judged(load, @failures) or (load.rests_on(position) and load.gains_by(reading))
+    } by {
+      easing_spares_the_rest(old @failures, @failures, appealed, reading, load)
+    }
+
+    prove every load in @loads {
+      is_eased((old @failures)[appealed], @failures[appealed], reading, load.grade)
+    } by {
+      one_more_retest((old @failures)[appealed], @failures[appealed], reading, load.grade)
+    }
   }
 
   var repricings = List<Repricing>()
@@ -417,7 +431,8 @@ pub fn History.record_retest(edit self, at: Size, reading: Reading) -> List<Repr
     invariant reports(repricings, old @loads, @loads, id)
     invariant every i in index..@loads.size { @loads[i].finding == (old @loads)[i].finding }
     invariant every i, each in @loads {
-      is_judged(each, @failures) or (index <= i <= at and each.rests_on(position))
+      is_judged(each, @failures)
+        or (index <= i <= at and each.rests_on(position) and (passes or each.gains_by(reading)))
     }
 
     edit load = @loads[index]
@@ -444,34 +459,39 @@ pub fn History.record_prices(
   from: DayNumber,
   take grade: GradeTable,
 ) -> List<Repricing> {
-  claim reports_prices(result, old @loads, @loads)
+  claim takes_list(old self, self, from, old grade)
 
-  // It replaces only a list from the same day.
-  spec new = Period { from, grade: Frozen.of(old grade) }
-  claim @schedule.periods.has(new)
-  claim every period in old @schedule.periods {
-    period.from == from or @schedule.periods.has(period)
-  }
-
-  claim every period in @schedule.periods { period == new or (old @schedule.periods).has(period) }
-
-  // It changes no test's result, no failure's reach, and no load that it doesn't price.
-  claim @failures == old @failures
-  claim @loads.size == (old @loads).size and every i, was in old @loads {
-    if would_have(old @schedule.periods, from, was.position.day) {
-      @loads[i] == Load { ..was, grade: new.grade, finding: @loads[i].finding }
-    } else {
-      @loads[i] == was
-    }
-  }
+  // Every repricing is a true step, and each kind adds up to its part of each load's change. So
+  // there's just one for each value on trust and each deduction that has changed, and no other.
+  claim every repricing in result { is_step_of(repricing, old @loads, @loads) }
+  claim steps_add_up(result, old @loads, @loads)
 
   period = Period { from, grade: Frozen.of(grade) }
   (start, end) = @priced_from(from)
   judged = judged_at(period.grade, @loads[start..end], @failures)
+  spec planned = judged
   @schedule.put(period)
 
   var repricings = List<Repricing>()
-  for done, load in take judged { @loads[start + done].reprice(load, edit repricings) }
+  for done, load in take judged {
+    invariant @loads.size == (old @loads).size and every i, was in old @loads {
+      @loads[i] == if start <= i < start + done { planned[i - start] } else { was }
+    }
+
+    invariant every repricing in repricings {
+      any i in start..start + done {
+        describes_step(repricing, (old @loads)[i], planned[i - start])
+      }
+    }
+
+    invariant steps_add_up(repricings, old @loads, @loads)
+
+    spec earlier = @loads
+    spec so_far = repricings
+    @loads[start + done].reprice(load, edit repricings)
+    proof one_more_load(so_far, repricings, old @loads, earlier, @loads, start + done)
+  }
+
   repricings
 }
 
@@ -488,9 +508,18 @@ fn judged_at(grade: Frozen<GradeTable>, loads: [Load], failures: [Failure]) -> L
   var judged = loads.map(load => Load { ..load, grade, finding: none })
   last = loads.last()?.position else return judged
   for index in count_before(failures, loads[0].position)..failures.size {
+    invariant judged.size == loads.size
+      and every i, load in judged { load == Load { ..loads[i], grade, finding: load.finding } }
+    invariant every load in judged { is_judged(load, failures[..index]) }
+
     failure = failures[index]
+    prove every load in judged { is_judged(bearing(load, failure), failures[..index + 1]) } by {
+      one_more_failure(failures[..index], failure, load)
+      prove failures[..index] + [failure] == failures[..index + 1]
+    }
+
     if last.is_before(failure.position) and not failure.reaches(last) { continue }
-    failure.impose(failure.finding_at(grade), edit judged)
+    failure.impose(grade, edit judged)
   }
 
   judged
@@ -498,11 +527,19 @@ fn judged_at(grade: Frozen<GradeTable>, loads: [Load], failures: [Failure]) -> L
 
 // Gives this failure's finding to each load that it applies to, unless that has one that's as
 // harsh.
-fn Failure.impose(self, finding: Finding, edit loads: List<Load>) {
-  proved require is_in_order(loads)
+fn Failure.impose(self, grade: GradeTable, edit loads: List<Load>) {
+  proved require is_in_order(loads) and every load in loads { load.grade.value == grade }
 
+  claim loads.size == (old loads).size
+    and every i, was in old loads { loads[i] == bearing(was, self) }
+
+  finding = @finding_at(grade)
   at = loads.partition_point(load => load.position.is_before(@position))
   for index in @first_reached(loads[..at])..min(at + 1, loads.size) {
+    invariant loads.size == (old loads).size and every i, was in old loads {
+      loads[i] == if i < index { bearing(was, self) } else { was }
+    }
+
     edit load = loads[index]
     if @applies_to(load) and finding.is_harsher_than(load.finding) { load.finding = finding }
   }
@@ -511,6 +548,13 @@ fn Failure.impose(self, finding: Finding, edit loads: List<Load>) {
 // Moves a load to other prices in two steps, which keep the change in its value on trust apart from
 // the change in its deduction.
 fn Load.reprice(edit self, take now: Load, edit repricings: List<Repricing>) {
+  proved require now.id == @id and now.weight == @weight
+
+  claim self == old now and are_moved(old repricings, repricings, old self, self)
+  claim every repricing in repricings {
+    (old repricings).has(repricing) or describes_step(repricing, old self, self)
+  }
+
   before = @value()
   after = now.value()
   as_delivered = now.on_trust()
@@ -649,6 +693,19 @@ pub proof fn worth_stays_in_bounds(history: History, at: Size) {
   claim 0 <= load.value().amount <= load.on_trust().amount
 }
 
+// Whenever the lists were entered, a load is worth the same if the same lists and failures stand.
+pub proof fn only_what_stands_counts(a: History, b: History, in_a: Load, in_b: Load) {
+  require a.grade == b.grade
+    and a.schedule.periods == b.schedule.periods
+    and a.failures == b.failures
+  require a.loads.has(in_a) and b.loads.has(in_b)
+  require in_a.position == in_b.position
+    and in_a.weight == in_b.weight
+    and in_a.status == in_b.status
+
+  claim in_a.value() == in_b.value() and in_a.finding == in_b.finding
+}
+
 // Ranking failures by their rates finds the one that pays least, despite rounding.
 proof fn harshest_pays_least(failures: [Failure], load: Load, finding: Finding?) {
   require is_harshest(finding, load, failures)
@@ -671,4 +728,59 @@ proof fn worth_under_is_least(failures: [Failure], load: Load) {
     concerns(failure, load)
       and least == cents_at(finding_of(failure, load.grade).terms.rate(), load.weight)
   }
+}
+
+// A load needs only be compared with a new failure, and not with all the others again.
+proof fn one_more_failure(failures: [Failure], new: Failure, load: Load) {
+  require is_judged(load, failures)
+  require every failure in failures { failure.position != new.position }
+
+  claim is_judged(bearing(load, new), failures + [new])
+}
+
+proof fn one_more_retest(was: Failure, now: Failure, reading: Reading, grade: GradeTable) {
+  require now.load == was.load and now.position == was.position and now.reading == was.reading
+  require now.retests == was.retests + [reading]
+
+  claim is_eased(was, now, reading, grade)
+
+  prove now.retests[..now.retests.size - 1] == was.retests
+
+  unfold best_of(grade, now.reading, now.retests)
+}
+
+// A failed retest matters only to a load that bears this failure and gains by the new reading.
+proof fn easing_spares_the_rest(
+  before: [Failure],
+  after: [Failure],
+  at: Int,
+  reading: Reading,
+  load: Load,
+) {
+  require 0 <= at < before.size and after.size == before.size and are_distinct(before)
+  require every k in 0..before.size { k == at or after[k] == before[k] }
+  require after[at] == Failure { ..before[at], retests: after[at].retests }
+  require after[at].retests == before[at].retests + [reading]
+  require is_judged(load, before)
+
+  claim is_judged(load, after) or (load.rests_on(before[at].position) and load.gains_by(reading))
+
+  one_more_retest(before[at], after[at], reading, load.grade)
+}
+
+proof fn one_more_load(
+  before: [Repricing],
+  after: [Repricing],
+  first: [Load],
+  earlier: [Load],
+  loads: [Load],
+  at: Int,
+) {
+  require 0 <= at < earlier.size and loads.size == earlier.size and have_distinct_ids(first)
+  require steps_add_up(before, first, earlier) and are_moved(before, after, earlier[at], loads[at])
+  require every i, load in loads {
+    load.id == first[i].id and earlier[i].id == load.id and (i == at or load == earlier[i])
+  }
+
+  claim steps_add_up(after, first, loads)
 }

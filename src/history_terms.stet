@@ -84,6 +84,26 @@ spec fn is_judged(load: Load, failures: [Failure]) -> Bool {
   is_harshest(load.finding, load, failures)
 }
 
+// What a load comes to if this failure is recorded after those that it was judged on.
+spec fn bearing(load: Load, failure: Failure) -> Load {
+  finding = finding_of(failure, load.grade)
+  is_harsher = if load.finding is some(borne) {
+    finding.terms.rate() < borne.terms.rate()
+  } else {
+    true
+  }
+
+  if concerns(failure, load) and is_harsher { Load { ..load, finding } } else { load }
+}
+
+// Whether a failure now counts as this reading if that pays more, and otherwise as it did.
+spec fn is_eased(was: Failure, now: Failure, reading: Reading, grade: GradeTable) -> Bool {
+  before = finding_of(was, grade)
+  terms = grade.terms_for(reading)
+  finding_of(now, grade)
+    == if terms.rate() > before.terms.rate() { Finding { ..before, terms } } else { before }
+}
+
 spec fn rate_of(load: Load) -> Int {
   if load.finding is some(finding) { finding.terms.rate() } else { load.grade.on_trust().rate() }
 }
@@ -178,17 +198,55 @@ pub spec fn describes_step(repricing: Repricing, was: Load, now: Load) -> Bool {
     }
 }
 
-// Every repricing is a true step, and each kind adds up to its part of each load's change. So
-// there's just one for each value on trust and each deduction that has changed, and no other.
-pub spec fn reports_prices(repricings: [Repricing], before: [Load], after: [Load]) -> Bool {
+pub spec fn is_step_of(repricing: Repricing, before: [Load], after: [Load]) -> Bool {
   opaque
   after.size == before.size
-    and (every repricing in repricings {
-      any i in 0..after.size { describes_step(repricing, before[i], after[i]) }
-    })
-    and every i in 0..after.size {
-      movement(repricings, after[i].id) == trust(after[i]) - trust(before[i])
-        and gain(repricings, after[i].id) == deduction(before[i]) - deduction(after[i])
+    and any i in 0..after.size { describes_step(repricing, before[i], after[i]) }
+}
+
+pub spec fn steps_add_up(repricings: [Repricing], before: [Load], after: [Load]) -> Bool {
+  opaque
+  after.size == before.size and every i in 0..after.size {
+    movement(repricings, after[i].id) == trust(after[i]) - trust(before[i])
+      and gain(repricings, after[i].id) == deduction(before[i]) - deduction(after[i])
+  }
+}
+
+// Whether the repricings that were added move this load from `was` to `now`, and no other load.
+spec fn are_moved(before: [Repricing], after: [Repricing], was: Load, now: Load) -> Bool {
+  every id: Text {
+    movement(after, id) - movement(before, id)
+        == (if id == now.id { trust(now) - trust(was) } else { 0 })
+      and gain(after, id) - gain(before, id)
+        == (if id == now.id { deduction(was) - deduction(now) } else { 0 })
+  }
+}
+
+// Whether a history has taken this table from this day, in place of any from the same day. That
+// changes no test's result, no failure's reach, and no load that it doesn't price.
+pub spec fn takes_list(
+  before: History,
+  after: History,
+  from: DayNumber,
+  grade: GradeTable,
+) -> Bool {
+  opaque
+  periods = after.schedule.periods
+  after.grade == before.grade
+    and after.reach_back_days == before.reach_back_days
+    and after.failures == before.failures
+    and in_force(periods, from)?.value == grade
+    and (any period in periods { period.from == from })
+    and (every period in before.schedule.periods { period.from == from or periods.has(period) })
+    and (every period in periods { period.from == from or before.schedule.periods.has(period) })
+    and after.loads.size == before.loads.size
+    and every i, was in before.loads {
+      now = after.loads[i]
+      if would_have(before.schedule.periods, from, was.position.day) {
+        now == Load { ..was, grade: now.grade, finding: now.finding } and now.grade.value == grade
+      } else {
+        now == was
+      }
     }
 }
 

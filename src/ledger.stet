@@ -7,7 +7,8 @@ import ./agreement { Agreement, Flaw, Name, is_sound, is_table_of }
 import ./grades { GradeTable, Kilograms, Money, PricePerTonne, Reading, Valuation, cents_at }
 import ./history {
   History, Load, Position, Repricing, Status, gain, have_distinct_ids, keeps_other_tests, movement,
-  reports, reports_prices, trust, worth, worth_stays_in_bounds,
+  reports, describes_step, is_step_of, steps_add_up, takes_list, trust, worth,
+  worth_stays_in_bounds,
 }
 import ./prices { PriceList, at_prices, is_at_prices, suit }
 import ./schedule { would_have }
@@ -255,7 +256,7 @@ pub fn Ledger.record_delivery(edit self, delivery: Delivery) -> List<Note> fails
   notes =
     issue_notes(edit @notes, edit @tickets, edit account.deducted, repricings, failed_test.date)
   proof new_notes_add_up(old @notes, @notes, repricings, earlier, history.loads, at, fresh)
-  proof other_notes_add_up(old @notes, @notes, repricings, history.loads, delivery, @tickets)
+  proof other_notes_add_up(old self, @notes, repricings, delivery)
   notes
 }
 
@@ -318,7 +319,7 @@ pub fn Ledger.record_test(edit self, lab: LabResult) -> List<Note> fails Refusal
   proof a_test_keeps_tickets(earlier, history.loads, at, own, old @tickets, @tickets)
   notes = issue_notes(edit @notes, edit @tickets, edit account.deducted, repricings, lab.date)
   proof own_notes_add_up(old @notes, @notes, repricings, earlier, history.loads, lab.load)
-  proof other_notes_add_up(old @notes, @notes, repricings, earlier, own, old @tickets)
+  proof other_notes_add_up(old self, @notes, repricings, own)
   notes
 }
 
@@ -372,7 +373,7 @@ pub fn Ledger.record_retest(edit self, lab: LabResult) -> List<Note> fails Refus
   if history.loads[at].status is :overturned { account.standing.overturn(first_test.number) }
   notes = issue_notes(edit @notes, edit @tickets, edit account.deducted, repricings, lab.date)
   proof own_notes_add_up(old @notes, @notes, repricings, earlier, history.loads, lab.load)
-  proof other_notes_add_up(old @notes, @notes, repricings, earlier, own, old @tickets)
+  proof other_notes_add_up(old self, @notes, repricings, own)
   notes
 }
 
@@ -380,18 +381,72 @@ pub fn Ledger.record_retest(edit self, lab: LabResult) -> List<Note> fails Refus
 // Refusal, or with the list's Flaw.
 pub fn Ledger.record_prices(edit self, list: PriceList) -> List<Note> fails Refusal | Flaw {
   claim if fails { identical(self, old self) }
+  claim succeeds == can_price(old self, list)
+
+  // It changes no payment, no testing level and nothing of another supplier's.
+  claim differ_only_in_last_note(old @tickets, @tickets) and keeps_standings(old self, self)
+  claim every other: Text {
+    other == list.supplier or identical(@accounts.get(other), (old @accounts).get(other))
+  }
+
+  // Each of the supplier's grades takes its agreed table at these prices, and each step that a load
+  // makes gets a note.
+  claim if succeeds {
+    was = (old @accounts)[list.supplier]
+    now = @accounts[list.supplier]
+    first_day = list.from.day_number()
+    list.by_grade() returns prices
+      and was.tables_at(prices) returns new_tables
+      and all_take(was.histories, now.histories, first_day, new_tables)
+      and now.on_trust.units
+        == was.on_trust.units + total_rise(was.histories.entry_list(), first_day, new_tables)
+      and @notes == old @notes + result
+      and any steps: List<Repricing> {
+        are_steps(steps, was.histories, now.histories, old @tickets, list.supplier)
+          and are_issued(@notes, (old @notes).size, steps, @tickets, list.date)
+      }
+  }
 
   edit account = @accounts.get(list.supplier) else fail Refusal.unknown_supplier
   tables = account.tables_at(list.by_grade())
   from = list.from.day_number()
   account.on_trust = account.on_trust_at(from, tables, @tickets) else fail Refusal.total_too_large
 
-  repricings = reprice_all(edit account.histories, from, tables)
-  issue_notes(edit @notes, edit @tickets, edit account.deducted, repricings, list.date)
+  spec earlier = account.histories
+  repricings = reprice_all(
+    edit account.histories,
+    from,
+    tables,
+    proof_only(@tickets),
+    proof_only(list.supplier),
+  )
+  notes = issue_notes(edit @notes, edit @tickets, edit account.deducted, repricings, list.date)
+  proof a_list_keeps_the_books(
+    old @notes,
+    @notes,
+    repricings,
+    earlier,
+    account.histories,
+    from,
+    tables,
+    old @tickets,
+    list.supplier,
+  )
+  notes
 }
 
 // Returns each agreed grade's table at these prices.
 fn Account.tables_at(self, prices: Map<Text, PricePerTonne>) -> Map<Text, GradeTable> fails Flaw {
+  claim succeeds
+    == ((every grade, _ in prices { @histories.has(grade) })
+      and every _, history in @histories { suit(prices, history.grade.value) })
+  claim if succeeds {
+    (every grade: Text { result.has(grade) == @histories.has(grade) })
+      and every grade, history in @histories {
+        is_at_prices(result[grade], history.grade.value, prices)
+      }
+  }
+
   for grade, _ in prices {
     if not @histories.has(grade) { fail :unagreed_grade(grade) }
   }
@@ -409,19 +464,57 @@ fn Account.on_trust_at(
   tables: Map<Text, GradeTable>,
   tickets: Map<Text, Ticket>,
 ) -> Money? {
+  claim (result is not none) == can_count(self, from, tables, tickets)
+  claim if result is some(sum) {
+    sum.units == @on_trust.units + total_rise(@histories.entry_list(), from, tables)
+  }
+
   // Only the end result has to fit, since one grade may rise while another falls.
   var total = i128(@on_trust.units)
   for grade, history in @histories {
-    terms = tables[grade].on_trust()
-    (start, end) = history.priced_from(from)
-    for load in history.loads[start..end] {
-      rise = terms.value(load.weight).amount - load.on_trust().amount
-      _ = try (load.value().amount + rise).checked_sub(tickets[load.id].paid)
-      total += rise.units
-    }
+    invariant total + total_rise(_rest.entry_list(), from, tables)
+      == @on_trust.units + total_rise(@histories.entry_list(), from, tables)
+
+    total += try rise_in(history, from, tables[grade], tickets)
   }
 
   Money.units(try Int.of(total))
+}
+
+// The same for one grade, as the cents by which its loads would rise.
+fn rise_in(
+  history: History,
+  from: DayNumber,
+  table: GradeTable,
+  tickets: Map<Text, Ticket>,
+) -> i128? {
+  claim (result is not none) == dues_fit(history, from, table, tickets)
+  claim if result is some(cents) { cents == rise_from(history, from, table) }
+
+  terms = table.on_trust()
+  (start, end) = history.priced_from(from)
+  var total: i128 = 0
+  for index in start..end {
+    invariant total
+      == history.loads[..index].sum(
+        load => if would_have(history.schedule.periods, from, load.position.day) {
+          rise_at(load, table)
+        } else {
+          0
+        }
+      )
+    invariant every i in start..index {
+      tickets.get(history.loads[i].id) is some(ticket)
+        and fits(worth(history.loads[i]) + rise_at(history.loads[i], table) - ticket.paid.units)
+    }
+
+    load = history.loads[index]
+    rise = terms.value(load.weight).amount - load.on_trust().amount
+    _ = try (load.value().amount + rise).checked_sub(tickets[load.id].paid)
+    total += rise.units
+  }
+
+  total
 }
 
 // Gives each of a supplier's histories its table, and returns the repricings, oldest load first.
@@ -429,14 +522,62 @@ fn reprice_all(
   edit histories: Map<Text, History>,
   from: DayNumber,
   tables: Map<Text, GradeTable>,
+  tickets: ProofOnly<Map<Text, Ticket>>,
+  supplier: ProofOnly<Text>,
 ) -> List<Repricing> {
-  var repricings = List<Repricing>()
-  for grade, edit history in histories {
-    repricings.append(history.record_prices(from, tables[grade]))
+  proved require every grade: Text { tables.has(grade) == histories.has(grade) }
+  proved require every grade, history in histories {
+    have_tickets(history.loads, supplier, grade, tickets)
   }
+
+  claim all_take(old histories, histories, from, tables)
+  claim are_steps(result, old histories, histories, tickets, supplier)
+
+  var repricings = List<Repricing>()
+  for grade, table in tables {
+    invariant every name: Text { histories.has(name) == tables.has(name) }
+    invariant every name, was in old histories {
+      if _rest.has(name) {
+        histories[name] == was
+      } else {
+        takes_list(was, histories[name], from, tables[name])
+          and have_tickets(histories[name].loads, supplier, name, tickets)
+          and steps_add_up(repricings, was.loads, histories[name].loads)
+      }
+    }
+
+    invariant every repricing in repricings {
+      tickets.get(repricing.load) is some(ticket)
+        and ticket.delivery.supplier == supplier
+        and tables.has(ticket.delivery.grade)
+        and not _rest.has(ticket.delivery.grade)
+        and is_step_of(
+          repricing,
+          (old histories)[ticket.delivery.grade].loads,
+          histories[ticket.delivery.grade].loads,
+        )
+    }
+
+    spec earlier = histories[grade]
+    steps = histories[grade].record_prices(from, table)
+    proof a_list_keeps_tickets(earlier, histories[grade], from, table, supplier, grade, tickets)
+    proof steps_join(
+      repricings,
+      steps,
+      earlier.loads,
+      histories[grade].loads,
+      supplier,
+      grade,
+      tickets,
+    )
+    repricings.append(steps)
+  }
+
+  spec unsorted = repricings
 
   // The sort is stable, so a load's two steps keep their order.
   repricings.sort_by(each => (each.position.day, each.position.number))
+  proof order_keeps_steps(unsorted, repricings)
   repricings
 }
 

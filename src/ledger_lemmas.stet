@@ -88,24 +88,189 @@ proof fn new_notes_add_up(
 
 // The notes for one history's loads are nothing to those of other suppliers and grades.
 proof fn other_notes_add_up(
+  before: Ledger,
+  after: [Note],
+  repricings: [Repricing],
+  delivery: Delivery,
+) {
+  require are_added(before.notes, after, repricings)
+  require every repricing in repricings {
+    if before.tickets.get(repricing.load) is some(ticket) {
+      ticket.delivery.supplier == delivery.supplier and ticket.delivery.grade == delivery.grade
+    }
+  }
+
+  claim every supplier, account in before.accounts {
+    every grade, history in account.histories {
+      if supplier != delivery.supplier or grade != delivery.grade { add_up(after, history.loads) }
+    }
+  }
+
+  prove every id: Text {
+    if before.tickets.get(id) is some(ticket)
+        and (ticket.delivery.supplier != delivery.supplier
+          or ticket.delivery.grade != delivery.grade) {
+      net(after, id) == net(before.notes, id)
+    }
+  } by {
+    no_steps_no_change(repricings, id)
+  }
+
+  prove every supplier, account in before.accounts {
+    every grade, history in account.histories {
+      if supplier != delivery.supplier or grade != delivery.grade { add_up(after, history.loads) }
+    }
+  } by {
+    unfold have_tickets(history.loads, supplier, grade, before.tickets)
+    unfold add_up(before.notes, history.loads)
+    unfold add_up(after, history.loads)
+  }
+}
+
+proof fn a_list_keeps_tickets(
+  was: History,
+  now: History,
+  from: DayNumber,
+  table: GradeTable,
+  supplier: Text,
+  grade: Text,
+  tickets: Map<Text, Ticket>,
+) {
+  require takes_list(was, now, from, table) and have_tickets(was.loads, supplier, grade, tickets)
+
+  claim have_tickets(now.loads, supplier, grade, tickets)
+  claim now.grade == was.grade and now.reach_back_days == was.reach_back_days
+  claim now.loads.size == was.loads.size
+    and every i, load in was.loads { now.loads[i].id == load.id }
+}
+
+proof fn no_steps_no_change(repricings: [Repricing], id: Text) {
+  require every repricing in repricings { repricing.load != id }
+
+  claim gain(repricings, id) == 0 and movement(repricings, id) == 0
+}
+
+// One grade's steps are nothing to the loads of other grades, and theirs are nothing to its loads.
+proof fn steps_join(
+  others: [Repricing],
+  own: [Repricing],
+  before: [Load],
+  after: [Load],
+  supplier: Text,
+  grade: Text,
+  tickets: Map<Text, Ticket>,
+) {
+  require have_tickets(after, supplier, grade, tickets) and steps_add_up(own, before, after)
+  require every repricing in own { is_step_of(repricing, before, after) }
+  require every repricing in others { tickets.get(repricing.load)?.delivery.grade != grade }
+
+  claim every repricing in own {
+    tickets.get(repricing.load) is some(ticket)
+      and ticket.delivery.supplier == supplier
+      and ticket.delivery.grade == grade
+  }
+
+  claim steps_add_up(others + own, before, after)
+  claim every was: List<Load>, now: List<Load>, name: Text {
+    if name != grade
+        and have_tickets(now, supplier, name, tickets)
+        and steps_add_up(others, was, now) {
+      steps_add_up(others + own, was, now)
+    }
+  }
+
+  prove every repricing in own {
+    any load in after { load.id == repricing.load }
+  }
+
+  prove every id: Text {
+    gain(others + own, id) == gain(others, id) + gain(own, id)
+      and movement(others + own, id) == movement(others, id) + movement(own, id)
+  }
+
+  prove every id: Text {
+    if tickets.get(id)?.delivery.grade == grade {
+      gain(others, id) == 0 and movement(others, id) == 0
+    }
+  } by {
+    no_steps_no_change(others, id)
+  }
+
+  prove every id: Text {
+    if tickets.get(id)?.delivery.grade != grade { gain(own, id) == 0 and movement(own, id) == 0 }
+  } by {
+    no_steps_no_change(own, id)
+  }
+}
+
+proof fn order_keeps_steps(unsorted: [Repricing], sorted: [Repricing]) {
+  require is_permutation(sorted, unsorted)
+
+  claim every repricing in sorted { unsorted.has(repricing) }
+  claim every was: List<Load>, now: List<Load> {
+    if steps_add_up(unsorted, was, now) { steps_add_up(sorted, was, now) }
+  }
+
+  prove every id: Text {
+    gain(sorted, id) == gain(unsorted, id) and movement(sorted, id) == movement(unsorted, id)
+  }
+}
+
+proof fn steps_keep_notes(
   before: [Note],
   after: [Note],
   repricings: [Repricing],
-  own: [Load],
-  delivery: Delivery,
-  tickets: Map<Text, Ticket>,
+  was: [Load],
+  now: [Load],
 ) {
-  require are_added(before, after, repricings)
-  require have_tickets(own, delivery.supplier, delivery.grade, tickets)
-  require every repricing in repricings {
-    any load in own { load.id == repricing.load }
+  require are_added(before, after, repricings) and steps_add_up(repricings, was, now)
+  require add_up(before, was) and every i in 0..was.size { now[i].id == was[i].id }
+
+  claim add_up(after, now)
+}
+
+// After a list's notes, its supplier's loads still have their tickets, and everyone's notes add up.
+proof fn a_list_keeps_the_books(
+  before: [Note],
+  after: [Note],
+  repricings: [Repricing],
+  earlier: Map<Text, History>,
+  histories: Map<Text, History>,
+  from: DayNumber,
+  tables: Map<Text, GradeTable>,
+  tickets: Map<Text, Ticket>,
+  supplier: Text,
+) {
+  require are_added(before, after, repricings) and all_take(earlier, histories, from, tables)
+  require are_steps(repricings, earlier, histories, tickets, supplier)
+  require every grade, was in earlier {
+    have_tickets(was.loads, supplier, grade, tickets) and add_up(before, was.loads)
   }
 
-  claim every loads: List<Load>, supplier: Text, grade: Text {
-    if (supplier != delivery.supplier or grade != delivery.grade)
-        and have_tickets(loads, supplier, grade, tickets)
-        and add_up(before, loads) {
+  claim are_all_for(repricings, tickets, supplier)
+  claim every grade, now in histories {
+    was = earlier[grade]
+    have_tickets(now.loads, supplier, grade, tickets)
+      and add_up(after, now.loads)
+      and now.grade == was.grade
+      and now.reach_back_days == was.reach_back_days
+      and now.loads.size == was.loads.size
+      and every i, load in was.loads { now.loads[i].id == load.id }
+  } by {
+    a_list_keeps_tickets(earlier[grade], now, from, tables[grade], supplier, grade, tickets)
+    steps_keep_notes(before, after, repricings, earlier[grade].loads, now.loads)
+  }
+
+  claim every loads: List<Load>, other: Text, grade: Text {
+    if other != supplier and have_tickets(loads, other, grade, tickets) and add_up(before, loads) {
       add_up(after, loads)
     }
+  }
+
+  prove are_all_for(repricings, tickets, supplier)
+  prove every id: Text {
+    if tickets.get(id)?.delivery.supplier != supplier { gain(repricings, id) == 0 }
+  } by {
+    no_steps_no_change(repricings, id)
   }
 }

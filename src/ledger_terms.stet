@@ -158,6 +158,65 @@ spec fn has_at_most_had_a_note(before: Ticket?, after: Ticket?) -> Bool {
   after is some(now) and now == Ticket { ..was, last_note: now.last_note }
 }
 
+// Whether each of these histories has taken its table from this day, and there are no others.
+spec fn all_take(
+  before: Map<Text, History>,
+  after: Map<Text, History>,
+  from: DayNumber,
+  tables: Map<Text, GradeTable>,
+) -> Bool {
+  (every grade: Text { after.has(grade) == before.has(grade) }) and every grade, was in before {
+    tables.get(grade) is some(table) and takes_list(was, after[grade], from, table)
+  }
+}
+
+// Whether these are the steps of a supplier's loads to their new prices, all of them and no others.
+spec fn are_steps(
+  repricings: [Repricing],
+  before: Map<Text, History>,
+  after: Map<Text, History>,
+  tickets: Map<Text, Ticket>,
+  supplier: Text,
+) -> Bool {
+  opaque
+  (every repricing in repricings {
+    tickets.get(repricing.load) is some(ticket)
+      and ticket.delivery.supplier == supplier
+      and before.get(ticket.delivery.grade) is some(was)
+      and after.get(ticket.delivery.grade) is some(now)
+      and is_step_of(repricing, was.loads, now.loads)
+  })
+    and every grade, was in before {
+      after.get(grade) is some(now) and steps_add_up(repricings, was.loads, now.loads)
+    }
+}
+
+// By how many cents this table would raise a load's value on trust.
+spec fn rise_at(load: Load, table: GradeTable) -> Int {
+  cents_at(table.on_trust().rate(), load.weight) - trust(load)
+}
+
+spec fn rise_from(history: History, from: Int, table: GradeTable) -> Int {
+  opaque
+  history.loads.sum(load => if would_have(history.schedule.periods, from, load.position.day) {
+    rise_at(load, table)
+  } else {
+    0
+  })
+}
+
+spec fn total_rise(
+  histories: [MapEntry<Text, History>],
+  from: Int,
+  tables: Map<Text, GradeTable>,
+) -> Int {
+  histories.sum(each => if tables.get(each.key) is some(table) {
+    rise_from(each.value, from, table)
+  } else {
+    0
+  })
+}
+
 // Whether a statement shows this ticket's load as its history has it, and as its notes explain it.
 spec fn is_statement_of(statement: LoadStatement, ledger: Ledger, ticket: Ticket) -> Bool {
   LoadStatement { delivery, status, judged_on, on_trust, value, paid, due } = statement
@@ -218,6 +277,44 @@ spec fn can_pay(ledger: Ledger, payment: Payment) -> Bool {
     and ledger.accounts.get(ticket.delivery.supplier) is some(account)
     and account.paid.units + payment.amount.units <= Int.max_value()
 }
+
+spec fn can_price(ledger: Ledger, list: PriceList) -> Bool {
+  ledger.accounts.get(list.supplier) is some(account)
+    and list.by_grade() returns prices
+    and account.tables_at(prices) returns tables
+    and can_count(account, list.from.day_number(), tables, ledger.tickets)
+}
+
+// Whether 64 bits hold the total on trust, and what's due for each load after its rise or cut.
+spec fn can_count(
+  account: Account,
+  from: Int,
+  tables: Map<Text, GradeTable>,
+  tickets: Map<Text, Ticket>,
+) -> Bool {
+  opaque
+  fits(account.on_trust.units + total_rise(account.histories.entry_list(), from, tables))
+    and every grade, history in account.histories {
+      tables.get(grade) is some(table) and dues_fit(history, from, table, tickets)
+    }
+}
+
+spec fn dues_fit(
+  history: History,
+  from: Int,
+  table: GradeTable,
+  tickets: Map<Text, Ticket>,
+) -> Bool {
+  opaque
+  every load in history.loads {
+    if would_have(history.schedule.periods, from, load.position.day) {
+      tickets.get(load.id) is some(ticket)
+        and fits(worth(load) + rise_at(load, table) - ticket.paid.units)
+    }
+  }
+}
+
+spec fn fits(cents: Int) -> Bool { Int.min_value() <= cents <= Int.max_value() }
 
 // A claim can't make a call that edits, so these three return what a history's calls make of it.
 data Step { history: History, repricings: List<Repricing> }
