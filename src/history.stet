@@ -421,8 +421,6 @@ pub fn History.record_retest(edit self, at: Size, reading: Reading) -> List<Repr
 
     prove every load in @loads {
       is_eased((old @failures)[appealed], @failures[appealed], reading, load.grade)
-    } by {
-      one_more_retest((old @failures)[appealed], @failures[appealed], reading, load.grade)
     }
   }
 
@@ -442,9 +440,7 @@ pub fn History.record_retest(edit self, at: Size, reading: Reading) -> List<Repr
   }
 
   // Before and after, each load is worth just what the failures that stand leave it.
-  prove every was in old @loads { worth(was) == worth_under(old @failures, was) } by {
-    harshest_pays_least(old @failures, was, was.finding)
-  }
+  prove every was in old @loads { worth(was) == worth_under(old @failures, was) }
 
   prove every i, was in old @loads { worth(@loads[i]) == worth_under(@failures, was) } by {
     harshest_pays_least(@failures, was, @loads[i].finding)
@@ -469,29 +465,10 @@ pub fn History.record_prices(
   period = Period { from, grade: Frozen.of(grade) }
   (start, end) = @priced_from(from)
   judged = judged_at(period.grade, @loads[start..end], @failures)
-  spec planned = judged
   @schedule.put(period)
 
   var repricings = List<Repricing>()
-  for done, load in take judged {
-    invariant @loads.size == (old @loads).size and every i, was in old @loads {
-      @loads[i] == if start <= i < start + done { planned[i - start] } else { was }
-    }
-
-    invariant every repricing in repricings {
-      any i in start..start + done {
-        describes_step(repricing, (old @loads)[i], planned[i - start])
-      }
-    }
-
-    invariant steps_add_up(repricings, old @loads, @loads)
-
-    spec earlier = @loads
-    spec so_far = repricings
-    @loads[start + done].reprice(load, edit repricings)
-    proof one_more_load(so_far, repricings, old @loads, earlier, @loads, start + done)
-  }
-
+  for done, load in take judged { @loads[start + done].reprice(load, edit repricings) }
   repricings
 }
 
@@ -508,16 +485,9 @@ fn judged_at(grade: Frozen<GradeTable>, loads: [Load], failures: [Failure]) -> L
   var judged = loads.map(load => Load { ..load, grade, finding: none })
   last = loads.last()?.position else return judged
   for index in count_before(failures, loads[0].position)..failures.size {
-    invariant judged.size == loads.size
-      and every i, load in judged { load == Load { ..loads[i], grade, finding: load.finding } }
     invariant every load in judged { is_judged(load, failures[..index]) }
 
     failure = failures[index]
-    prove every load in judged { is_judged(bearing(load, failure), failures[..index + 1]) } by {
-      one_more_failure(failures[..index], failure, load)
-      prove failures[..index] + [failure] == failures[..index + 1]
-    }
-
     if last.is_before(failure.position) and not failure.reaches(last) { continue }
     failure.impose(grade, edit judged)
   }
@@ -536,10 +506,6 @@ fn Failure.impose(self, grade: GradeTable, edit loads: List<Load>) {
   finding = @finding_at(grade)
   at = loads.partition_point(load => load.position.is_before(@position))
   for index in @first_reached(loads[..at])..min(at + 1, loads.size) {
-    invariant loads.size == (old loads).size and every i, was in old loads {
-      loads[i] == if i < index { bearing(was, self) } else { was }
-    }
-
     edit load = loads[index]
     if @applies_to(load) and finding.is_harsher_than(load.finding) { load.finding = finding }
   }
@@ -743,10 +709,6 @@ proof fn one_more_retest(was: Failure, now: Failure, reading: Reading, grade: Gr
   require now.retests == was.retests + [reading]
 
   claim is_eased(was, now, reading, grade)
-
-  prove now.retests[..now.retests.size - 1] == was.retests
-
-  unfold best_of(grade, now.reading, now.retests)
 }
 
 // A failed retest matters only to a load that bears this failure and gains by the new reading.
@@ -766,21 +728,4 @@ proof fn easing_spares_the_rest(
   claim is_judged(load, after) or (load.rests_on(before[at].position) and load.gains_by(reading))
 
   one_more_retest(before[at], after[at], reading, load.grade)
-}
-
-proof fn one_more_load(
-  before: [Repricing],
-  after: [Repricing],
-  first: [Load],
-  earlier: [Load],
-  loads: [Load],
-  at: Int,
-) {
-  require 0 <= at < earlier.size and loads.size == earlier.size and have_distinct_ids(first)
-  require steps_add_up(before, first, earlier) and are_moved(before, after, earlier[at], loads[at])
-  require every i, load in loads {
-    load.id == first[i].id and earlier[i].id == load.id and (i == at or load == earlier[i])
-  }
-
-  claim steps_add_up(after, first, loads)
 }

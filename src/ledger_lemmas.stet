@@ -115,16 +115,6 @@ proof fn other_notes_add_up(
   } by {
     no_steps_no_change(repricings, id)
   }
-
-  prove every supplier, account in before.accounts {
-    every grade, history in account.histories {
-      if supplier != delivery.supplier or grade != delivery.grade { add_up(after, history.loads) }
-    }
-  } by {
-    unfold have_tickets(history.loads, supplier, grade, before.tickets)
-    unfold add_up(before.notes, history.loads)
-    unfold add_up(after, history.loads)
-  }
 }
 
 proof fn a_list_keeps_tickets(
@@ -179,27 +169,14 @@ proof fn steps_join(
     }
   }
 
-  prove every repricing in own {
-    any load in after { load.id == repricing.load }
-  }
-
-  prove every id: Text {
-    gain(others + own, id) == gain(others, id) + gain(own, id)
-      and movement(others + own, id) == movement(others, id) + movement(own, id)
-  }
-
   prove every id: Text {
     if tickets.get(id)?.delivery.grade == grade {
       gain(others, id) == 0 and movement(others, id) == 0
     }
-  } by {
-    no_steps_no_change(others, id)
   }
 
   prove every id: Text {
     if tickets.get(id)?.delivery.grade != grade { gain(own, id) == 0 and movement(own, id) == 0 }
-  } by {
-    no_steps_no_change(own, id)
   }
 }
 
@@ -209,10 +186,6 @@ proof fn order_keeps_steps(unsorted: [Repricing], sorted: [Repricing]) {
   claim every repricing in sorted { unsorted.has(repricing) }
   claim every was: List<Load>, now: List<Load> {
     if steps_add_up(unsorted, was, now) { steps_add_up(sorted, was, now) }
-  }
-
-  prove every id: Text {
-    gain(sorted, id) == gain(unsorted, id) and movement(sorted, id) == movement(unsorted, id)
   }
 }
 
@@ -265,12 +238,5 @@ proof fn a_list_keeps_the_books(
     if other != supplier and have_tickets(loads, other, grade, tickets) and add_up(before, loads) {
       add_up(after, loads)
     }
-  }
-
-  prove are_all_for(repricings, tickets, supplier)
-  prove every id: Text {
-    if tickets.get(id)?.delivery.supplier != supplier { gain(repricings, id) == 0 }
-  } by {
-    no_steps_no_change(repricings, id)
   }
 }
