@@ -3,7 +3,8 @@
 A paper mill pays for most wastepaper loads on trust, and tests only some. When a test fails, this
 library reprices the supplier's earlier untested loads of that grade, as far back as the last passed
 test and the agreement's time limit allow. It issues the debit notes, reverses them after a
-successful appeal, and keeps each supplier's testing level and balance.
+successful appeal, and keeps each supplier's testing level and balance. Prices can change from a date,
+even for loads that have already come.
 
 [NOTES.md](NOTES.md) has the rules, and the choices that were made where the spec is silent.
 
@@ -24,14 +25,22 @@ report and saves nothing.
     8     2027-01-20  reversal  Acme      T5    T5    mixed > cardboard  18050 > 19000  1016.50   2280.00
 
 `test` is the load whose result led to the note, and a negative `due` is owed back to the mill. In
-place of `notes`, `loads` lists what each load is worth now, and `suppliers` lists testing levels
-and balances.
+place of `notes`, `loads` lists what each load is worth now, `suppliers` lists testing levels and
+balances, and `prices` lists the agreed prices and the price lists that stand.
 
 - [The agreements](example/agreements.json) are a JSON list, with one for each supplier. A test
   fails if it's over either of its grade's `limits`, which are percentages of the weight.
-- [The journal](example/journal.jsonl) has a `delivery`, `test`, `retest` or `payment` on each line,
-  in the order in which the mill learned of them. Add to its end, and the earlier notes keep their
-  numbers. `-` reads it from standard input.
+- [The journal](example/journal.jsonl) has a `delivery`, `test`, `retest`, `payment` or `prices` on
+  each line, in the order in which the mill learned of them. Add to its end, and the earlier notes
+  keep their numbers. `-` reads it from standard input.
+
+To change a supplier's prices, add a price list to the journal, and leave the agreement as it is.
+This one was agreed on the 21st, and prices the loads from the 12th on. It names every grade.
+
+    {"type":"prices","date":"2027-01-21","supplier":"Acme","from":"2027-01-12","prices":[{"grade":"cardboard","price_per_tonne":130},{"grade":"mixed","price_per_tonne":60}]}
+
+A load that's already entered gets a `rise` or a `cut` if its value on trust changes, and then a
+`debit` or a `reversal` if its deduction does. That note's `test` is the load that it's now judged on.
 
 It exits with 1 at the first agreement or record that it refuses, with 2 for a wrong command line or
 a file that it can't read, and with 3 if it can't write the report.
@@ -61,8 +70,9 @@ fn main() {
 }
 ```
 
-`record_retest` and `record_payment` take the other records. `notes`, `load`, `loads`, `supplier`,
-`suppliers` and `testing_level` say where things stand.
+`record_retest`, `record_payment` and `record_prices` take the other records. `notes`, `load`,
+`loads`, `supplier`, `suppliers`, `prices` and `testing_level` say where things stand. A note's
+`tested_load` is optional, since a rise or a cut has none.
 
 ## What's proved, and what's tested
 
@@ -71,24 +81,33 @@ Proved, for any agreements and any records that the library accepts:
 - **Grading.** A reading passes just when it's within both limits. Each point over takes a point off
   the weight, and the cheapest downgrade that it's over sets the grade. A worse reading never pays
   more. A load's amount is its payable weight times its price, to the nearest cent, and is never
-  less than nothing or more than it was on trust.
+  less than nothing or more than its value on trust.
 - **Reach.** A failed test reaches exactly the earlier untested loads that are within the time limit
   and after the last pass. It never gets past a load that passed its first test, even if that result
   comes in later. A load that passed a retest stops only the failures that are entered afterward.
 - **Which test counts.** A load with its own test is judged on that test alone. Any other bears just
-  the harshest failure that reaches it, and in a tie the one that was recorded first.
+  the harshest failure that reaches it, and in a tie the one that was recorded first. That's
+  decided at the load's own prices, and a failure counts as whichever of its readings pays that load
+  most, or the first in a tie.
+- **Prices.** A load has the prices of its supplier's list with the latest `from` on or before its
+  day, or else the agreement's. So with the same lists and failures standing, it's worth the same
+  whenever the lists were entered. A list replaces only one with the same `from`. It changes no load
+  that it doesn't price, and no limit, threshold, test result, reach, testing level or payment.
 - **Appeals.** Overturning a failure gives each load back, to the cent, what that failure took
-  beyond what the others would have. No retest, and no test that passes, leads to a debit note.
-- **Notes.** Each change in a load's amount gets one note, with the right number, kind, values,
-  amount, date, `due` and tested load, and there are no others. A note is never changed. A load's
-  value on trust, less its debit notes, plus its reversals, is the amount on its statement.
-- **The right load.** Each record is applied to the load that it names, with its own date and
-  reading, under that supplier's agreed table and time limit. It changes nothing of another
-  supplier's, and no load of another grade.
+  beyond what the others would have. No retest, and no test that passes, leads to a debit note,
+  whatever the prices.
+- **Notes.** Each change in a load's value on trust or in its deduction gets one note, with the right
+  number, kind, values, amount, date, `due` and tested load, and there are no others. A note is never
+  changed. A load's value on trust at its present prices, less its debit notes, plus its reversals,
+  is the amount on its statement.
+- **The right load.** Each delivery, result and payment is applied to the load that it names, with
+  its own date and reading, under that supplier's agreed limits and time limit. It changes no load of
+  another grade, and no record changes anything of another supplier's.
 - **Payments.** A payment counts toward its own load alone, once for each reference, and changes no
   load's worth. The mill never gets back more than it paid.
 - **Balances.** A supplier's total deducted is its debit notes less its reversals, its total paid is
-  that of its loads, and what's due is its total on trust less both.
+  that of its loads, and what's due is its total on trust less both. A price list moves the total on
+  trust by just what it moves the loads' values on trust.
 - **Testing levels.** A supplier's level, on its statement too, follows its plan and its results,
   with an overturned failure counted as a pass. An appeal never tightens it.
 - **Refusals.** An agreement or a record is refused just when it breaks a rule in NOTES.md or
@@ -100,15 +119,17 @@ panics if a caller builds a record with it.
 
 Only tested:
 
-- A supplier's total on trust, and so the point at which deliveries are refused as too large to
-  count.
+- That a supplier's total on trust is that of its loads, and so the point at which deliveries and
+  price lists are refused as too large to count.
 - The order of the notes that one record leads to, and which reason a refusal gives.
+- The rows that `prices` returns.
 - Reading JSON, the reports and the command.
 
 A slow model (src/model.tests) predicts every field of every note and statement after each record of
-random runs, on random agreements. Scripts run the built command on 600,000 loads, call the library
-from another project, and check that the work grows no faster than the journal.
+random runs, on random agreements and price lists. Scripts run the built command on a million loads,
+call the library from another project, and check that the work grows no faster than the journal.
 
-A million loads replay in about two seconds, if their records are entered promptly. The later a
-record comes, the more it costs: 100,000 deliveries of one grade, newest first, take about 25
-seconds.
+A million loads replay in about two seconds, if their records are entered promptly, and in about three
+with monthly price lists. The later a record comes, the more it costs: 100,000 deliveries of one
+grade, newest first, take about 25 seconds. Each retest, even one that changes nothing, looks at every
+load that its failure reaches.
