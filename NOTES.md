@@ -1,7 +1,10 @@
 # Notes
 
 ## Open questions about the spec
-None.
+1. Should a supplier owe the rest of the fee when its failed load is worth less than the fee? The
+   ticket takes off the whole fee, but rule 4 says that no load is worth less than nothing. Rule 4 is
+   kept: a load that's graded at 30.00, with a fee of 45.00, is worth 0.00, and the other 15.00 isn't
+   billed anywhere. So a load whose reading leaves it nothing pays no fee at all.
 
 ## Rules that must always hold
 1. A failed test never reaches past the last passed test for that grade, or beyond the agreed time
@@ -17,6 +20,8 @@ None.
 6. A record that's refused changes nothing.
 7. What a load is worth depends on which price lists stand, and never on when they were entered. A
    list changes no load that it doesn't price, and no note that's already issued.
+8. A load pays the lab's fee once at most, and only while its own test stands failed.
+9. With no fee agreed, every report is as it would be if there were no fees.
 
 ## Other rules
 
@@ -47,10 +52,23 @@ None.
   the loads before it from the failures of later loads.
 - A test can't be dated before its load's delivery, or a retest before the first test.
 
+### The lab's fee
+- An agreement's `failed_test_fee` is 0 to 1,000,000, with two decimal places at most, and is 0 if
+  it's left out. An agreement with any other value is refused.
+- A load whose own first test failed is graded and rounded, and then the fee is taken off, down to
+  nothing. The untested loads that the failure reaches pay no fee.
+- The grade, the payable weight, and the choice of failure and of reading are decided without the fee.
+- The fee is part of the load's deduction, and has no note of its own. So a late first test that
+  fails may give its load a debit note, a reversal or no note.
+- A retest that fails costs no second fee, and the first one stays. One that passes gives back what
+  was taken, in the load's reversal.
+- If a load couldn't bear the whole fee, and a failed retest or a price list raises what it's graded
+  at, the rise goes to the rest of the fee first.
+
 ### Price lists
 - A supplier has one agreement, and a second is refused. Only its prices can change, by a price
-  list. No list changes limits, downgrade thresholds, which tests pass, what a failure reaches, or
-  testing levels.
+  list. No list changes limits, downgrade thresholds, the fee, which tests pass, what a failure
+  reaches, or testing levels.
 - A load takes its supplier's list with the latest `from` on or before its delivery date, or else
   the agreement's prices. A list replaces any that was entered earlier with the same supplier and
   `from`, whatever their dates.
