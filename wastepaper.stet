@@ -47,6 +47,7 @@ pub type Name = agreement.Name
 pub type Count = testing.Count
 pub type Money = grades.Money
 pub type PricePerTonne = grades.PricePerTonne
+pub type Fee = grades.Fee
 pub type Percentage = grades.Percentage
 pub type Percent = grades.Percent
 pub type Kilograms = grades.Kilograms

@@ -1,6 +1,6 @@
 // A supplier's agreement as the mill writes it down, and the checks that it makes sense.
 import json { Json }
-import ./grades { Band, GradeTable, Measure, Percent, PricePerTonne, Reading }
+import ./grades { Band, Fee, GradeTable, Measure, Percent, PricePerTonne, Reading }
 import ./testing
 
 // A supplier's, a grade's or a load's name, or a payment's reference. Names are compared exactly.
@@ -10,6 +10,8 @@ pub data Agreement {
   supplier: Name,
   // How many days before its own date a failed test may reach.
   reach_back_days: Size,
+  // What's taken off a load while its own test stands failed.
+  failed_test_fee: Fee = 0,
   grades: List<Grade>,
   testing: testing.Plan,
 }
@@ -51,10 +53,11 @@ Flaw is Shown {
   }
 }
 
-// Whether a table has this grade's terms, with each downgrade at the price of the grade that it
-// names.
-pub spec fn is_table_of(made: GradeTable, grade: Grade, grades: [Grade]) -> Bool {
+// Whether a table has this grade's terms and the agreed fee, with each downgrade at the price of
+// the grade that it names.
+pub spec fn is_table_of(made: GradeTable, grade: Grade, agreement: Agreement) -> Bool {
   made.grade == grade.name
+    and made.fee == agreement.failed_test_fee
     and made.price == grade.price_per_tonne
     and made.limits == grade.limits
     and made.bands.size == grade.downgrades.size
@@ -63,7 +66,7 @@ pub spec fn is_table_of(made: GradeTable, grade: Grade, grades: [Grade]) -> Bool
       band.measure == downgrade.measure
         and band.over == downgrade.over
         and band.grade == downgrade.to
-        and any lower in grades {
+        and any lower in agreement.grades {
           lower.name == band.grade and lower.price_per_tonne == band.price
         }
     }
@@ -91,7 +94,7 @@ internal fn Agreement.checked_tables(self) -> List<GradeTable> {
   claim succeeds == is_sound(self)
   claim if succeeds {
     result.size == @grades.size
-      and every at, grade in @grades { is_table_of(result[at], grade, @grades) }
+      and every at, grade in @grades { is_table_of(result[at], grade, self) }
   }
 
   levels = @testing.levels
@@ -123,6 +126,7 @@ internal fn Agreement.checked_tables(self) -> List<GradeTable> {
     price: grade.price_per_tonne,
     limits: grade.limits,
     bands: grade.downgrades.map(downgrade => grade.checked_band(downgrade, prices)),
+    fee: @failed_test_fee,
   })
 }
 

@@ -9,6 +9,9 @@ pub type Percent = Percentage where 0 <= it <= 100
 pub type Kilograms = Int where 1 <= it <= 100_000_000
 pub type PricePerTonne = Money where 0 <= it <= 100_000_000
 
+// What a supplier pays for a test that its load fails.
+pub type Fee = Money where 0 <= it <= 1_000_000
+
 // Four places hold any percentage of whole kilograms, so a payable weight is never rounded.
 pub type ExactKilograms = Decimal(4)
 
@@ -59,8 +62,15 @@ pub fn Terms.value(self, weight: Kilograms) -> Valuation {
 // A reading that's over this much of a measure is paid as another grade.
 pub data Band { measure: Measure, over: Percent, grade: Text, price: PricePerTonne }
 
-// One grade's price, the most that a load may hold and still pass, and its downgrades.
-pub data GradeTable { grade: Text, price: PricePerTonne, limits: Reading, bands: List<Band> }
+// One grade's price, the most that a load may hold and still pass, its downgrades, and the fee for
+// failing.
+pub data GradeTable {
+  grade: Text,
+  price: PricePerTonne,
+  limits: Reading,
+  bands: List<Band>,
+  fee: Fee = 0,
+}
 
 // The terms that the claims use. They share no code with the functions that they judge.
 

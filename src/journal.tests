@@ -47,6 +47,19 @@ test "each other flaw in an agreement is named" {
   }
 }
 
+fn mistake_in_fee(fee: Str) -> Text {
+  mistake_in_agreements(`"grades"`, `"failed_test_fee": ` + fee + `, "grades"`)
+}
+
+test "a fee is 0 to 1,000,000, in whole cents" {
+  expect mistake_in_fee(each("0", "0.01", "45.00", "1000000")) == "accepted"
+  expect mistake_in_fee(each("-1", "-0.01", "1000000.01"))
+    == `"[0].failed_test_fee": must be 0 to 1000000`
+  expect mistake_in_fee("45.001")
+    == `"[0].failed_test_fee": must have at most 2 digits after the point`
+  expect mistake_in_fee(each("null", "true", `"free"`)).starts_with(`"[0].failed_test_fee": `)
+}
+
 test "a mistake in a record is named" {
   wet = `{"type":"test","date":"2027-01-20","load":"T4","reading":{"moisture":17,"unwanted":1}}`
   expect mistake_in(wet) == "accepted"

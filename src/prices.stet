@@ -38,6 +38,7 @@ pub spec fn is_at_prices(
   made.grade == agreed.grade
     and made.price == prices.get(agreed.grade)
     and made.limits == agreed.limits
+    and made.fee == agreed.fee
     and made.bands.size == agreed.bands.size
     and every at, band in made.bands {
       band == Band { ..agreed.bands[at], price: band.price }
