@@ -140,11 +140,16 @@ pub fn History.priced_from(self, from: DayNumber) -> (Size, Size) {
 pub fn Load.on_trust(self) -> Valuation { @grade.on_trust().value(@weight) }
 
 pub fn Load.value(self) -> Valuation {
-  claim result == (@finding?.terms else @grade.on_trust()).value(@weight)
+  claim result == valuation(self)
   claim result.amount.units == worth(self)
 
-  if @finding is some(finding) { return finding.terms.value(@weight) }
-  @on_trust()
+  finding = @finding else return @on_trust()
+  var value = finding.terms.value(@weight)
+
+  // Only the load that failed pays the fee, and no load is ever worth less than nothing. This goes
+  // by the finding and not the status, so that `set_finding` sees the fee come and go.
+  if @rests_on(@position) { value.amount -= min(@grade.fee, value.amount) }
+  value
 }
 
 // Adds a load. If its ticket came in late, a failure that's already known may reach it.
@@ -685,14 +690,11 @@ proof fn worth_under_is_least(failures: [Failure], load: Load) {
   spec least = worth_under(failures, load)
   spec on_trust = cents_at(load.grade.on_trust().rate(), load.weight)
   claim least <= on_trust and every failure in failures {
-    if concerns(failure, load) {
-      least <= cents_at(finding_of(failure, load.grade).terms.rate(), load.weight)
-    }
+    if concerns(failure, load) { least <= left_by(finding_of(failure, load.grade), load) }
   }
 
   claim least == on_trust or any failure in failures {
-    concerns(failure, load)
-      and least == cents_at(finding_of(failure, load.grade).terms.rate(), load.weight)
+    concerns(failure, load) and least == left_by(finding_of(failure, load.grade), load)
   }
 }
 

@@ -108,18 +108,23 @@ spec fn rate_of(load: Load) -> Int {
   if load.finding is some(finding) { finding.terms.rate() } else { load.grade.on_trust().rate() }
 }
 
+// What a failure's finding leaves a load, in cents. If the failure is its own, the fee comes off
+// the rounded amount, down to nothing.
+spec fn left_by(finding: Finding, load: Load) -> Int {
+  graded = cents_at(finding.terms.rate(), load.weight)
+  if finding.position == load.position { max(graded - load.grade.fee.units, 0) } else { graded }
+}
+
 // What a load is worth, in cents.
-pub spec fn worth(load: Load) -> Int { cents_at(rate_of(load), load.weight) }
+pub spec fn worth(load: Load) -> Int {
+  if load.finding is some(finding) { left_by(finding, load) } else { trust(load) }
+}
 
 // What a load would be worth if just these failures stood: the least that any of them leaves it.
 spec fn worth_under(failures: [Failure], load: Load) -> Int {
   last = failures.last() else return cents_at(load.grade.on_trust().rate(), load.weight)
   rest = worth_under(failures[..failures.size - 1], load)
-  if concerns(last, load) {
-    min(rest, cents_at(finding_of(last, load.grade).terms.rate(), load.weight))
-  } else {
-    rest
-  }
+  if concerns(last, load) { min(rest, left_by(finding_of(last, load.grade), load)) } else { rest }
 }
 
 // What a load is worth on trust at its own prices, in cents.
@@ -150,7 +155,9 @@ pub spec fn movement(repricings: [Repricing], id: Text) -> Int {
 }
 
 spec fn valuation(load: Load) -> Valuation {
-  (load.finding?.terms else load.grade.on_trust()).value(load.weight)
+  graded = (load.finding?.terms else load.grade.on_trust()).value(load.weight)
+  if load.finding?.position != load.position { return graded }
+  Valuation { ..graded, amount: max(graded.amount - load.grade.fee, 0) }
 }
 
 // Whether a repricing gives this load's values before and after, and its amount has changed.

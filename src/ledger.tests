@@ -1,4 +1,4 @@
-import ./grades { Percent }
+import ./grades { Fee, Percent }
 import ./samples { agreement_with, day, price_list }
 
 fn cardboard(load: Name, on: Int) -> Delivery {
@@ -319,4 +319,42 @@ test "prices are listed in the agreements' order, and then by date" {
     "acme - cardboard 100.00",
     "acme - mixed 60.00",
   ]
+}
+
+// Acme has delivered just A, which is worth 1,000 on trust.
+fn one_load(failed_test_fee: Fee) -> Ledger {
+  var ledger = Ledger.new()
+  ledger.add_agreement(Agreement { ..agreement_with("acme"), failed_test_fee })
+  _ = ledger.record_delivery(cardboard("A", 1))
+  ledger
+}
+
+test "the fee never takes a load below nothing, and an appeal returns just what was taken" {
+  (fee, left) = each<(Fee, Money)>((949.99, 0.01), (950, 0), (950.01, 0), (1_000_000, 0))
+  var ledger = one_load(fee)
+  expect brief(ledger.record_test(lab("A", 1, 17))) == ["2027-01-01 debit A {1000 - left} for A"]
+  expect ledger.load("A")?.value == Valuation { grade: "cardboard", payable_kg: 9500, amount: left }
+  expect brief(ledger.record_retest(lab("A", 2, 10)))
+    == ["2027-01-02 reversal A {1000 - left} for A"]
+  expect ledger.supplier("acme")?.deducted == 0
+}
+
+test "a load that couldn't bear the whole fee pays the rest as its grading improves" {
+  var ledger = one_load(970)
+  _ = ledger.record_test(lab("A", 1, 22))
+
+  // The better reading is chosen without the fee, though both leave nothing.
+  expect ledger.record_retest(lab("A", 2, 17)).is_empty()
+  expect ledger.load("A")?.value == Valuation { grade: "cardboard", payable_kg: 9500, amount: 0 }
+  expect brief(ledger.record_retest(lab("A", 3, 14))) == ["2027-01-03 reversal A 10.00 for A"]
+}
+
+test "a list that leaves a load less than the fee doesn't change what's agreed" {
+  var ledger = one_load(45)
+  _ = ledger.record_test(lab("A", 1, 17))
+  expect brief(ledger.record_prices(price_list(1, 4, 1)))
+    == ["2027-01-01 cut A 960.00 for -", "2027-01-01 reversal A 55.00 for A"]
+  expect ledger.load("A")?.value.amount == 0
+  _ = ledger.record_prices(price_list(1, 100, 60))
+  expect ledger.load("A")?.value.amount == 905
 }

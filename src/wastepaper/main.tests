@@ -81,7 +81,7 @@ test "a reader that goes away ends the tool with 141" with scenarios {
   })
 }
 
-// The tests of price lists write their own journals, of Acme's ten-tonne loads in 2027.
+// The tests of price lists and fees write their own journals, of Acme's ten-tonne loads in 2027.
 
 fn delivery(load: Str, date: Str, grade: Str = "cardboard", kg: Int = 10_000) -> Text {
   `{"type":"delivery","supplier":"Acme",`
@@ -307,5 +307,141 @@ test "a list that's refused is named by its line, with the reason" with scenario
       list("02-05", "02-01", 100_000_001, 60),
       `"prices[0].price_per_tonne": must be 0 to 100000000`,
     )
+  })
+}
+
+fn agree_fee(fee: Str) {
+  write_file("terms", agreements.replace(`"grades"`, `"failed_test_fee": ` + fee + `, "grades"`))
+}
+
+fn with_fee_of_45(scene: fn()) {
+  with_tool(() => {
+    agree_fee("45.00")
+    scene()
+  })
+}
+
+fn one_reached() -> List<Text> { [delivery("A", "02-01"), tested("B", "02-02", 17.0, 1.0)] }
+
+// Each load's name and worth.
+fn worths(journal: [Text]) -> List<Text> {
+  rows("loads", journal).map(row => {
+    words = row.words().list()
+    "{words[0]} {words[words.size - 3]}"
+  })
+}
+
+const fee_notes = """
+  note  date        kind   supplier  load  test  grade        payable kg  amount      due
+  1     2027-02-02  debit  Acme      A     B     cardboard  10000 > 9500   60.00  1140.00
+  2     2027-02-02  debit  Acme      B     B     cardboard  10000 > 9500  105.00  1095.00
+
+  """
+
+test "the load that failed pays the fee, and the one that it reaches doesn't" with scenarios {
+  with_fee_of_45(() => {
+    expect printed("notes", one_reached()) == fee_notes
+    expect rows("suppliers", one_reached()) == ["Acme tightened 1 in 3 2400.00 165.00 0.00 2235.00"]
+  })
+}
+
+test "a failed retest keeps the one fee, and a passed one gives it back" with scenarios {
+  with_fee_of_45(() => {
+    var journal = one_reached()
+    for (date, moisture) in [("02-04", 14.0), ("02-05", 20.0)] {
+      journal.push(lab("retest", "B", date, moisture, 1.0))
+      expect rows("notes", journal)[2..] == [
+        "3 2027-02-04 reversal Acme A B cardboard 9500 > 9800 36.00 1176.00",
+        "4 2027-02-04 reversal Acme B B cardboard 9500 > 9800 36.00 1131.00",
+      ]
+      expect worths(journal) == ["A 1176.00", "B 1131.00"]
+    }
+
+    journal.push(lab("retest", "B", "02-06", 10.0, 1.0))
+    expect rows("notes", journal)[4..] == [
+      "5 2027-02-06 reversal Acme A B cardboard 9800 > 10000 24.00 1200.00",
+      "6 2027-02-06 reversal Acme B B cardboard 9800 > 10000 69.00 1200.00",
+    ]
+    expect rows("suppliers", journal) == ["Acme normal 1 in 10 2400.00 0.00 0.00 2400.00"]
+  })
+}
+
+test "a price list doesn't change the fee" with scenarios {
+  with_fee_of_45(() => {
+    var journal = one_reached()
+    journal.push(list("02-05", "02-01", 130, 60))
+    expect rows("notes", journal)[2..] == [
+      "3 2027-02-05 rise Acme A - cardboard 10000 100.00 1240.00",
+      "4 2027-02-05 debit Acme A B cardboard 9500 5.00 1235.00",
+      "5 2027-02-05 rise Acme B - cardboard 10000 100.00 1195.00",
+      "6 2027-02-05 debit Acme B B cardboard 9500 5.00 1190.00",
+    ]
+    expect worths(journal) == ["A 1235.00", "B 1190.00"]
+  })
+}
+
+fn then_a_reads(moisture: F64) -> List<Text> {
+  one_reached() + [lab("test", "A", "02-03", moisture, 1.0)]
+}
+
+test "a late first test gives one note at most, for the whole change" with scenarios {
+  with_fee_of_45(() => {
+    expect rows("notes", then_a_reads(17.0))[2..]
+      == ["3 2027-02-03 debit Acme A A cardboard 9500 45.00 1095.00"]
+    expect rows("notes", then_a_reads(13.0))[2..]
+      == ["3 2027-02-03 reversal Acme A A cardboard 9500 > 9900 3.00 1143.00"]
+    expect rows("notes", then_a_reads(13.25))[2..].is_empty()
+    expect rows("loads", then_a_reads(13.25))[0]
+      == "A 2027-02-01 Acme failed A cardboard 10000 > 9875 1140.00 0.00 1140.00"
+    expect rows("notes", then_a_reads(10.0))[2..]
+      == ["3 2027-02-03 reversal Acme A A cardboard 9500 > 10000 60.00 1200.00"]
+  })
+}
+
+test "each failed load pays its own fee, and a late ticket pays none" with scenarios {
+  with_fee_of_45(() => {
+    journal: List<Text> = [
+      tested("A", "02-01", 17.0, 1.0),
+      delivery("B", "02-02"),
+      tested("C", "02-03", 10.0, 6.5),
+      delivery("D", "02-02"),
+    ]
+    expect worths(journal) == ["A 1095.00", "B 665.00", "C 620.00", "D 665.00"]
+    expect rows("suppliers", journal) == ["Acme every load 1 in 1 4800.00 1755.00 0.00 3045.00"]
+  })
+}
+
+fn paid_on_trust(load: Str) -> Text {
+  "\{\"type\":\"payment\",\"load\":\"{load}\",\"reference\":\"week 5\",\"amount\":1200.00}"
+}
+
+test "a reading at the limits pays no fee, and one just over pays it all" with scenarios {
+  with_fee_of_45(() => {
+    journal: List<Text> = [
+      delivery("A", "02-01"),
+      paid_on_trust("A"),
+      lab("test", "A", "02-01", 12.0, 1.5),
+      delivery("B", "02-02"),
+      paid_on_trust("B"),
+      lab("test", "B", "02-02", 12.01, 1.0),
+    ]
+    expect rows("notes", journal)
+      == ["1 2027-02-02 debit Acme B B cardboard 10000 > 9999 45.12 -45.12"]
+  })
+}
+
+test "a fee that's out of range is refused, and one of 0 changes no report" with scenarios {
+  with_tool(() => {
+    for fee in ["-1", "45.001", "1000000.01"] {
+      agree_fee(fee)
+      result = run_command("notes terms records")
+      expect result.exit_code == 1 and result.stdout == ""
+      expect result.stderr.starts_with(`wastepaper: agreements: "[0].failed_test_fee": must `)
+    }
+
+    agree_fee("0")
+    expect run_command("notes terms records") == CommandResult { stdout: expected_notes }
+    expect run_command("loads terms records") == CommandResult { stdout: expected_loads }
+    expect run_command("suppliers terms records") == CommandResult { stdout: expected_suppliers }
   })
 }
