@@ -3,7 +3,7 @@
 import random
 import time { Date }
 import ./agreement { Agreement, Downgrade, Flaw, Grade }
-import ./grades { ExactKilograms, Measure, Money, Percent, Percentage, Reading, Valuation }
+import ./grades { ExactKilograms, Fee, Measure, Money, Percent, Percentage, Reading, Valuation }
 import ./history { Status }
 import ./ledger {
   Delivery, LabResult, Ledger, LoadStatement, Note, NoteKind, Payment, PriceStatement,
@@ -134,7 +134,9 @@ fn judged_on(trucks: [Truck], load: Int) -> Truck? {
 fn statement_of(trucks: [Truck], load: Int) -> LoadStatement {
   truck = trucks[load]
   failed = judged_on(trucks, load)
-  value = truck.value(failed?.tested.map(failure => truck.best_reading(failure)) else clean)
+  graded = truck.value(failed?.tested.map(failure => truck.best_reading(failure)) else clean)
+  fee: Money = if truck.status() is :failed { truck.agreement.failed_test_fee } else { 0 }
+  value = Valuation { ..graded, amount: if graded.amount > fee { graded.amount - fee } else { 0 } }
   LoadStatement {
     delivery: truck.delivery(),
     status: truck.status(),
@@ -501,4 +503,23 @@ test "the ledger agrees with the model under price lists on any agreements" (see
   var rng = random.new(seed)
   agreements = ["acme", "bale"].map(supplier => draw_agreement(edit rng, supplier))
   compare_on(agreements, rng, has_lists: true)
+}
+
+// Each of these is more than some loads are worth, and less than others.
+const fees: List<Fee> = [0.01, 0.05, 45, 950, 1_000_000]
+
+test "the ledger agrees with the model when each supplier has its own fee" (seed: u32) {
+  var rng = random.new(seed)
+  agreements = ["acme", "bale"].map(supplier => {
+    terms = if rng.below(2) == 0 {
+      agreement_with(supplier)
+    } else {
+      draw_agreement(edit rng, supplier)
+    }
+
+    Agreement { ..terms, failed_test_fee: pick(edit rng, fees) }
+  })
+
+  has_lists = rng.below(2) == 0
+  compare_on(agreements, rng, has_lists)
 }
