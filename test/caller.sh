@@ -20,7 +20,7 @@ fn main() {
   limits = Reading { moisture: 12, unwanted: 2 }
   downgrade = Downgrade { measure: :unwanted, over: 5, to: "mixed" }
   var books = Ledger.new()
-  books.add_agreement(Agreement {
+  acme = Agreement {
     supplier: "Acme",
     reach_back_days: 14,
     grades: [
@@ -28,7 +28,9 @@ fn main() {
       Grade { name: "mixed", price_per_tonne: 60, limits },
     ],
     testing: Plan { levels: [Level { name: "normal", one_in: 10 }], passes_to_relax: 3 },
-  })
+  }
+
+  books.add_agreement(acme)
 
   date = Date.of(2027, 1, 4) else panic("that's a date")
   for load in ["T1", "T2"] {
@@ -52,6 +54,14 @@ fn main() {
 
   for row in books.prices() { Console.print("{row.grade} {row.price}") }
   for note in books.notes { Console.print("{note.kind} {note.load} {note.amount} {note.due}") }
+
+  // Acme's agreement left the fee out, and Bolt's gives one.
+  fee: wastepaper.Fee = 45.00
+  books.add_agreement(Agreement { ..acme, supplier: "Bolt", failed_test_fee: fee })
+  _ = books.record_delivery(Delivery { date, load: "B1", supplier: "Bolt", grade: "card", kg: 10_000 })
+  for note in books.record_test(LabResult { ..dirty, load: "B1" }) {
+    Console.print("{note.kind} {note.load} {note.amount} {note.due}")
+  }
 }
 END
 
@@ -69,4 +79,5 @@ reversal T1 430.00 0.00
 reversal T2 430.00 1000.00
 rise T1 100.00 100.00
 rise T2 100.00 1100.00
+debit B1 475.00 525.00
 END

@@ -73,8 +73,14 @@ awk 'BEGIN {
       print "{\"type\":\"prices\"," date ",\"supplier\":\"Acme\",\"from\":\"" month "-01\"," prices "}"
     }
   }
-}' | timeout 40 "$PROGRAM" suppliers agreements.json - > suppliers
+}' > monthly.jsonl
+timeout 40 "$PROGRAM" suppliers agreements.json - < monthly.jsonl > suppliers
 test "$(last_row < suppliers)" = "Acme tight 1 in 1 1100000000.00 27500000.00 0.00 1072500000.00"
+
+# With a fee of 45.00, each of those 250,000 failed loads pays it once, whatever the lists.
+sed 's/"reach_back_days"/"failed_test_fee": 45.00, &/' agreements.json > with_fee.json
+timeout 40 "$PROGRAM" suppliers with_fee.json monthly.jsonl > suppliers
+test "$(last_row < suppliers)" = "Acme tight 1 in 1 1100000000.00 38750000.00 0.00 1061250000.00"
 
 # A report that can't be written isn't taken for a good one.
 if [ -w /dev/full ]; then
