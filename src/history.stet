@@ -86,6 +86,11 @@ pub type History {
   }
   claim every method except [record_prices] { @schedule == old @schedule }
 
+  // No list changes the fee.
+  claim every day: DayNumber {
+    (in_force(@schedule.periods, day) else @grade).fee == @grade.fee
+  }
+
   // The failures are those of the failed loads, one for each.
   claim every failure in @failures { has_failed(@loads, failure.position) }
   claim every load in @loads {
@@ -460,6 +465,8 @@ pub fn History.record_prices(
   from: DayNumber,
   take grade: GradeTable,
 ) -> List<Repricing> {
+  proved require grade.fee == @grade.fee
+
   claim takes_list(old self, self, from, old grade)
 
   // Every repricing is a true step, and each kind adds up to its part of each load's change. So
@@ -662,6 +669,25 @@ pub proof fn worth_stays_in_bounds(history: History, at: Size) {
 
   spec load = history.loads[at]
   claim 0 <= load.value().amount <= load.on_trust().amount
+}
+
+// A load pays the agreed fee once at most, and only while its own test stands failed. It pays less
+// only if that leaves it nothing.
+pub proof fn only_a_failed_load_pays_the_fee(history: History, at: Size) {
+  require at < history.loads.size
+
+  spec load = history.loads[at]
+  spec graded = (load.finding?.terms else load.grade.on_trust()).value(load.weight)
+  spec value = load.value()
+  spec taken = graded.amount.units - value.amount.units
+  claim 0 <= taken <= history.grade.fee.units
+  claim if load.status is :failed {
+    taken == history.grade.fee.units or value.amount == 0
+  } else {
+    taken == 0
+  }
+
+  claim value.grade == graded.grade and value.payable_kg == graded.payable_kg
 }
 
 // Whenever the lists were entered, a load is worth the same if the same lists and failures stand.

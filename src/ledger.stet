@@ -8,7 +8,7 @@ import ./grades { GradeTable, Kilograms, Money, PricePerTonne, Reading, Valuatio
 import ./history {
   History, Load, Position, Repricing, Status, gain, have_distinct_ids, keeps_other_tests, movement,
   reports, describes_step, is_step_of, steps_add_up, takes_list, trust, worth,
-  worth_stays_in_bounds,
+  only_a_failed_load_pays_the_fee, worth_stays_in_bounds,
 }
 import ./prices { PriceList, at_prices, is_at_prices, suit }
 import ./schedule { would_have }
@@ -527,7 +527,7 @@ fn reprice_all(
 ) -> List<Repricing> {
   proved require every grade: Text { tables.has(grade) == histories.has(grade) }
   proved require every grade, history in histories {
-    have_tickets(history.loads, supplier, grade, tickets)
+    have_tickets(history.loads, supplier, grade, tickets) and tables[grade].fee == history.grade.fee
   }
 
   claim all_take(old histories, histories, from, tables)
@@ -670,6 +670,7 @@ fn Ledger.statement_of(self, ticket: Ticket) -> LoadStatement {
   at = history.index_of(ticket.position)
   prove at < history.loads.size and history.loads[at].id == ticket.delivery.load
   proof worth_stays_in_bounds(history, at)
+  proof only_a_failed_load_pays_the_fee(history, at)
   load = history.loads[at]
   value = load.value()
   LoadStatement {

@@ -230,8 +230,15 @@ spec fn is_statement_of(statement: LoadStatement, ledger: Ledger, ticket: Ticket
       load.id == delivery.load
         and status == load.status
         and judged_on == load.finding?.load
-        and value == (load.finding?.terms else load.grade.on_trust()).value(delivery.kg)
+        and value == less_fee(
+          (load.finding?.terms else load.grade.on_trust()).value(delivery.kg),
+          if status is :failed { history.grade.fee } else { 0 },
+        )
     }
+}
+
+spec fn less_fee(graded: Valuation, fee: Money) -> Valuation {
+  Valuation { ..graded, amount: if fee < graded.amount { graded.amount - fee } else { 0 } }
 }
 
 // Whether a statement shows this supplier's level and totals, and they add up to what's due.
