@@ -260,6 +260,7 @@ fn History.record_failure(
   proved require at < @loads.size and @loads[at].status is :untested
 
   claim reports(result, old @loads, @loads, (old @loads)[at].id)
+  claim keeps_other_tests(old @loads, @loads, at)
 
   id = copy @loads[at].id
   position = @loads[at].position
@@ -306,6 +307,7 @@ fn History.record_pass(edit self, at: Size) -> List<Repricing> {
   proved require at < @loads.size and @loads[at].status is :untested
 
   claim reports(result, old @loads, @loads, (old @loads)[at].id)
+  claim keeps_other_tests(old @loads, @loads, at)
 
   id = copy @loads[at].id
   position = @loads[at].position
@@ -437,6 +439,7 @@ pub fn History.record_retest(edit self, at: Size, reading: Reading) -> List<Repr
   var repricings = List<Repricing>()
   for index in start..at + 1 {
     invariant reports(repricings, old @loads, @loads, id)
+    invariant every repricing in repricings { repricing.after.amount > repricing.before.amount }
     invariant every i in index..@loads.size { @loads[i].finding == (old @loads)[i].finding }
     invariant every i, each in @loads {
       is_judged(each, @failures)
