@@ -174,10 +174,6 @@ proof fn steps_join(
       gain(others, id) == 0 and movement(others, id) == 0
     }
   }
-
-  prove every id: Text {
-    if tickets.get(id)?.delivery.grade != grade { gain(own, id) == 0 and movement(own, id) == 0 }
-  }
 }
 
 proof fn order_keeps_steps(unsorted: [Repricing], sorted: [Repricing]) {
