@@ -34,6 +34,14 @@ balances, and `prices` lists the agreed prices and the price lists that stand.
   each line, in the order in which the mill learned of them. Add to its end, and the earlier notes
   keep their numbers. `-` reads it from standard input.
 
+An agreement may give the lab's fee for a failed test, beside `reach_back_days`. It's 0 if left out.
+
+    "failed_test_fee": 45.00
+
+The fee is part of the failed load's deduction, so it shows in `worth`, `due` and `deducted`, and a
+retest that passes gives it back. The untested loads that the failure reaches don't pay it. It never
+takes a load below nothing, so one that's graded at less than the fee pays only that much.
+
 To change a supplier's prices, add a price list to the journal, and leave the agreement as it is.
 This one was agreed on the 21st, and prices the loads from the 12th on. It names every grade.
 
@@ -80,8 +88,11 @@ Proved, for any agreements and any records that the library accepts:
 
 - **Grading.** A reading passes just when it's within both limits. Each point over takes a point off
   the weight, and the cheapest downgrade that it's over sets the grade. A worse reading never pays
-  more. A load's amount is its payable weight times its price, to the nearest cent, and is never
-  less than nothing or more than its value on trust.
+  more. A load's amount is its payable weight times its price, to the nearest cent, less any fee,
+  and is never less than nothing or more than its value on trust.
+- **The fee.** A load whose own test stands failed pays its agreement's fee once, or all that it's
+  graded at if that's less. No other load pays any, so an overturned one has it back. The fee changes
+  no grade or payable weight, and no choice of failure or of reading. A fee of 0 takes nothing.
 - **Reach.** A failed test reaches exactly the earlier untested loads that are within the time limit
   and after the last pass. It never gets past a load that passed its first test, even if that result
   comes in later. A load that passed a retest stops only the failures that are entered afterward.
@@ -92,7 +103,8 @@ Proved, for any agreements and any records that the library accepts:
 - **Prices.** A load has the prices of its supplier's list with the latest `from` on or before its
   day, or else the agreement's. So with the same lists and failures standing, it's worth the same
   whenever the lists were entered. A list replaces only one with the same `from`. It changes no load
-  that it doesn't price, and no limit, threshold, test result, reach, testing level or payment.
+  that it doesn't price, and no limit, threshold, fee, test result, reach, testing level or
+  payment.
 - **Appeals.** Overturning a failure gives each load back, to the cent, what that failure took
   beyond what the others would have. No retest, and no test that passes, leads to a debit note,
   whatever the prices.
@@ -114,8 +126,8 @@ Proved, for any agreements and any records that the library accepts:
   doesn't fit the load's past, as a second first test wouldn't. The ledger is then unchanged.
 
 The proofs stop at the library's calls, and are about the calls that return: they don't rule out a
-panic. Ranges are checked at run time, as values come in. A weight of 0, say, is refused in JSON, but
-panics if a caller builds a record with it.
+panic. Ranges are checked at run time, as values come in. A weight of 0 or a fee of -1, say, is
+refused in JSON, but panics if a caller builds a record or an agreement with it.
 
 Only tested:
 
@@ -123,11 +135,12 @@ Only tested:
   price lists are refused as too large to count.
 - The order of the notes that one record leads to, and which reason a refusal gives.
 - The rows that `prices` returns.
+- That with no fee, the reports are just as they were before there were fees.
 - Reading JSON, the reports and the command.
 
 A slow model (src/model.tests) predicts every field of every note and statement after each record of
-random runs, on random agreements and price lists. Scripts run the built command on a million loads,
-call the library from another project, and check that the work grows no faster than the journal.
+random runs, on random agreements, fees and price lists. Scripts run the built command on a million
+loads, call the library from another project, and check that the work grows no faster than the journal.
 
 A million loads replay in about two seconds, if their records are entered promptly, and in about three
 with monthly price lists. The later a record comes, the more it costs: 100,000 deliveries of one
