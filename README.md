@@ -84,59 +84,64 @@ fn main() {
 
 ## What's proved, and what's tested
 
+A load's *value on trust* is its full weight at its own grade's price. Its *deduction* is how much
+less than that it's worth now. A failure *stands* until a retest passes and overturns it.
+
 Proved, for any agreements and any records that the library accepts:
 
-- **Grading.** A reading passes just when it's within both limits. Each point over takes a point off
-  the weight, and the cheapest downgrade that it's over sets the grade. A worse reading never pays
-  more. A load's amount is its payable weight times its price, to the nearest cent, less any fee,
-  and is never less than nothing or more than its value on trust.
-- **The fee.** A load whose own test stands failed pays its agreement's fee once, or all that it's
-  graded at if that's less. No other load pays any, so an overturned one has it back. The fee changes
-  no grade or payable weight, and no choice of failure or of reading. A fee of 0 takes nothing.
-- **Reach.** A failed test reaches exactly the earlier untested loads that are within the time limit
-  and after the last pass. It never gets past a load that passed its first test, even if that result
-  comes in later. A load that passed a retest stops only the failures that are entered afterward.
-- **Which test counts.** A load with its own test is judged on that test alone. Any other bears just
-  the harshest failure that reaches it, and in a tie the one that was recorded first. That's
-  decided at the load's own prices, and a failure counts as whichever of its readings pays that load
-  most, or the first in a tie.
-- **Prices.** A load has the prices of its supplier's list with the latest `from` on or before its
-  day, or else the agreement's. So with the same lists and failures standing, it's worth the same
-  whenever the lists were entered. A list replaces only one with the same `from`. It changes no load
-  that it doesn't price, and no limit, threshold, fee, test result, reach, testing level or
-  payment.
+- **Grading.** A reading passes just when it's within both limits. Each percentage point over a limit
+  takes 1% off the weight, and the cheapest downgrade that applies sets the grade. A worse reading
+  never pays more. A load is worth its payable weight times its price, to the nearest cent, less any
+  fee. That's never less than nothing or more than its value on trust.
+- **The fee.** A load pays the agreed fee once, and only while its own failure stands. If it's worth
+  less than the fee, it drops to nothing and the rest isn't charged. The fee changes no grade or
+  payable weight, and has no part in choosing which test counts. A fee of 0 takes nothing.
+- **Reach.** A failed test reaches exactly the earlier untested loads of its supplier and grade that
+  are within the time limit and after the last load that passed. Loads of one day count in the order
+  of entry. A passed first test stops a failure even if its result comes in later, but a passed
+  retest stops only the failures that are entered after it.
+- **Which test counts.** A load with its own test is judged on that test alone. Any other is judged
+  on just one of the failures that reach it: the one that pays it least, at its own prices. A failure
+  with failed retests counts as whichever of its readings pays that load most. Ties go to the first
+  that was entered.
+- **Prices.** A load takes its supplier's list with the latest `from` on or before its delivery, or
+  else the agreement's prices. A list replaces only an earlier one with the same `from`. Apart from
+  that, when a list was entered makes no difference to what a load is worth. A list changes no load
+  that it doesn't price, and no limit, threshold, fee, test result, reach, testing level or payment.
 - **Appeals.** Overturning a failure gives each load back, to the cent, what that failure took
-  beyond what the others would have. No retest, and no test that passes, leads to a debit note,
-  whatever the prices.
-- **Notes.** Each change in a load's value on trust or in its deduction gets one note, with the right
-  number, kind, values, amount, date, `due` and tested load, and there are no others. A note is never
-  changed. A load's value on trust at its present prices, less its debit notes, plus its reversals,
-  is the amount on its statement.
-- **The right load.** Each delivery, result and payment is applied to the load that it names, with
-  its own date and reading, under that supplier's agreed limits and time limit. It changes no load of
-  another grade, and no record changes anything of another supplier's.
+  beyond what the others would have. A retest never leads to a debit note, and nor does a test that
+  passes.
+- **Notes.** Each change in a load's value on trust or in its deduction gets one note, with every
+  field right, and there are no other notes. A note is never changed. A load's value on trust at its
+  present prices, less its debit notes, plus its reversals, is what its statement says it's worth.
+- **The right load.** Each delivery, result and payment is applied as given to the load that it
+  names, under that supplier's agreement. It changes no load of another grade, and no record changes
+  anything of another supplier's.
 - **Payments.** A payment counts toward its own load alone, once for each reference, and changes no
   load's worth. The mill never gets back more than it paid.
-- **Balances.** A supplier's total deducted is its debit notes less its reversals, its total paid is
-  that of its loads, and what's due is its total on trust less both. A price list moves the total on
-  trust by just what it moves the loads' values on trust.
-- **Testing levels.** A supplier's level, on its statement too, follows its plan and its results,
-  with an overturned failure counted as a pass. An appeal never tightens it.
-- **Refusals.** An agreement or a record is refused just when it breaks a rule in NOTES.md or
-  doesn't fit the load's past, as a second first test wouldn't. The ledger is then unchanged.
+- **Balances.** A supplier's total deducted is its debit notes less its reversals, and its total paid
+  is the sum of its loads' payments. What's due is its total on trust less both. Of the total on
+  trust, it's proved only that a price list moves it by just what it moves the loads.
+- **Testing levels.** A supplier's level follows its agreed plan and its results, with an overturned
+  failure counted as a pass. An appeal never tightens it.
+- **Refusals.** An agreement or a record is refused just when it breaks a rule in NOTES.md, names an
+  unknown supplier, grade or load, or retests a load with no standing failure. The ledger is then
+  unchanged.
 
-The proofs stop at the library's calls, and are about the calls that return: they don't rule out a
-panic. Ranges are checked at run time, as values come in. A weight of 0 or a fee of -1, say, is
-refused in JSON, but panics if a caller builds a record or an agreement with it.
+The proofs cover the calls on a `Ledger`, but don't rule out a panic. Ranges are checked at run time,
+as values come in. A weight of 0 or a fee of -1, say, is refused in JSON, but panics if a caller
+builds a record or an agreement with it.
 
 Only tested:
 
-- That a supplier's total on trust is that of its loads, and so the point at which deliveries and
-  price lists are refused as too large to count.
+- That a supplier's total on trust is the sum of its loads' values on trust. Two things depend on
+  that: that what's due to a supplier is the sum of what's due for its loads, and the point at which
+  a delivery or a price list is refused as too large to count.
 - The order of the notes that one record leads to, and which reason a refusal gives.
 - The rows that `prices` returns.
 - That with no fee, the reports are just as they were before there were fees.
-- Reading JSON, the reports and the command.
+- Reading JSON, which includes the library's `open_ledger` and `enter`, and the command and its
+  reports.
 
 A slow model (src/model.tests) predicts every field of every note and statement after each record of
 random runs, on random agreements, fees and price lists. Scripts run the built command on a million
