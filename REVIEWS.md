@@ -67,3 +67,74 @@ under the example's agreement, and 10,000 kg unless it says otherwise.
   and C fails on Feb 8. B's passing retest of Feb 4 is then entered. A still loses 60.00 to C.
 - **Loads of one day go by the order of entry.** A ticket that's entered after a failed load of its
   own day is paid in full, and one that's entered after a passed load of its day isn't protected.
+
+## 2027-01-09, at 4cd1bf8
+
+This looks where the review above didn't. The code hasn't changed since, so its findings stand. I
+found no wrong amount, lost data or panic. I found one more slow replay, which needs only a small
+journal. It still gives the right answer.
+
+### What I tried
+- Files: links, folders, pipes, closed input and output, both example files cut at every byte, the
+  journal twice over, UTF-16, a report piped back in, and a journal that's replaced or emptied while
+  it's being read. Each was read rightly or refused.
+- 1,500 random journals with five grades and several downgrades each, compared with themselves and
+  not with a model. With one load a day and no passed retest, the order of entry changed no load's
+  worth. Overturning a failure left every other load as if that test had never been made. A
+  supplier's due was the sum of its loads', and a list's notes came oldest first.
+- Totals at the edge of 64 bits, time limits of 0 and 2^56 days, and odd spellings of dates and money.
+- A caller that enters 500,000 loads, repeats each record, and asks for statements as it goes.
+- A million loads with all four reports, 2,000 suppliers, daily lists, and results or appeals that
+  come late or in batches. Most took 2 to 7 s. Some with late records took from 28 s to over 100 s,
+  which README.md warns of.
+
+### Bugs
+1. **Overturning a run of failures, oldest first, takes over a minute on a month's journal.**
+   - Input: a faulty meter fails every test in February, and all the retests pass on March 1. There
+     are 300 loads a day, and one in three is tested. Run
+     `wastepaper notes example/agreements.json JOURNAL` on the 14,000 lines from this script.
+
+     ```sh
+     awk -v days=28 -v newest_first=0 '
+       function result(type, n, date, moisture) {
+         print "{\"type\":\"" type "\",\"date\":\"" date "\",\"load\":\"L" n "\",\"reading\":{\"moisture\":" moisture ",\"unwanted\":1}}"
+       }
+       BEGIN {
+         loads = days * 300
+         for (n = 1; n <= loads; n++) {
+           date = sprintf("2027-02-%02d", 1 + (n - 1) / 300)
+           print "{\"type\":\"delivery\",\"date\":\"" date "\",\"load\":\"L" n "\",\"supplier\":\"Acme\",\"grade\":\"cardboard\",\"kg\":10000}"
+           if (n % 3 == 0) result("test", n, date, 17)
+         }
+         for (n = 3; n <= loads; n += 3) result("retest", newest_first ? loads + 3 - n : n, "2027-03-01", 10)
+       }'
+     ```
+   - Right: under a second. Each of the 8,400 loads gets one debit note and one reversal. With
+     `newest_first=1`, the same retests give the same amounts in 0.2 s, so README.md's warnings on
+     late records and on a retest's reach don't account for it. Nor is it bug 2 above, since the
+     journal takes 0.1 s without its retests.
+   - Seen: 87 s, and every later report has to replay it again. It's 2.8 s for `days=7` and 22 s for
+     `days=14`, so twice the loads take eight times as long inside the time limit. Tied readings are
+     the worst: random ones from 17 to 21 take 13 s in whole points, and 2 s in tenths. With a limit
+     of 90 days, 9,000 loads at 100 a day with five different readings take 35 s.
+
+### For the owner to decide
+These too follow NOTES.md, and could cost someone money or mislead them. The loads are as above.
+
+- **A mistyped reading or weight can't be put right by a later record.** If 17 is entered as 1.7, the
+  load passes, and both a second test and a retest are refused. So is a second ticket for a load
+  that was entered as 100,000 kg. Only editing the journal helps, and that reuses the numbers of
+  notes that may have been sent. Correcting one failure to a pass made note 3 into note 1.
+- **A ticket that's entered again with a stray space is a new load.** `T1` and `T1 ` are each worth
+  1200.00 and can each be paid, and both print as `T1`. In the same way, the references `w` and `w `
+  let one payment count twice.
+- **An old price list that's entered again undoes its correction.** A list of 130 dated Feb 5 is
+  replaced by one of 110 dated Feb 6. Repeating the first line is accepted, and gives a load a rise
+  of 200.00. A repeated delivery, test or payment would be refused.
+- **Old passes that are entered late relax the testing after a newer failure.** A load fails on
+  Feb 20, and three passes of Feb 1 are then entered. Acme is back at `normal`, though it has passed
+  nothing since it failed. In date order, it's `tightened`.
+- **A slow lab shortens a failure's reach.** A comes on Feb 1, and B on Feb 2. If B's 17/1 is dated
+  Feb 15, A loses 60.00. If it's dated Feb 16, A is paid in full, though it came just a day before B.
+- **A supplier can retest until it passes.** A load that reads 17, 60, 60 and then 12 is overturned.
+  It and the load before it are paid in full, and the two worse readings cost nothing.
