@@ -445,3 +445,66 @@ test "a fee that's out of range is refused, and one of 0 changes no report" with
     expect run_command("suppliers terms records") == CommandResult { stdout: expected_suppliers }
   })
 }
+
+// `from` is JSON.
+fn start_fee(from: Str, fee: Str = "45.00") { agree_fee(fee + `, "failed_test_fee_from": ` + from) }
+
+fn failures_on_the_2nd_and_10th() -> List<Text> {
+  one_reached() + [delivery("C", "02-09"), tested("D", "02-10", 17.0, 1.0)]
+}
+
+// Each note's kind, load and amount.
+fn amounts(journal: [Text]) -> List<Text> {
+  rows("notes", journal).map(row => {
+    words = row.words().list()
+    "{words[2]} {words[4]} {words[words.size - 2]}"
+  })
+}
+
+test "a load that came before the fee's start doesn't pay it" with scenarios {
+  with_tool(() => {
+    journal = failures_on_the_2nd_and_10th()
+    start_fee(`"2027-02-10"`)
+    expect amounts(journal) == ["debit A 60.00", "debit B 60.00", "debit C 60.00", "debit D 105.00"]
+    expect rows("suppliers", journal) == ["Acme every load 1 in 1 4800.00 285.00 0.00 4515.00"]
+
+    start_fee(`"2027-02-11"`)
+    expect rows("suppliers", journal) == ["Acme every load 1 in 1 4800.00 240.00 0.00 4560.00"]
+
+    start_fee(`"2027-02-01"`, fee: "0")
+    expect rows("suppliers", journal) == ["Acme every load 1 in 1 4800.00 240.00 0.00 4560.00"]
+
+    agree_fee("45.00")
+    expect rows("suppliers", journal) == ["Acme every load 1 in 1 4800.00 330.00 0.00 4470.00"]
+  })
+}
+
+test "the fee's start goes by a load's delivery, and not by its test or its list" with scenarios {
+  with_tool(() => {
+    start_fee(`"2027-02-10"`)
+    var journal = failures_on_the_2nd_and_10th()
+    journal.push(lab("test", "C", "02-12", 17.0, 1.0))
+    expect amounts(journal).size == 4
+
+    journal.push(list("02-13", "02-01", 130, 60))
+    expect worths(journal) == ["A 1235.00", "B 1235.00", "C 1235.00", "D 1190.00"]
+
+    for load in ["B", "D"] { journal.push(lab("retest", load, "02-14", 10.0, 1.0)) }
+    expect amounts(journal)[12..] == ["reversal B 65.00", "reversal A 65.00", "reversal D 110.00"]
+  })
+}
+
+test "a fee's start has to be a real date, even with no fee" with scenarios {
+  with_tool(() => {
+    for from in [`"2027-02-30"`, `""`, "20270210", "null"] {
+      for fee in ["45.00", "0"] {
+        start_fee(from, fee)
+        result = run_command("notes terms records")
+        expect result.exit_code == 1 and result.stdout == ""
+        expect result.stderr.starts_with(
+          `wastepaper: agreements: "[0].failed_test_fee_from": must `
+        )
+      }
+    }
+  })
+}
