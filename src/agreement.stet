@@ -1,5 +1,6 @@
 // A supplier's agreement as the mill writes it down, and the checks that it makes sense.
 import json { Json }
+import time { Date }
 import ./grades { Band, Fee, GradeTable, Measure, Percent, PricePerTonne, Reading }
 import ./testing
 
@@ -12,11 +13,14 @@ pub data Agreement {
   reach_back_days: Size,
   // What's taken off a load while its own test stands failed.
   failed_test_fee: Fee = 0,
+  // A load that was delivered before this day never pays the fee. With none, any load may.
+  failed_test_fee_from: Date? = none,
   grades: List<Grade>,
   testing: testing.Plan,
 }
 
-Agreement is Json
+// A null start is refused, since taking it as none would charge all past failures.
+Agreement is Json { null_is_none = false }
 
 pub data Grade {
   name: Name,
@@ -58,6 +62,7 @@ Flaw is Shown {
 pub spec fn is_table_of(made: GradeTable, grade: Grade, agreement: Agreement) -> Bool {
   made.grade == grade.name
     and made.fee == agreement.failed_test_fee
+    and made.fee_from == agreement.failed_test_fee_from?.day_number()
     and made.price == grade.price_per_tonne
     and made.limits == grade.limits
     and made.bands.size == grade.downgrades.size
@@ -127,6 +132,7 @@ internal fn Agreement.checked_tables(self) -> List<GradeTable> {
     limits: grade.limits,
     bands: grade.downgrades.map(downgrade => grade.checked_band(downgrade, prices)),
     fee: @failed_test_fee,
+    fee_from: @failed_test_fee_from?.day_number(),
   })
 }
 

@@ -1,5 +1,6 @@
 // What a test's reading means for a load: whether it passes, and the weight and grade that are
 // paid.
+import time { DayNumber }
 
 pub type Money = Decimal(2)
 pub type Percentage = Decimal(2)
@@ -70,6 +71,7 @@ pub data GradeTable {
   limits: Reading,
   bands: List<Band>,
   fee: Fee = 0,
+  fee_from: DayNumber? = none,  // the first day whose deliveries may pay it
 }
 
 // The terms that the claims use. They share no code with the functions that they judge.
@@ -82,6 +84,15 @@ spec fn excess(reading: Reading, limits: Reading) -> Int {
 
 spec fn is_over(reading: Reading, band: Band) -> Bool {
   band.over < if band.measure is :moisture { reading.moisture } else { reading.unwanted }
+}
+
+// The fee for a load that's delivered on this day.
+pub spec fn fee_on(grade: GradeTable, day: Int) -> Fee {
+  if grade.fee_from is some(from) and day < from { 0 } else { grade.fee }
+}
+
+pub spec fn have_same_fee(a: GradeTable, b: GradeTable) -> Bool {
+  a.fee == b.fee and a.fee_from == b.fee_from
 }
 
 // Whether the terms are those of the first of these bands that's as cheap and that the reading is

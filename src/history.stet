@@ -2,7 +2,9 @@
 part history_terms
 
 import time { DayNumber }
-import ./grades { GradeTable, Kilograms, Reading, Terms, Valuation, best_of, cents_at }
+import ./grades {
+  GradeTable, Kilograms, Reading, Terms, Valuation, best_of, cents_at, fee_on, have_same_fee,
+}
 import ./schedule { Period, Schedule, in_force, would_have }
 
 // Orders loads by the day of delivery, and within a day by when they were recorded.
@@ -86,9 +88,9 @@ pub type History {
   }
   claim every method except [record_prices] { @schedule == old @schedule }
 
-  // No list changes the fee.
+  // No list changes the fee, or when it starts.
   claim every day: DayNumber {
-    (in_force(@schedule.periods, day) else @grade).fee == @grade.fee
+    have_same_fee(in_force(@schedule.periods, day) else @grade, @grade)
   }
 
   // The failures are those of the failed loads, one for each.
@@ -468,7 +470,7 @@ pub fn History.record_prices(
   from: DayNumber,
   take grade: GradeTable,
 ) -> List<Repricing> {
-  proved require grade.fee == @grade.fee
+  proved require have_same_fee(grade, @grade)
 
   claim takes_list(old self, self, from, old grade)
 
@@ -674,8 +676,8 @@ pub proof fn worth_stays_in_bounds(history: History, at: Size) {
   claim 0 <= load.value().amount <= load.on_trust().amount
 }
 
-// A load pays the agreed fee once at most, and only while its own test stands failed. It pays less
-// only if that leaves it nothing.
+// A load pays the agreed fee once at most, only while its own test stands failed, and never if it
+// came before the fee's start. It pays less only if that leaves it nothing.
 pub proof fn only_a_failed_load_pays_the_fee(history: History, at: Size) {
   require at < history.loads.size
 
@@ -683,8 +685,9 @@ pub proof fn only_a_failed_load_pays_the_fee(history: History, at: Size) {
   spec graded = (load.finding?.terms else load.grade.on_trust()).value(load.weight)
   spec value = load.value()
   spec taken = graded.amount.units - value.amount.units
+  spec came_before = history.grade.fee_from is some(from) and load.position.day < from
   claim 0 <= taken <= history.grade.fee.units
-  claim if load.status is :failed {
+  claim if load.status is :failed and not came_before {
     taken == history.grade.fee.units or value.amount == 0
   } else {
     taken == 0

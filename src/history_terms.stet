@@ -112,7 +112,8 @@ spec fn rate_of(load: Load) -> Int {
 // the rounded amount, down to nothing.
 spec fn left_by(finding: Finding, load: Load) -> Int {
   graded = cents_at(finding.terms.rate(), load.weight)
-  if finding.position == load.position { max(graded - load.grade.fee.units, 0) } else { graded }
+  fee = fee_on(load.grade, load.position.day)
+  if finding.position == load.position { max(graded - fee.units, 0) } else { graded }
 }
 
 // What a load is worth, in cents.
@@ -157,7 +158,7 @@ pub spec fn movement(repricings: [Repricing], id: Text) -> Int {
 spec fn valuation(load: Load) -> Valuation {
   graded = (load.finding?.terms else load.grade.on_trust()).value(load.weight)
   if load.finding?.position != load.position { return graded }
-  Valuation { ..graded, amount: max(graded.amount - load.grade.fee, 0) }
+  Valuation { ..graded, amount: max(graded.amount - fee_on(load.grade, load.position.day), 0) }
 }
 
 // Whether a repricing gives this load's values before and after, and its amount has changed.

@@ -4,7 +4,9 @@ part ledger_terms, ledger_lemmas
 
 import time { Date, DayNumber }
 import ./agreement { Agreement, Flaw, Name, is_sound, is_table_of }
-import ./grades { GradeTable, Kilograms, Money, PricePerTonne, Reading, Valuation, cents_at }
+import ./grades {
+  GradeTable, Kilograms, Money, PricePerTonne, Reading, Valuation, cents_at, fee_on, have_same_fee,
+}
 import ./history {
   History, Load, Position, Repricing, Status, gain, have_distinct_ids, keeps_other_tests, movement,
   reports, describes_step, is_step_of, steps_add_up, takes_list, trust, worth,
@@ -527,7 +529,8 @@ fn reprice_all(
 ) -> List<Repricing> {
   proved require every grade: Text { tables.has(grade) == histories.has(grade) }
   proved require every grade, history in histories {
-    have_tickets(history.loads, supplier, grade, tickets) and tables[grade].fee == history.grade.fee
+    have_tickets(history.loads, supplier, grade, tickets)
+      and have_same_fee(tables[grade], history.grade)
   }
 
   claim all_take(old histories, histories, from, tables)

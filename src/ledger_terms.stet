@@ -232,7 +232,7 @@ spec fn is_statement_of(statement: LoadStatement, ledger: Ledger, ticket: Ticket
         and judged_on == load.finding?.load
         and value == less_fee(
           (load.finding?.terms else load.grade.on_trust()).value(delivery.kg),
-          if status is :failed { history.grade.fee } else { 0 },
+          if status is :failed { fee_on(history.grade, delivery.date.day_number()) } else { 0 },
         )
     }
 }

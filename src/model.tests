@@ -135,7 +135,9 @@ fn statement_of(trucks: [Truck], load: Int) -> LoadStatement {
   truck = trucks[load]
   failed = judged_on(trucks, load)
   graded = truck.value(failed?.tested.map(failure => truck.best_reading(failure)) else clean)
-  fee: Money = if truck.status() is :failed { truck.agreement.failed_test_fee } else { 0 }
+  is_exempt = truck.agreement.failed_test_fee_from is some(from) and day(truck.day) < from
+  pays_fee = truck.status() is :failed and not is_exempt
+  fee: Money = if pays_fee { truck.agreement.failed_test_fee } else { 0 }
   value = Valuation { ..graded, amount: if graded.amount > fee { graded.amount - fee } else { 0 } }
   LoadStatement {
     delivery: truck.delivery(),
@@ -471,7 +473,11 @@ fn Run.check_prices(self) {
   expect @ledger.prices() == expected
 }
 
-fn compare_on(take agreements: List<Agreement>, take rng: random.Rng, has_lists: Bool = false) {
+fn compare_on(
+  take agreements: List<Agreement>,
+  take rng: random.Rng,
+  has_lists: Bool = false,
+) -> Ledger {
   var run = Run { agreements, has_lists, rng }
   for agreement in agreements { run.ledger.add_agreement(agreement) }
   for step in 0..50 {
@@ -483,26 +489,32 @@ fn compare_on(take agreements: List<Agreement>, take rng: random.Rng, has_lists:
     run.check_suppliers()
     run.check_prices()
   }
+
+  run.ledger
 }
 
 test "the ledger agrees with the model after every record" (seed: u32) {
-  compare_on([agreement_with("acme"), agreement_with("bale")], random.new(seed))
+  _ = compare_on([agreement_with("acme"), agreement_with("bale")], random.new(seed))
 }
 
 test "the ledger agrees with the model on any agreements" (seed: u32) {
   var rng = random.new(seed)
   agreements = ["acme", "bale"].map(supplier => draw_agreement(edit rng, supplier))
-  compare_on(agreements, rng)
+  _ = compare_on(agreements, rng)
 }
 
 test "the ledger agrees with the model under price lists" (seed: u32) {
-  compare_on([agreement_with("acme"), agreement_with("bale")], random.new(seed), has_lists: true)
+  _ = compare_on(
+    [agreement_with("acme"), agreement_with("bale")],
+    random.new(seed),
+    has_lists: true,
+  )
 }
 
 test "the ledger agrees with the model under price lists on any agreements" (seed: u32) {
   var rng = random.new(seed)
   agreements = ["acme", "bale"].map(supplier => draw_agreement(edit rng, supplier))
-  compare_on(agreements, rng, has_lists: true)
+  _ = compare_on(agreements, rng, has_lists: true)
 }
 
 // Each of these is more than some loads are worth, and less than others.
@@ -521,5 +533,25 @@ test "the ledger agrees with the model when each supplier has its own fee" (seed
   })
 
   has_lists = rng.below(2) == 0
-  compare_on(agreements, rng, has_lists)
+  _ = compare_on(agreements, rng, has_lists)
+}
+
+test "the ledger agrees with the model when each supplier's fee has its own start" (seed: u32) {
+  var rng = random.new(seed)
+  agreements = ["acme", "bale"].map(supplier => Agreement {
+    ..agreement_with(supplier),
+    failed_test_fee: pick(edit rng, fees + [0]),
+    failed_test_fee_from: day(rng.between(-3, 15)),
+  })
+
+  has_lists = rng.below(2) == 0
+  _ = compare_on(agreements, rng, has_lists)
+}
+
+test "starting a fee after all the deliveries so far changes no note" (seed: u32) {
+  agreement = agreement_with("acme")
+  before = compare_on([agreement], random.new(seed), has_lists: true)
+  last = before.loads().map(load => load.delivery.date).max() else panic("a run has deliveries")
+  with_fee = Agreement { ..agreement, failed_test_fee: 45, failed_test_fee_from: last.plus_days(1) }
+  expect compare_on([with_fee], random.new(seed), has_lists: true).notes == before.notes
 }

@@ -496,14 +496,18 @@ test "the fee's start goes by a load's delivery, and not by its test or its list
 
 test "a fee's start has to be a real date, even with no fee" with scenarios {
   with_tool(() => {
-    for from in [`"2027-02-30"`, `""`, "20270210", "null"] {
+    for (from, reason) in [
+      (`"2027-02-30"`, "must be a date, such as 2026-01-02"),
+      (`""`, "must be a date, such as 2026-01-02"),
+      ("20270210", "must be a string"),
+      ("null", "is null"),
+    ] {
       for fee in ["45.00", "0"] {
         start_fee(from, fee)
-        result = run_command("notes terms records")
-        expect result.exit_code == 1 and result.stdout == ""
-        expect result.stderr.starts_with(
-          `wastepaper: agreements: "[0].failed_test_fee_from": must `
-        )
+        expect run_command("notes terms records") == CommandResult {
+          exit_code: 1,
+          stderr: "wastepaper: agreements: \"[0].failed_test_fee_from\": {reason}\n",
+        }
       }
     }
   })
