@@ -1,10 +1,7 @@
 # Notes
 
 ## Open questions about the spec
-1. Should a supplier owe the rest of the fee when its failed load is worth less than the fee? The
-   ticket takes off the whole fee, but rule 4 says that no load is worth less than nothing. Rule 4 is
-   kept: a load that's graded at 30.00, with a fee of 45.00, is worth 0.00, and the other 15.00 isn't
-   billed anywhere. So a load whose reading leaves it nothing pays no fee at all.
+None.
 
 ## Rules that must always hold
 1. A failed test never reaches past the last passed test for that grade, or beyond the agreed time
@@ -20,8 +17,10 @@
 6. A record that's refused changes nothing.
 7. What a load is worth depends on which price lists stand, and never on when they were entered. A
    list changes no load that it doesn't price, and no note that's already issued.
-8. A load pays the lab's fee once at most, and only while its own test stands failed.
+8. A load pays the lab's fee once at most, only while its own test stands failed, and never if it
+   was delivered before the fee's start.
 9. With no fee agreed, every report is as it would be if there were no fees.
+10. Starting a fee from a day after all the deliveries so far changes no note that's already issued.
 
 ## Other rules
 
@@ -55,8 +54,10 @@
 ### The lab's fee
 - An agreement's `failed_test_fee` is 0 to 1,000,000, with two decimal places at most, and is 0 if
   it's left out. An agreement with any other value is refused.
+- `failed_test_fee_from` may be any real date, and does nothing with no fee. An agreement with
+  anything else there, even `null`, is refused.
 - A load whose own first test failed is graded and rounded, and then the fee is taken off, down to
-  nothing. The untested loads that the failure reaches pay no fee.
+  nothing. The rest isn't billed. The untested loads that the failure reaches pay no fee.
 - The grade, the payable weight, and the choice of failure and of reading are decided without the fee.
 - The fee is part of the load's deduction, and has no note of its own. So a late first test that
   fails may give its load a debit note, a reversal or no note.

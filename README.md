@@ -42,6 +42,14 @@ The fee is part of the failed load's deduction, so it shows in `worth`, `due` an
 retest that passes gives it back. The untested loads that the failure reaches don't pay it. It never
 takes a load below nothing, so one that's graded at less than the fee pays only that much.
 
+Each report replays the whole journal, so a fee with no start is charged for past failures too. To
+start one on a journal that's in use, add it together with a day after all the deliveries so far:
+
+    "failed_test_fee": 45.00, "failed_test_fee_from": "2027-02-10"
+
+A load that was delivered before that day never pays the fee, whenever it's tested or entered, so the
+notes that are already issued stay as they are. Leave both in the agreement from then on.
+
 To change a supplier's prices, add a price list to the journal, and leave the agreement as it is.
 This one was agreed on the 21st, and prices the loads from the 12th on. It names every grade.
 
@@ -93,9 +101,10 @@ Proved, for any agreements and any records that the library accepts:
   takes 1% off the weight, and the cheapest downgrade that applies sets the grade. A worse reading
   never pays more. A load is worth its payable weight times its price, to the nearest cent, less any
   fee. That's never less than nothing or more than its value on trust.
-- **The fee.** A load pays the agreed fee once, and only while its own failure stands. If it's worth
-  less than the fee, it drops to nothing and the rest isn't charged. The fee changes no grade or
-  payable weight, and has no part in choosing which test counts. A fee of 0 takes nothing.
+- **The fee.** A load pays the agreed fee once, only while its own failure stands, and never if it
+  was delivered before the fee's start. If it's worth less than the fee, it drops to nothing and the
+  rest isn't charged. The fee changes no grade or payable weight, and has no part in choosing which
+  test counts. A fee of 0 takes nothing.
 - **Reach.** A failed test reaches exactly the earlier untested loads of its supplier and grade that
   are within the time limit and after the last load that passed. Loads of one day count in the order
   of entry. A passed first test stops a failure even if its result comes in later, but a passed
@@ -140,6 +149,7 @@ Only tested:
 - The order of the notes that one record leads to, and which reason a refusal gives.
 - The rows that `prices` returns.
 - That with no fee, the reports are just as they were before there were fees.
+- That starting a fee after all the deliveries so far changes no note that's already issued.
 - Reading JSON, which includes the library's `open_ledger` and `enter`, and the command and its
   reports.
 

@@ -155,7 +155,8 @@ pub fn Load.value(self) -> Valuation {
 
   // Only the load that failed pays the fee, and no load is ever worth less than nothing. This goes
   // by the finding and not the status, so that `set_finding` sees the fee come and go.
-  if @rests_on(@position) { value.amount -= min(@grade.fee, value.amount) }
+  came_before_fee = @grade.fee_from is some(from) and @position.day < from
+  if @rests_on(@position) and not came_before_fee { value.amount -= min(@grade.fee, value.amount) }
   value
 }
 

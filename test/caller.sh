@@ -62,6 +62,14 @@ fn main() {
   for note in books.record_test(LabResult { ..dirty, load: "B1" }) {
     Console.print("{note.kind} {note.load} {note.amount} {note.due}")
   }
+
+  // Cole's fee starts the day after its load came.
+  failed_test_fee_from = date.plus_days(1)
+  books.add_agreement(Agreement { ..acme, supplier: "Cole", failed_test_fee: fee, failed_test_fee_from })
+  _ = books.record_delivery(Delivery { date, load: "C1", supplier: "Cole", grade: "card", kg: 10_000 })
+  for note in books.record_test(LabResult { ..dirty, load: "C1" }) {
+    Console.print("{note.kind} {note.load} {note.amount} {note.due}")
+  }
 }
 END
 
@@ -80,4 +88,5 @@ reversal T2 430.00 1000.00
 rise T1 100.00 100.00
 rise T2 100.00 1100.00
 debit B1 475.00 525.00
+debit C1 430.00 570.00
 END

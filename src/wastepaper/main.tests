@@ -490,7 +490,7 @@ test "the fee's start goes by a load's delivery, and not by its test or its list
     expect worths(journal) == ["A 1235.00", "B 1235.00", "C 1235.00", "D 1190.00"]
 
     for load in ["B", "D"] { journal.push(lab("retest", load, "02-14", 10.0, 1.0)) }
-    expect amounts(journal)[12..] == ["reversal B 65.00", "reversal A 65.00", "reversal D 110.00"]
+    expect amounts(journal)[12..] == ["reversal B 65.00", "reversal D 110.00"]
   })
 }
 
