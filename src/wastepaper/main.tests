@@ -512,3 +512,26 @@ test "a fee's start has to be a real date, even with no fee" with scenarios {
     }
   })
 }
+
+fn expect_refused(journal: [Text], line: Str, reason: Str) {
+  expect run_command("notes terms -", input: journal.join("\n") + "\n" + line) == CommandResult {
+    exit_code: 1,
+    stderr: "wastepaper: journal line {journal.size + 1}: {reason}\n",
+  }
+}
+
+test "a list that was accepted before is refused, whether or not it still stands" with scenarios {
+  with_tool(() => {
+    first = list("02-05", "02-01", 130, 60)
+    correction = list("02-06", "02-01", 110, 60)
+    journal: List<Text> = [delivery("A", "02-01"), first, correction]
+    expect worths(journal) == ["A 1100.00"]
+
+    reordered = list_of("02-05", "02-01", [("mixed", 60), ("cardboard", 130)])
+    for again in [first, reordered, first.replace("130", "130.00"), correction] {
+      expect_refused(journal, again, "the same price list has already been entered")
+    }
+
+    expect amounts(journal + [list("02-07", "02-01", 130, 60)])[2..] == ["rise A 200.00"]
+  })
+}
