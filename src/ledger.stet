@@ -85,6 +85,7 @@ pub table Refusal    | message: Str {
   repeated_payment   | "the load already has a payment with that reference"
   more_than_was_paid | "more would be taken back than was paid for the load"
   total_too_large    | "the supplier's total would be too large to count"
+  repeated_prices    | "the same price list has already been entered"
 }
 
 pub type Ledger {

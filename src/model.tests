@@ -6,7 +6,7 @@ import ./agreement { Agreement, Downgrade, Flaw, Grade }
 import ./grades { ExactKilograms, Fee, Measure, Money, Percent, Percentage, Reading, Valuation }
 import ./history { Status }
 import ./ledger {
-  Delivery, LabResult, Ledger, LoadStatement, Note, NoteKind, Payment, PriceStatement,
+  Delivery, LabResult, Ledger, LoadStatement, Note, NoteKind, Payment, PriceStatement, Refusal,
   SupplierStatement,
 }
 import ./prices { GradePrice, PriceList }
@@ -251,8 +251,24 @@ fn Run.apply_lists(edit self) {
   }
 }
 
+fn is_same_list(a: PriceList, b: PriceList) -> Bool {
+  (a.supplier, a.date, a.from) == (b.supplier, b.date, b.from)
+    and a.prices.all(price => b.prices.has(price))
+}
+
+// Returns an earlier list in a new order, and perhaps with one thing taken from another.
+fn resembling(edit rng: random.Rng, take earlier: PriceList, other: PriceList) -> PriceList {
+  rng.shuffle(edit earlier.prices)
+  match rng.below(6) {
+    0 => PriceList { ..earlier, date: other.date }
+    1 => PriceList { ..earlier, from: other.from }
+    2 => PriceList { ..earlier, prices: other.prices }
+    else => earlier
+  }
+}
+
 // Lists often start on the same few days. Their prices often tie, or stay as they were agreed, and
-// some make a downgrade too dear.
+// some make a downgrade too dear. Some repeat an earlier list, or nearly do.
 fn Run.agree_prices(edit self) -> Outcome {
   agreement = favor_first(edit @rng, @agreements)
   var prices = List<GradePrice>()
@@ -268,7 +284,18 @@ fn Run.agree_prices(edit self) -> Outcome {
   @rng.shuffle(edit prices)
   agreed_on = @trucks.size + pick(edit @rng, [-20, -2, 0, 3])
   from = pick(edit @rng, [-50, 4, 4, 9, @rng.below(@trucks.size + 3)])
-  list = PriceList { date: day(agreed_on), supplier: agreement.supplier, from: day(from), prices }
+  var list = PriceList {
+    date: day(agreed_on),
+    supplier: agreement.supplier,
+    from: day(from),
+    prices,
+  }
+
+  earlier = @lists.filter(each => each.supplier == agreement.supplier)
+  if not earlier.is_empty() and @rng.below(4) == 0 {
+    list = resembling(edit @rng, pick(edit @rng, earlier), list)
+  }
+
   is_sound = agreement.grades.all(grade => grade.downgrades.all(downgrade => {
     lower = agreement.grades.filter(each => each.name == downgrade.to)[0]
     price_in(list, lower) < price_in(list, grade)
@@ -279,9 +306,17 @@ fn Run.agree_prices(edit self) -> Outcome {
     return Outcome {}
   }
 
+  if @lists.any(each => is_same_list(each, list)) {
+    expect @ledger.record_prices(list) fails Refusal.repeated_prices
+    return Outcome {}
+  }
+
   @lists.push(list)
   @apply_lists()
-  Outcome { notes: @ledger.record_prices(list), cause: Cause { load: none, day: agreed_on } }
+  Outcome {
+    notes: @ledger.record_prices(list),
+    cause: Cause { load: none, day: list.date.day_number() - day(0).day_number() },
+  }
 }
 
 fn Truck.delivery(self) -> Delivery {
