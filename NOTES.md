@@ -21,6 +21,7 @@ None.
    was delivered before the fee's start.
 9. With no fee agreed, every report is as it would be if there were no fees.
 10. Starting a fee from a day after all the deliveries so far changes no note that's already issued.
+11. A record that's entered again never changes what anyone is owed.
 
 ## Other rules
 
@@ -73,6 +74,9 @@ None.
 - A load takes its supplier's list with the latest `from` on or before its delivery date, or else
   the agreement's prices. A list replaces any that was entered earlier with the same supplier and
   `from`, whatever their dates.
+- A list is refused if it has the same supplier, `date`, `from` and prices as one that was accepted,
+  whether or not that one still stands. The order of its grades and the spelling of its numbers don't
+  matter.
 - `from` may be any day before or after the list's `date`, whatever the time limit, and lists may be
   entered in any order.
 - A list at once reprices the loads that are already entered, paid or not. Each gets a `rise` or a

@@ -57,6 +57,8 @@ This one was agreed on the 21st, and prices the loads from the 12th on. It names
 
 A load that's already entered gets a `rise` or a `cut` if its value on trust changes, and then a
 `debit` or a `reversal` if its deduction does. That note's `test` is the load that it's now judged on.
+To correct a list, enter another with the same `from`. A list that has been entered before is refused,
+so to go back to its prices, give them a new `date`.
 
 It exits with 1 at the first agreement or record that it refuses, with 2 for a wrong command line or
 a file that it can't read, and with 3 if it can't write the report.
@@ -150,6 +152,7 @@ Only tested:
 - The rows that `prices` returns.
 - That with no fee, the reports are just as they were before there were fees.
 - That starting a fee after all the deliveries so far changes no note that's already issued.
+- That a record of any kind that's entered again changes nothing that's owed.
 - Reading JSON, which includes the library's `open_ledger` and `enter`, and the command and its
   reports.
 

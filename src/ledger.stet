@@ -12,7 +12,7 @@ import ./history {
   reports, describes_step, is_step_of, steps_add_up, takes_list, trust, worth,
   only_a_failed_load_pays_the_fee, worth_stays_in_bounds,
 }
-import ./prices { PriceList, at_prices, is_at_prices, suit }
+import ./prices { PriceList, at_prices, is_at_prices, is_same_list, suit }
 import ./schedule { would_have }
 import ./testing { Level, Standing }
 
@@ -92,6 +92,7 @@ pub type Ledger {
   accounts: Map<Text, Account> = Map(),
   tickets: Map<Text, Ticket> = Map(),
   payments: Set<(Text, Text)> = Set(),  // each one's load and reference
+  lists: Set<PriceList> = Set(),        // all that were accepted, even if they've been replaced
   pub readonly notes: List<Note> = [],
 }
   // Each load in a history is that of one ticket, for that supplier and grade.
@@ -134,6 +135,10 @@ pub type Ledger {
 
   // Only a payment uses up a reference, and nothing frees one.
   claim every method except [record_payment] { identical(@payments, old @payments) }
+
+  // Only a price list adds to the lists, and none is forgotten.
+  claim every list in @lists { list.prices.is_sorted() }
+  claim every method except [record_prices] { identical(@lists, old @lists) }
 
   // No call changes a grade's own table or time limit once they're agreed.
   claim every method { keeps_terms(old self, self) }
@@ -386,6 +391,13 @@ pub fn Ledger.record_prices(edit self, list: PriceList) -> List<Note> fails Refu
   claim if fails { identical(self, old self) }
   claim succeeds == can_price(old self, list)
 
+  // It's remembered, so that it can't be entered again.
+  claim if succeeds {
+    every other: PriceList {
+      @lists.has(other) == ((old @lists).has(other) or other == list.in_order())
+    }
+  }
+
   // It changes no payment, no testing level and nothing of another supplier's.
   claim differ_only_in_last_note(old @tickets, @tickets) and keeps_standings(old self, self)
   claim every other: Text {
@@ -411,9 +423,12 @@ pub fn Ledger.record_prices(edit self, list: PriceList) -> List<Note> fails Refu
   }
 
   edit account = @accounts.get(list.supplier) else fail Refusal.unknown_supplier
+  key = list.in_order()
+  if @lists.has(key) { fail Refusal.repeated_prices }
   tables = account.tables_at(list.by_grade())
   from = list.from.day_number()
   account.on_trust = account.on_trust_at(from, tables, @tickets) else fail Refusal.total_too_large
+  @lists.add(key)
 
   spec earlier = account.histories
   repricings = reprice_all(

@@ -241,6 +241,18 @@ test "a list that makes no sense is refused, and changes nothing" {
   expect ledger == before
 }
 
+test "a list is a repeat only if one for the same supplier was accepted" {
+  var ledger = three_loads()
+  list = price_list(1, 130, 60)
+  expect ledger.record_prices(PriceList { ..list, supplier: "bolt" }) fails Refusal.unknown_supplier
+  ledger.add_agreement(agreement_with("bolt"))
+  for supplier in ["acme", "bolt"] { _ = ledger.record_prices(PriceList { ..list, supplier }) }
+
+  before = copy ledger
+  expect ledger.record_prices(list) fails Refusal.repeated_prices
+  expect ledger == before
+}
+
 // Acme's grades are both free, and neither is downgraded. It has delivered 5,000 of the largest
 // loads of each, and either lot at the highest price is over half of what can be counted.
 fn huge_loads() -> Ledger {

@@ -287,6 +287,7 @@ spec fn can_pay(ledger: Ledger, payment: Payment) -> Bool {
 
 spec fn can_price(ledger: Ledger, list: PriceList) -> Bool {
   ledger.accounts.get(list.supplier) is some(account)
+    and (every earlier in ledger.lists { not is_same_list(earlier, list) })
     and list.by_grade() returns prices
     and account.tables_at(prices) returns tables
     and can_count(account, list.from.day_number(), tables, ledger.tickets)

@@ -9,6 +9,26 @@ pub data PriceList { date: Date, supplier: Name, from: Date, prices: List<GradeP
 
 pub data GradePrice { grade: Name, price_per_tonne: PricePerTonne }
 
+GradePrice is Ordered
+
+// Whether two lists differ in nothing but the order of their grades.
+pub spec fn is_same_list(a: PriceList, b: PriceList) -> Bool {
+  a.supplier == b.supplier
+    and a.date == b.date
+    and a.from == b.from
+    and is_permutation(a.prices, b.prices)
+}
+
+// Returns the one form that a list has, in whatever order its grades were written.
+internal fn PriceList.in_order(self) -> PriceList {
+  claim is_same_list(result, self) and result.prices.is_sorted()
+  claim every other: PriceList {
+    if is_same_list(other, self) and other.prices.is_sorted() { other == result }
+  }
+
+  PriceList { ..self, prices: @prices.sorted() }
+}
+
 pub spec fn PriceList.has_no_repeats(self) -> Bool {
   every j in 0..@prices.size {
     every i in 0..j { @prices[i].grade != @prices[j].grade }

@@ -185,11 +185,12 @@ const expected_prices = """
 
   """
 
-test "a list replaces one from the same day, and the same again gives no notes" with scenarios {
+test "a list replaces one from the same day, and the same prices again give no notes"
+    with scenarios {
   with_tool(() => {
     var journal = paid_then_repriced()
-    for _ in 0..2 {
-      journal.push(list("02-06", "02-01", 110, 60))
+    for date in ["02-06", "02-07"] {
+      journal.push(list(date, "02-01", 110, 60))
       expect rows("notes", journal)[6..] == [
         "7 2027-02-06 cut Acme A - cardboard 10000 200.00 -165.00",
         "8 2027-02-06 reversal Acme A B cardboard 9500 10.00 -155.00",
@@ -274,8 +275,7 @@ test "a list's notes are the differences of rounded amounts" with scenarios {
 }
 
 fn expect_refusal(line: Str, reason: Str) {
-  expect run_command("notes terms -", input: delivery("A", "02-01") + "\n" + line)
-    == CommandResult { exit_code: 1, stderr: "wastepaper: journal line 2: {reason}\n" }
+  expect_refusal_after([delivery("A", "02-01")], line, reason)
 }
 
 test "a list that's refused is named by its line, with the reason" with scenarios {
@@ -513,7 +513,7 @@ test "a fee's start has to be a real date, even with no fee" with scenarios {
   })
 }
 
-fn expect_refused(journal: [Text], line: Str, reason: Str) {
+fn expect_refusal_after(journal: [Text], line: Str, reason: Str) {
   expect run_command("notes terms -", input: journal.join("\n") + "\n" + line) == CommandResult {
     exit_code: 1,
     stderr: "wastepaper: journal line {journal.size + 1}: {reason}\n",
@@ -529,7 +529,7 @@ test "a list that was accepted before is refused, whether or not it still stands
 
     reordered = list_of("02-05", "02-01", [("mixed", 60), ("cardboard", 130)])
     for again in [first, reordered, first.replace("130", "130.00"), correction] {
-      expect_refused(journal, again, "the same price list has already been entered")
+      expect_refusal_after(journal, again, "the same price list has already been entered")
     }
 
     expect amounts(journal + [list("02-07", "02-01", 130, 60)])[2..] == ["rise A 200.00"]
