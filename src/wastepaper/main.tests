@@ -535,3 +535,35 @@ test "a list that was accepted before is refused, whether or not it still stands
     expect amounts(journal + [list("02-07", "02-01", 130, 60)])[2..] == ["rise A 200.00"]
   })
 }
+
+const padded = "can't begin or end with white space"
+
+test "a name with white space at either end is refused, and any other is exact" with scenarios {
+  with_tool(() => {
+    payment = `{"type":"payment","load":"T1","reference":"w","amount":1200.00}`
+    journal: List<Text> = [delivery("T1", "02-01"), payment]
+    for load in ["T1 ", " T1", `T1\t`, `T1\u00a0`] {
+      expect_refusal_after(journal, delivery(load, "02-01"), "\"load\": {padded}")
+    }
+
+    expect_refusal_after(journal, payment.replace(`"w"`, `"w "`), "\"reference\": {padded}")
+    expect rows("suppliers", journal + [delivery("t1", "02-01"), delivery("T 1", "02-01")])
+      == ["Acme normal 1 in 10 3600.00 0.00 1200.00 2400.00"]
+  })
+}
+
+test "an agreement is refused if a name has white space at either end" with scenarios {
+  with_tool(() => {
+    for (good, bad, place) in [
+      (`"Acme"`, `"Acme "`, "supplier"),
+      (`"name": "mixed"`, `"name": "mixed "`, "grades[1].name"),
+      (`"to": "mixed"`, `"to": "mixed "`, "grades[0].downgrades[0].to"),
+    ] {
+      write_file("terms", agreements.replace(good, bad))
+      expect run_command("notes terms records") == CommandResult {
+        exit_code: 1,
+        stderr: "wastepaper: agreements: \"[0].{place}\": {padded}\n",
+      }
+    }
+  })
+}
