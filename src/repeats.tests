@@ -1,6 +1,8 @@
 // A record that's entered again never changes what anyone is owed. This doesn't say which repeats
 // are refused, so it holds for every kind of record alike.
+import json
 import random
+import ./agreement { Name }
 import ./journal
 import ./ledger { Ledger }
 import ./samples { agreement_with, day }
@@ -51,4 +53,53 @@ test "no record changes anything if it's entered again" (seed: u32) {
   var rng = random.new(seed)
   (books, lines) = draw_journal(edit rng)
   for line in lines { expect_no_change(books, line) }
+}
+
+// All the characters that make a name blank.
+fn white_space() -> List<Text> {
+  var found = List<Text>()
+  for code in 0..0x1_0000 {
+    if Char.of(u32(code)) is some(char) and "{char}".is_blank() { found.push("{char}") }
+  }
+
+  found
+}
+
+const spaces: List<Text> = white_space()
+
+// Returns the line with white space at one end or both of one of its strings, for each in turn.
+fn paddings(edit rng: random.Rng, line: Str) -> List<Text> {
+  parts: List<Text> = line.split('"').map(part => Text(part))
+  var lines = List<Text>()
+  for at in 1..parts.size by 2 {
+    quoted = json.quote(spaces[rng.below(spaces.size)])
+    space = quoted[1..quoted.size - 1]
+    var changed = copy parts
+    changed[at] = match rng.below(3) {
+      0 => space + parts[at]
+      1 => parts[at] + space
+      else => space + parts[at] + space
+    }
+
+    lines.push(changed.join(`"`))
+  }
+
+  lines
+}
+
+test "nor if it's entered again with white space round a name" (seed: u32) {
+  var rng = random.new(seed)
+  (books, lines) = draw_journal(edit rng)
+  for line in lines {
+    for padded in paddings(edit rng, line) { expect_no_change(books, padded) }
+  }
+}
+
+test "each kind of white space spoils a name at its ends, and not inside" {
+  for space in spaces {
+    for word in ["T", "é", "紙", "🗞"] {
+      expect Name.of(word + space) is none and Name.of(space + word) is none
+      expect Name.of(word) == word and Name.of(word + space + word) is not none
+    }
+  }
 }
