@@ -21,7 +21,8 @@ None.
    was delivered before the fee's start.
 9. With no fee agreed, every report is as it would be if there were no fees.
 10. Starting a fee from a day after all the deliveries so far changes no note that's already issued.
-11. A record that's entered again never changes what anyone is owed.
+11. A record that's entered again, or again with white space round a name, never changes what anyone
+    is owed.
 
 ## Other rules
 
@@ -115,7 +116,9 @@ None.
 - No call withdraws a record, and no date is too late. A failure that's dated 2072 for 2027 reaches
   no earlier load, and its appeal is refused as too early. Editing the journal or the agreements
   may change and renumber notes.
-- Names are compared exactly, and no two loads have the same one, even from different suppliers.
+- No two loads have the same name, even from different suppliers.
+- White space in a name is Unicode's spaces, tabs and line breaks, and the zero-width characters
+  U+200B to U+200D, U+2060 and U+FEFF. A testing level's name may be any text.
 - To keep sums exact, a load is 1 to 100,000,000 whole kilograms, and a price is 0 to 100,000,000 a
   tonne. Money and percentages have two decimal places. A record is refused if it would take a
   supplier's total on trust or of payments past 64 bits of cents.

@@ -33,6 +33,9 @@ balances, and `prices` lists the agreed prices and the price lists that stand.
 - [The journal](example/journal.jsonl) has a `delivery`, `test`, `retest`, `payment` or `prices` on
   each line, in the order in which the mill learned of them. Add to its end, and the earlier notes
   keep their numbers. `-` reads it from standard input.
+- The name of a supplier, a grade or a load, or a payment's reference, is refused if it's blank, or
+  begins or ends with white space. Other names are compared exactly, so `t1`, `T1` and `T 1` are three
+  loads.
 
 An agreement may give the lab's fee for a failed test, beside `reach_back_days`. It's 0 if left out.
 
@@ -139,9 +142,9 @@ Proved, for any agreements and any records that the library accepts:
   unknown supplier, grade or load, or retests a load with no standing failure. The ledger is then
   unchanged.
 
-The proofs cover the calls on a `Ledger`, but don't rule out a panic. Ranges are checked at run time,
-as values come in. A weight of 0 or a fee of -1, say, is refused in JSON, but panics if a caller
-builds a record or an agreement with it.
+The proofs cover the calls on a `Ledger`, but don't rule out a panic. Ranges and names are checked at
+run time, as values come in. A weight of 0, a fee of -1 or the name `"T1 "`, say, is refused in JSON,
+but panics if a caller builds a record or an agreement with it.
 
 Only tested:
 
@@ -152,7 +155,8 @@ Only tested:
 - The rows that `prices` returns.
 - That with no fee, the reports are just as they were before there were fees.
 - That starting a fee after all the deliveries so far changes no note that's already issued.
-- That a record of any kind that's entered again changes nothing that's owed.
+- That a record of any kind changes nothing that's owed if it's entered again, or again with white
+  space round a name.
 - Reading JSON, which includes the library's `open_ledger` and `enter`, and the command and its
   reports.
 

@@ -5,7 +5,16 @@ import ./grades { Band, Fee, GradeTable, Measure, Percent, PricePerTonne, Readin
 import ./testing
 
 // A supplier's, a grade's or a load's name, or a payment's reference. Names are compared exactly.
-pub type Name = Text where not it.is_blank(), "can't be blank"
+pub type Name = Text
+  where not it.is_blank(), "can't be blank",
+    not is_padded(it), "can't begin or end with white space"
+
+// Whether the first or the last character is blank. `trim` knows only some of those characters.
+fn is_padded(name: Str) -> Bool {
+  (_, first_size) = name.bytes.decode_char(0) else return false
+  last_start = name.bytes.find_last_where(byte => byte is not 0x80..=0xbf) else return false
+  name[..first_size].is_blank() or name[last_start..].is_blank()
+}
 
 pub data Agreement {
   supplier: Name,
