@@ -1,4 +1,4 @@
-// Draws long runs of records at a steady pace, whose work test/growth.sh counts.
+// Draws long runs of records, whose work test/growth.sh counts.
 import random
 import ./grades { Money, Percent, Reading }
 import ./ledger { Delivery, LabResult, Ledger, Payment }
@@ -14,13 +14,44 @@ table Habit  | tested: Int | failing: Int | retested: Int | late: Int {
   disorderly | 50          | 50           | 50            | 50
 }
 
+// A failed load or a list with the wrong year, as the years by which each of its dates is out.
+// The first has no mistake, to compare the others with.
+table Slip     | delivery: Int | result: Int | list: Int | is_overturned: Bool {
+  right_year   | 0             | 0           | 0         | false
+  load_ahead   | 45            | 45          | 0         | false
+  load_behind  | -45           | -45         | 0         | false
+  result_ahead | 0             | 45          | 0         | false
+  list_ahead   | 0             | 0           | 45        | false
+  overturned   | 45            | 45          | 0         | true
+}
+
+// It's entered in the first week, and appealed against in the fifth.
+fn Slip.enter(self, edit ledger: Ledger, n: Int) {
+  load = "slip"
+  result = LabResult {
+    date: day(365 * @result),
+    load,
+    reading: Reading { moisture: 17, unwanted: 0 },
+  }
+
+  if n == 10 {
+    date = day(365 * @delivery)
+    _ = ledger.record_delivery(Delivery { date, load, supplier: "acme", grade: "mixed", kg: 9000 })
+    _ = ledger.record_test(result)
+    _ = ledger.record_prices(price_list(365 * @list, 100, 61))
+  } else if n == 100 and @is_overturned {
+    _ = ledger.record_retest(LabResult { ..result, reading: Reading { moisture: 10, unwanted: 0 } })
+  }
+}
+
 // Three loads come each day. A load's test and retest are entered a few loads after its ticket.
 // With `has_lists`, each month's prices are agreed on its twentieth day.
-fn replay(habit: Habit, has_lists: Bool, loads: Int) -> Ledger {
+fn replay(habit: Habit, has_lists: Bool, loads: Int, slip: Slip? = none) -> Ledger {
   var ledger = Ledger.new(), rng = random.new(1)
   ledger.add_agreement(agreement_with("acme"))
   for n in 0..loads {
     today = n / 3
+    if slip is some(mistake) { mistake.enter(edit ledger, n) }
     if has_lists and n % 90 == 57 {
       _ = ledger.record_prices(price_list(today - 19, 100, Money.units(5000 + rng.below(2000))))
     }
@@ -59,4 +90,10 @@ test "each habit leads to failures, and to appeals if it has them" {
 test "each habit's lists lead to rises and cuts" {
   kinds = replay(each(Habit.all), has_lists: true, loads: 1000).notes.map(note => note.kind)
   expect kinds.has(:rise) and kinds.has(:cut)
+}
+
+test "each slip is accepted" {
+  slip = each(Slip.all)
+  status = replay(:trusted, has_lists: true, loads: 200, slip: slip).load("slip")?.status
+  expect status == if slip.is_overturned { :overturned } else { :failed }
 }

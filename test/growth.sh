@@ -19,4 +19,20 @@ for habit in trusted watched hopeless litigious disorderly; do
   done
 done
 
+# A date with the wrong year adds less than a quarter to the work, whatever the habit.
+for habit in trusted watched hopeless litigious disorderly; do
+  costs=$(stet eval src/growth.tests --cost "_ = replay(:$habit, true, 16000, each(Slip.all))")
+  echo "$costs" | grep -q '=> ok (all 6 cases)' || { echo "$costs"; exit 1; }
+  echo "$costs" | awk -v habit="$habit" '
+    $1 == "cost" { work[$3] = $4 }
+    END {
+      for (slip in work) {
+        ratio = work[slip] / work["right_year:"]
+        if (ratio >= 1.25) printf "%s, %s %.1f times the work\n", habit, slip, ratio
+        if (ratio > worst) worst = ratio
+      }
+      exit !(worst >= 1 && worst < 1.25)
+    }' || status=1
+done
+
 exit $status
