@@ -17,8 +17,8 @@ fn Position.is_before(self, other: Position) -> Bool {
 // What became of a load's own test.
 pub type Status = untested | passed | failed | overturned
 
-// The terms that a failed test sets for a load, and the load that it was made on.
-pub data Finding { load: Text, position: Position, terms: Terms }
+// The terms that a failed test sets for a load, with the failure's own load and number.
+pub data Finding { load: Text, position: Position, number: Size, terms: Terms }
 
 // A load with no finding is paid in full.
 pub data Load {
@@ -31,22 +31,26 @@ pub data Load {
 }
 
 // A failure reaches back as far as `first_day`, and stops short of the passed load at `last_pass`.
-// Neither it nor any failure that was recorded before it is of a load that came after `newest`.
 pub data Failure {
   load: Text,
   position: Position,
+  number: Size,  // how many failures were recorded before it, which settles ties
   reading: Reading,
   // Every retest that failed is kept, since which reading pays most depends on a load's prices.
   retests: List<Reading> = [],
   first_day: Int,
   last_pass: Position?,
-  newest: Position,
 }
 
 fn Failure.finding_at(self, grade: GradeTable) -> Finding {
   claim result == finding_of(self, grade)
 
-  Finding { load: @load, position: @position, terms: grade.best_terms(@reading, @retests) }
+  Finding {
+    load: @load,
+    position: @position,
+    number: @number,
+    terms: grade.best_terms(@reading, @retests),
+  }
 }
 
 fn Failure.reaches(self, position: Position) -> Bool {
@@ -74,7 +78,10 @@ pub type History {
   pub readonly schedule: Schedule = Schedule.new(),
   pub readonly reach_back_days: Size,
   pub readonly loads: List<Load> = [],  // in order of position
-  failures: List<Failure> = [],         // in the order in which they were recorded
+  // Those that stand, also in order of position. They're boxed so that a late one has little to
+  // move.
+  failures: List<Box<Failure>> = [],
+  next_number: Size = 0,
 }
   claim is_in_order(@loads)
   claim have_distinct_ids(@loads)
@@ -98,8 +105,11 @@ pub type History {
   claim every load in @loads {
     if load.status is :failed { load.finding is not none }
   }
-  claim are_distinct(@failures)
-  claim track_newest(@failures)
+  claim are_filed(@failures, @reach_back_days)
+
+  // Their numbers tell the order in which they were recorded.
+  claim have_distinct_numbers(@failures)
+  claim every failure in @failures { failure.number < @next_number }
 
   // No failure covers a load that passed, and so none gets past one.
   claim every failure in @failures {
@@ -183,7 +193,7 @@ pub fn History.deliver(
   at = @index_of(position)
   var load = Load { id, position, weight, grade: @table_on(position.day) }
   var repricings = List<Repricing>()
-  if harshest(@failures, load) is some(finding) {
+  if harshest(@failures, @reach_back_days, load) is some(finding) {
     load.set_finding(finding, finding.load, edit repricings)
   }
 
@@ -224,15 +234,17 @@ pub fn History.record_test(
   // A failure covers exactly what's earlier, within the time limit and after the last pass.
   spec tested = (old @loads)[at].position
   spec count = (old @failures).size
+  spec place = count_before(old @failures, tested)
   claim if not @grade.passes(reading) {
     @failures.size == count + 1
-      and @failures[..count] == old @failures
-      and @failures[count].load == @loads[at].id
-      and @failures[count].position == tested
-      and @failures[count].reading == reading
-      and @failures[count].retests.is_empty()
+      and @failures.without(place) == old @failures
+      and (every was in old @failures { was.number < @failures[place].number })
+      and @failures[place].load == @loads[at].id
+      and @failures[place].position == tested
+      and @failures[place].reading == reading
+      and @failures[place].retests.is_empty()
       and every position: Position {
-        covers(@failures[count], position)
+        covers(@failures[place], position)
           == (precedes(position, tested)
             and day - position.day <= @reach_back_days
             and not has_pass_between(old @loads, position, tested))
@@ -242,7 +254,7 @@ pub fn History.record_test(
   // A pass takes from each failure's reach just what lies at or past it.
   claim if @grade.passes(reading) {
     @failures.size == count and every k, was in old @failures {
-      @failures[k] == Failure { ..was, last_pass: @failures[k].last_pass }
+      @failures[k].value == Failure { ..was.value, last_pass: @failures[k].last_pass }
         and every position: Position {
           covers(@failures[k], position)
             == (covers(was, position)
@@ -261,6 +273,7 @@ fn History.record_failure(
   reading: Reading,
 ) -> List<Repricing> {
   proved require at < @loads.size and @loads[at].status is :untested
+  proved require @loads[at].position.day <= day
 
   claim reports(result, old @loads, @loads, (old @loads)[at].id)
   claim keeps_other_tests(old @loads, @loads, at)
@@ -268,17 +281,17 @@ fn History.record_failure(
   id = copy @loads[at].id
   position = @loads[at].position
   first_day = day - @reach_back_days
-  so_far = @failures.last()?.newest else position
   failure = Failure {
     load: id,
     position,
+    number: @next_number,
     reading,
     first_day,
     last_pass: last_pass(@loads[..at], first_day),
-    newest: if so_far.is_before(position) { position } else { so_far },
   }
 
-  @failures.push(failure)
+  @failures.insert(count_before(@failures, position), Box.of(failure))
+  @next_number += 1
   @loads[at].status = :failed
 
   // Loads of one day have the same prices, so the finding is worked out once for each day.
@@ -291,7 +304,7 @@ fn History.record_failure(
     invariant every i, each in @loads { index <= i <= at or is_judged(each, @failures) }
 
     edit load = @loads[index]
-    proof one_more_failure(old @failures, failure, (old @loads)[index])
+    proof one_more_failure(old @failures, @failures, failure, (old @loads)[index])
     if load.status is not :untested { continue }
     if load.position.day != finding_day {
       finding = failure.finding_at(load.grade)
@@ -315,10 +328,11 @@ fn History.record_pass(edit self, at: Size) -> List<Repricing> {
   id = copy @loads[at].id
   position = @loads[at].position
   var start = at
-  for done in count_before(@failures, position)..@failures.size {
+  in_time = count_in_time(@failures, @reach_back_days, position.day)
+  for done in count_before(@failures, position)..in_time {
     invariant every k, was in old @failures {
       if k < done and covers(was, position) {
-        @failures[k] == Failure { ..was, last_pass: position }
+        @failures[k].value == Failure { ..was.value, last_pass: position }
           and every i in 0..start { not covers(was, @loads[i].position) }
       } else {
         @failures[k] == was
@@ -345,7 +359,7 @@ fn History.record_pass(edit self, at: Size) -> List<Repricing> {
 
     edit load = @loads[index]
     if load.finding is some(finding) and position.is_before(finding.position) {
-      load.set_finding(harshest(@failures, load), id, edit repricings)
+      load.set_finding(harshest(@failures, @reach_back_days, load), id, edit repricings)
     }
   }
 
@@ -381,7 +395,7 @@ pub fn History.record_retest(edit self, at: Size, reading: Reading) -> List<Repr
       and every failure in old @failures { failure.position == tested or @failures.has(failure) }
   }
 
-  // The rest keep their order, which settles ties.
+  // The rest keep their numbers, which settle ties.
   claim every k, was in old @failures {
     if @grade.passes(reading) and was.position == tested { @failures == (old @failures).without(k) }
   }
@@ -404,7 +418,7 @@ pub fn History.record_retest(edit self, at: Size, reading: Reading) -> List<Repr
       and @failures.size == (old @failures).size
       and every k, was in old @failures {
         now = @failures[k]
-        now == Failure { ..was, retests: now.retests }
+        now.value == Failure { ..was.value, retests: now.retests }
           and now.retests
             == if was.position == tested { was.retests + [reading] } else { was.retests }
       }
@@ -419,8 +433,7 @@ pub fn History.record_retest(edit self, at: Size, reading: Reading) -> List<Repr
 
   id = copy @loads[at].id
   position = @loads[at].position
-  appealed = @failures.find_last_where(failure => failure.position == position)
-    else panic("a failed load has a failure")
+  appealed = count_before(@failures, position)
   start = @failures[appealed].first_reached(@loads[..at])
   passes = @grade.passes(reading)
   if passes {
@@ -451,7 +464,7 @@ pub fn History.record_retest(edit self, at: Size, reading: Reading) -> List<Repr
 
     edit load = @loads[index]
     if load.rests_on(position) and (passes or load.gains_by(reading)) {
-      load.set_finding(harshest(@failures, load), id, edit repricings)
+      load.set_finding(harshest(@failures, @reach_back_days, load), id, edit repricings)
     }
   }
 
@@ -482,7 +495,7 @@ pub fn History.record_prices(
 
   period = Period { from, grade: Frozen.of(grade) }
   (start, end) = @priced_from(from)
-  judged = judged_at(period.grade, @loads[start..end], @failures)
+  judged = judged_at(period.grade, @loads[start..end], @failures, @reach_back_days)
   @schedule.put(period)
 
   var repricings = List<Repricing>()
@@ -493,8 +506,13 @@ pub fn History.record_prices(
 // Judges these loads afresh at other prices. Each failure visits just the loads that it reaches, as
 // it did when it was recorded. Asking `harshest` for each load would go through all the later
 // failures each time.
-fn judged_at(grade: Frozen<GradeTable>, loads: [Load], failures: [Failure]) -> List<Load> {
-  proved require is_in_order(loads) and are_distinct(failures) and track_newest(failures)
+fn judged_at(
+  grade: Frozen<GradeTable>,
+  loads: [Load],
+  failures: [Box<Failure>],
+  reach_back_days: Size,
+) -> List<Load> {
+  proved require is_in_order(loads) and are_filed(failures, reach_back_days)
 
   claim result.size == loads.size and every i, load in result {
     load == Load { ..loads[i], grade, finding: load.finding } and is_judged(load, failures)
@@ -502,7 +520,8 @@ fn judged_at(grade: Frozen<GradeTable>, loads: [Load], failures: [Failure]) -> L
 
   var judged = loads.map(load => Load { ..load, grade, finding: none })
   last = loads.last()?.position else return judged
-  for index in count_before(failures, loads[0].position)..failures.size {
+  in_time = count_in_time(failures, reach_back_days, last.day)
+  for index in count_before(failures, loads[0].position)..in_time {
     invariant every load in judged { is_judged(load, failures[..index]) }
 
     failure = failures[index]
@@ -513,8 +532,7 @@ fn judged_at(grade: Frozen<GradeTable>, loads: [Load], failures: [Failure]) -> L
   judged
 }
 
-// Gives this failure's finding to each load that it applies to, unless that has one that's as
-// harsh.
+// Gives this failure's finding to each load that it applies to, unless that has a harsher one.
 fn Failure.impose(self, grade: GradeTable, edit loads: List<Load>) {
   proved require is_in_order(loads) and every load in loads { load.grade.value == grade }
 
@@ -610,26 +628,38 @@ fn Failure.first_reached(self, earlier: [Load]) -> Size {
   earlier.partition_point(load => not @reaches(load.position))
 }
 
-// Counts the failures at the start of the list that are of loads before this position. They can't
-// concern a load there, so a record needn't go through the supplier's whole past.
-fn count_before(failures: [Failure], position: Position) -> Size {
-  proved require track_newest(failures)
+// Counts the failures of loads before this position, which can't concern a load there.
+fn count_before(failures: [Box<Failure>], position: Position) -> Size {
+  proved require are_in_order(failures)
 
   claim result <= failures.size
-  claim every i in 0..result { precedes(failures[i].position, position) }
+  claim every i, failure in failures { (i < result) == precedes(failure.position, position) }
 
-  failures.partition_point(failure => failure.newest.is_before(position))
+  failures.partition_point(failure => failure.position.is_before(position))
 }
 
-// Of the failures that apply to a load, returns the finding that pays it least, and the first in a
-// tie.
-fn harshest(failures: [Failure], load: Load) -> Finding? {
-  proved require are_distinct(failures) and track_newest(failures)
+// Counts the failures of loads that came by the time limit after this day. No later one can reach
+// back to it.
+fn count_in_time(failures: [Box<Failure>], reach_back_days: Size, day: DayNumber) -> Size {
+  proved require are_filed(failures, reach_back_days)
+
+  claim result <= failures.size
+  claim every i, failure in failures {
+    (i < result) == (failure.position.day - day <= reach_back_days)
+  }
+
+  failures.partition_point(failure => failure.position.day - day <= reach_back_days)
+}
+
+// Of the failures that apply to a load, returns the harshest one's finding.
+fn harshest(failures: [Box<Failure>], reach_back_days: Size, load: Load) -> Finding? {
+  proved require are_filed(failures, reach_back_days)
 
   claim is_harshest(result, load, failures)
 
   var worst: Finding? = none
-  for index in count_before(failures, load.position)..failures.size {
+  in_time = count_in_time(failures, reach_back_days, load.position.day)
+  for index in count_before(failures, load.position)..in_time {
     failure = failures[index]
     if not failure.applies_to(load) { continue }
     finding = failure.finding_at(load.grade)
@@ -639,9 +669,10 @@ fn harshest(failures: [Failure], load: Load) -> Finding? {
   worst
 }
 
+// The harsher finding is the one that pays less, or in a tie, the one that was recorded first.
 fn Finding.is_harsher_than(self, other: Finding?) -> Bool {
   current = other else return true
-  @terms.rate() < current.terms.rate()
+  (@terms.rate(), @number) < (current.terms.rate(), current.number)
 }
 
 // Every change that a result makes to a finding comes through here, so that none goes unreported.
@@ -711,7 +742,7 @@ pub proof fn only_what_stands_counts(a: History, b: History, in_a: Load, in_b: L
 }
 
 // Ranking failures by their rates finds the one that pays least, despite rounding.
-proof fn harshest_pays_least(failures: [Failure], load: Load, finding: Finding?) {
+proof fn harshest_pays_least(failures: [Box<Failure>], load: Load, finding: Finding?) {
   require is_harshest(finding, load, failures)
 
   claim worth(Load { ..load, finding }) == worth_under(failures, load)
@@ -719,7 +750,7 @@ proof fn harshest_pays_least(failures: [Failure], load: Load, finding: Finding?)
   worth_under_is_least(failures, load)
 }
 
-proof fn worth_under_is_least(failures: [Failure], load: Load) {
+proof fn worth_under_is_least(failures: [Box<Failure>], load: Load) {
   spec least = worth_under(failures, load)
   spec on_trust = cents_at(load.grade.on_trust().rate(), load.weight)
   claim least <= on_trust and every failure in failures {
@@ -732,11 +763,13 @@ proof fn worth_under_is_least(failures: [Failure], load: Load) {
 }
 
 // A load needs only be compared with a new failure, and not with all the others again.
-proof fn one_more_failure(failures: [Failure], new: Failure, load: Load) {
-  require is_judged(load, failures)
-  require every failure in failures { failure.position != new.position }
+proof fn one_more_failure(before: [Box<Failure>], after: [Box<Failure>], new: Failure, load: Load) {
+  require is_judged(load, before)
+  require every failure in before { after.has(failure) }
+  require any failure in after { failure.value == new }
+  require every failure in after { failure.value == new or before.has(failure) }
 
-  claim is_judged(bearing(load, new), failures + [new])
+  claim is_judged(bearing(load, new), after)
 }
 
 proof fn one_more_retest(was: Failure, now: Failure, reading: Reading, grade: GradeTable) {
@@ -748,15 +781,15 @@ proof fn one_more_retest(was: Failure, now: Failure, reading: Reading, grade: Gr
 
 // A failed retest matters only to a load that bears this failure and gains by the new reading.
 proof fn easing_spares_the_rest(
-  before: [Failure],
-  after: [Failure],
+  before: [Box<Failure>],
+  after: [Box<Failure>],
   at: Int,
   reading: Reading,
   load: Load,
 ) {
-  require 0 <= at < before.size and after.size == before.size and are_distinct(before)
+  require 0 <= at < before.size and after.size == before.size and are_in_order(before)
   require every k in 0..before.size { k == at or after[k] == before[k] }
-  require after[at] == Failure { ..before[at], retests: after[at].retests }
+  require after[at].value == Failure { ..before[at].value, retests: after[at].retests }
   require after[at].retests == before[at].retests + [reading]
   require is_judged(load, before)
 

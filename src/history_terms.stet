@@ -17,18 +17,21 @@ pub spec fn have_distinct_ids(loads: [Load]) -> Bool {
   }
 }
 
-spec fn are_distinct(failures: [Failure]) -> Bool {
+spec fn are_in_order(failures: [Box<Failure>]) -> Bool {
   every j in 0..failures.size {
-    every i in 0..j { failures[i].position != failures[j].position }
+    every i in 0..j { precedes(failures[i].position, failures[j].position) }
   }
 }
 
-spec fn track_newest(failures: [Failure]) -> Bool {
+// They're in order, and none reaches back from its own load's day by more than the time limit.
+spec fn are_filed(failures: [Box<Failure>], reach_back_days: Int) -> Bool {
+  are_in_order(failures)
+    and every failure in failures { failure.position.day - failure.first_day <= reach_back_days }
+}
+
+spec fn have_distinct_numbers(failures: [Box<Failure>]) -> Bool {
   every j in 0..failures.size {
-    every i in 0..=j {
-      not precedes(failures[j].newest, failures[i].position)
-        and not precedes(failures[j].newest, failures[i].newest)
-    }
+    every i in 0..j { failures[i].number != failures[j].number }
   }
 }
 
@@ -53,45 +56,36 @@ spec fn concerns(failure: Failure, load: Load) -> Bool {
 // What a failure comes to at these prices.
 spec fn finding_of(failure: Failure, grade: GradeTable) -> Finding {
   terms = best_of(grade, failure.reading, failure.retests)
-  Finding { load: failure.load, position: failure.position, terms }
+  Finding { load: failure.load, position: failure.position, number: failure.number, terms }
 }
 
-spec fn is_harshest(finding: Finding?, load: Load, failures: [Failure]) -> Bool {
+// Whether one finding pays less than another, or pays the same and was recorded earlier.
+spec fn outweighs(a: Finding, b: Finding) -> Bool {
+  if a.terms.rate() == b.terms.rate() {
+    a.number < b.number
+  } else {
+    a.terms.rate() < b.terms.rate()
+  }
+}
+
+spec fn is_harshest(finding: Finding?, load: Load, failures: [Box<Failure>]) -> Bool {
   borne = finding else return every failure in failures { not concerns(failure, load) }
   (any failure in failures {
     concerns(failure, load) and finding_of(failure, load.grade) == borne
   })
     and every failure in failures {
-      if concerns(failure, load) {
-        borne.terms.rate() <= finding_of(failure, load.grade).terms.rate()
-      }
+      if concerns(failure, load) { not outweighs(finding_of(failure, load.grade), borne) }
     }
-    and is_milder_before(borne, load, failures)
 }
 
-// Of the failures that concern a load, those recorded before the one that it bears all pay more.
-spec fn is_milder_before(borne: Finding, load: Load, failures: [Failure]) -> Bool {
-  every j in 0..failures.size {
-    every i in 0..j {
-      if finding_of(failures[j], load.grade) == borne and concerns(failures[i], load) {
-        borne.terms.rate() < finding_of(failures[i], load.grade).terms.rate()
-      }
-    }
-  }
-}
-
-spec fn is_judged(load: Load, failures: [Failure]) -> Bool {
+spec fn is_judged(load: Load, failures: [Box<Failure>]) -> Bool {
   is_harshest(load.finding, load, failures)
 }
 
-// What a load comes to if this failure is recorded after those that it was judged on.
+// What a load comes to if this failure is added to those that it was judged on.
 spec fn bearing(load: Load, failure: Failure) -> Load {
   finding = finding_of(failure, load.grade)
-  is_harsher = if load.finding is some(borne) {
-    finding.terms.rate() < borne.terms.rate()
-  } else {
-    true
-  }
+  is_harsher = if load.finding is some(borne) { outweighs(finding, borne) } else { true }
 
   if concerns(failure, load) and is_harsher { Load { ..load, finding } } else { load }
 }
@@ -122,7 +116,7 @@ pub spec fn worth(load: Load) -> Int {
 }
 
 // What a load would be worth if just these failures stood: the least that any of them leaves it.
-spec fn worth_under(failures: [Failure], load: Load) -> Int {
+spec fn worth_under(failures: [Box<Failure>], load: Load) -> Int {
   last = failures.last() else return cents_at(load.grade.on_trust().rate(), load.weight)
   rest = worth_under(failures[..failures.size - 1], load)
   if concerns(last, load) { min(rest, left_by(finding_of(last, load.grade), load)) } else { rest }
