@@ -41,3 +41,28 @@ report suppliers "a mistyped year"
 report notes "a mistyped year"
 test "$(deducted)" = 12000060.00
 test "$(grep -c ' debit .* 60.00 ' notes)" = 200001
+
+# A faulty meter fails every test in February, and all the retests pass. There are 300 loads a day,
+# and one in three is tested. The failed readings tie, or run through five values.
+for newest_first in 0 1; do
+  for values in 1 5; do
+    awk -v newest_first=$newest_first -v values=$values "$records"'
+      BEGIN {
+        for (n = 1; n <= 8400; n++) {
+          date = sprintf("2027-02-%02d", 1 + (n - 1) / 300)
+          deliver("L" n, date)
+          if (n % 3 == 0) result("test", "L" n, date, 17 + n / 3 % values)
+        }
+        for (n = 3; n <= 8400; n += 3) result("retest", "L" (newest_first ? 8403 - n : n), "2027-03-01", 10)
+      }' > journal.jsonl
+    report suppliers "a month's appeals"
+    report notes "a month's appeals"
+    test "$(deducted)" = 0.00
+    if [ $values = 1 ]; then
+      test "$(grep -c ' debit .* 60.00 ' notes) $(grep -c ' reversal .* 60.00 ' notes)" = "8400 8400"
+      test "$(wc -l < notes)" -eq 16801
+    elif [ $newest_first = 0 ]; then
+      test "$(wc -l < notes)" -eq 33591
+    fi
+  done
+done
