@@ -1,6 +1,6 @@
 // Draws long runs of records, whose work test/growth.sh counts.
 import random
-import ./grades { Money, Percent, Reading }
+import ./grades { Money, Percent, Percentage, Reading }
 import ./ledger { Delivery, LabResult, Ledger, Payment }
 import ./samples { agreement_with, day, price_list }
 
@@ -96,4 +96,63 @@ test "each slip is accepted" {
   slip = each(Slip.all)
   status = replay(:trusted, has_lists: true, loads: 200, slip: slip).load("slip")?.status
   expect status == if slip.is_overturned { :overturned } else { :failed }
+}
+
+// The records that make a load look for another failure.
+type Undoing = overturning | easing | passing_late
+
+type Order = oldest_first | newest_first | shuffled
+
+fn Order.arrange(self, edit rng: random.Rng, take numbers: List<Int>) -> List<Int> {
+  if self is :newest_first { numbers.reverse() }
+  if self is :shuffled { rng.shuffle(edit numbers) }
+  numbers
+}
+
+// In twenty days with no pass, one load in three fails, with one of this many readings. Then each
+// failure is retested, or the load before it passes. The prices change every fifth day.
+fn undo_a_run(undoing: Undoing, tests: Order, undone: Order, readings: Int, loads: Int) -> Ledger {
+  var ledger = Ledger.new(), rng = random.new(1)
+  ledger.add_agreement(agreement_with("acme"))
+  for from in [5, 10, 15] {
+    _ = ledger.record_prices(price_list(from, 100, Money.units(6000 + from)))
+  }
+
+  for n in 0..loads {
+    date = day(n * 20 / loads)
+    _ = ledger.record_delivery(Delivery {
+      date,
+      load: "L{n}",
+      supplier: "acme",
+      grade: "mixed",
+      kg: 9000,
+    })
+  }
+
+  failed = List.filled_by(loads / 3, n => 3 * n + 2)
+  for n in tests.arrange(edit rng, failed) {
+    moisture = Percentage.units(1700 + 100 * rng.below(readings))
+    _ = ledger.record_test(result_of(n, n * 20 / loads, moisture))
+  }
+
+  for n in undone.arrange(edit rng, failed) {
+    _ = match undoing {
+      :overturning => ledger.record_retest(result_of(n, 20, 10))
+      :easing => ledger.record_retest(result_of(n, 20, 14))
+      :passing_late => ledger.record_test(result_of(n - 1, 20, 10))
+    }
+  }
+
+  ledger
+}
+
+fn result_of(n: Int, on: Int, moisture: Percent) -> LabResult {
+  LabResult { date: day(on), load: "L{n}", reading: Reading { moisture, unwanted: 0 } }
+}
+
+test "undoing a run leaves the same deductions in any order" {
+  (undoing, deducted) =
+    each<(Undoing, Money)>((:overturning, 0), (:easing, 648.90), (:passing_late, 540.65))
+  ledger = undo_a_run(undoing, each(Order.all), each(Order.all), readings: 1, loads: 60)
+  expect ledger.supplier("acme")?.deducted == deducted
 }

@@ -35,4 +35,32 @@ for habit in trusted watched hopeless litigious disorderly; do
     }' || status=1
 done
 
+# A result may look at each load and each failure within the time limit, but not at each failure for
+# each load. So to undo a run with twice the loads takes about four times the work, and not eight.
+orders='oldest_first newest_first shuffled'
+runs=
+for undoing in overturning easing passing_late; do
+  for tests in $orders; do
+    for undone in $orders; do
+      runs="$runs :$undoing,:$tests,:$undone,1 :$undoing,:$tests,:$undone,5"
+    done
+  done
+done
+
+costs=$(printf '_ = undo_a_run(%s, each(600, 1200))\n' $runs | stet eval src/growth.tests --cost)
+test "$(echo "$costs" | grep -c '=> ok (all 2 cases)')" = 54 || { echo "$costs"; exit 1; }
+echo "$costs" | awk -v runs="$runs" '
+  / => ok / { run++ }
+  $1 == "cost" { work[run, $3] = $4 }
+  END {
+    count = split(runs, names)
+    for (run = 1; run <= count; run++) {
+      growth = work[run, "1200:"] / work[run, "600:"]
+      if (growth > 1 && growth < 5) continue
+      printf "%s: %.1f times the work\n", names[run], growth
+      slow++
+    }
+    exit slow > 0
+  }' || status=1
+
 exit $status
