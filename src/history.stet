@@ -193,7 +193,8 @@ pub fn History.deliver(
   at = @index_of(position)
   var load = Load { id, position, weight, grade: @table_on(position.day) }
   var repricings = List<Repricing>()
-  if harshest(@failures, @reach_back_days, load) is some(finding) {
+  var search = Search.new(load, @failures, @reach_back_days)
+  if search.harshest(load, @failures, @reach_back_days) is some(finding) {
     load.set_finding(finding, finding.load, edit repricings)
   }
 
@@ -347,21 +348,9 @@ fn History.record_pass(edit self, at: Size) -> List<Repricing> {
 
   @loads[at].status = :passed
 
-  var repricings = List<Repricing>()
-  for index in start..at {
-    invariant reports(repricings, old @loads, @loads, id)
-    invariant every i in index..@loads.size { @loads[i].finding == (old @loads)[i].finding }
-    invariant every i, each in @loads {
-      i == at
-        or is_judged(each, @failures)
-        or (index <= i < at and each.finding is some(borne) and precedes(position, borne.position))
-    }
-
-    edit load = @loads[index]
-    if load.finding is some(finding) and position.is_before(finding.position) {
-      load.set_finding(harshest(@failures, @reach_back_days, load), id, edit repricings)
-    }
-  }
+  var repricings = rejudge(edit @loads, start, at, @failures, @reach_back_days, load => {
+    load.finding is some(finding) and position.is_before(finding.position)
+  })
 
   @loads[at].set_finding(none, id, edit repricings)
   repricings
@@ -452,21 +441,12 @@ pub fn History.record_retest(edit self, at: Size, reading: Reading) -> List<Repr
     }
   }
 
-  var repricings = List<Repricing>()
-  for index in start..at + 1 {
-    invariant reports(repricings, old @loads, @loads, id)
-    invariant every repricing in repricings { repricing.after.amount > repricing.before.amount }
-    invariant every i in index..@loads.size { @loads[i].finding == (old @loads)[i].finding }
-    invariant every i, each in @loads {
-      is_judged(each, @failures)
-        or (index <= i <= at and each.rests_on(position) and (passes or each.gains_by(reading)))
-    }
+  var repricings = rejudge(edit @loads, start, at, @failures, @reach_back_days, load => {
+    load.rests_on(position) and (passes or load.gains_by(reading))
+  })
 
-    edit load = @loads[index]
-    if load.rests_on(position) and (passes or load.gains_by(reading)) {
-      load.set_finding(harshest(@failures, @reach_back_days, load), id, edit repricings)
-    }
-  }
+  own = if passes { none } else { @failures[appealed].finding_at(@loads[at].grade) }
+  @loads[at].set_finding(own, id, edit repricings)
 
   // Before and after, each load is worth just what the failures that stand leave it.
   prove every was in old @loads { worth(was) == worth_under(old @failures, was) }
@@ -475,6 +455,41 @@ pub fn History.record_retest(edit self, at: Size, reading: Reading) -> List<Repr
     harshest_pays_least(@failures, was, @loads[i].finding)
   }
 
+  repricings
+}
+
+// Judges afresh the stale loads from `start` up to the one at `at`, whose result made them so, and
+// returns their repricings, oldest load first.
+fn rejudge(
+  edit loads: List<Load>,
+  start: Size,
+  at: Size,
+  failures: [Box<Failure>],
+  reach_back_days: Size,
+  is_stale: pure fn(Load) -> Bool,
+) -> List<Repricing> {
+  proved require start <= at < loads.size and is_in_order(loads)
+  proved require are_filed(failures, reach_back_days)
+
+  claim reports(result, old loads, loads, (old loads)[at].id)
+  claim loads.size == (old loads).size and every i, was in old loads {
+    if start <= i < at and was.status is :untested and is_stale(was) {
+      loads[i] == Load { ..was, finding: loads[i].finding } and is_judged(loads[i], failures)
+    } else {
+      loads[i] == was
+    }
+  }
+
+  id = copy loads[at].id
+  var repricings = List<Repricing>(), search = Search.new(loads[at], failures, reach_back_days)
+  for index in reverse start..at {
+    edit load = loads[index]
+    if load.status is :untested and is_stale(load) {
+      load.set_finding(search.harshest(load, failures, reach_back_days), id, edit repricings)
+    }
+  }
+
+  repricings.reverse()
   repricings
 }
 
@@ -504,8 +519,7 @@ pub fn History.record_prices(
 }
 
 // Judges these loads afresh at other prices. Each failure visits just the loads that it reaches, as
-// it did when it was recorded. Asking `harshest` for each load would go through all the later
-// failures each time.
+// it did when it was recorded. A Search would start again at every pass among them.
 fn judged_at(
   grade: Frozen<GradeTable>,
   loads: [Load],
@@ -651,22 +665,58 @@ fn count_in_time(failures: [Box<Failure>], reach_back_days: Size, day: DayNumber
   failures.partition_point(failure => failure.position.day - day <= reach_back_days)
 }
 
-// Of the failures that apply to a load, returns the harshest one's finding.
-fn harshest(failures: [Box<Failure>], reach_back_days: Size, load: Load) -> Finding? {
+// Finds the harshest failure for one untested load after another, going back in time. A failure
+// that has been weighed for one load needn't be weighed again for an earlier one: if it lost then,
+// it loses now, so long as the prices are the same and the winner reaches that far.
+data Search {
+  position: Position,  // of the load that it has got to
+  grade: Frozen<GradeTable>,
+  unweighed: Size,  // how many failures, at the start of the list
+  worst: Finding? = none,
+  worst_at: Size = 0,
+}
+
+fn Search.new(load: Load, failures: [Box<Failure>], reach_back_days: Size) -> Search {
   proved require are_filed(failures, reach_back_days)
 
-  claim is_harshest(result, load, failures)
+  claim result.position == load.position and result.grade == load.grade
+  claim has_weighed(result, failures)
 
-  var worst: Finding? = none
-  in_time = count_in_time(failures, reach_back_days, load.position.day)
-  for index in count_before(failures, load.position)..in_time {
-    failure = failures[index]
-    if not failure.applies_to(load) { continue }
-    finding = failure.finding_at(load.grade)
-    if finding.is_harsher_than(worst) { worst = finding }
+  unweighed = count_in_time(failures, reach_back_days, load.position.day)
+  Search { position: load.position, grade: load.grade, unweighed }
+}
+
+// Of the failures that reach this load, returns the harshest one's finding.
+fn Search.harshest(
+  edit self,
+  load: Load,
+  failures: [Box<Failure>],
+  reach_back_days: Size,
+) -> Finding? {
+  proved require are_filed(failures, reach_back_days) and has_weighed(self, failures)
+  proved require load.status is :untested and not precedes(@position, load.position)
+
+  claim is_harshest(result, load, failures)
+  claim @position == load.position and has_weighed(self, failures)
+
+  falls_short = @worst is not none and not failures[@worst_at].reaches(load.position)
+  if falls_short or load.grade != @grade { self = Search.new(load, failures, reach_back_days) }
+
+  @position = load.position
+  while @unweighed > 0 and @position.is_before(failures[@unweighed - 1].position) {
+    invariant @position == load.position and @grade == load.grade and has_weighed(self, failures)
+
+    @unweighed -= 1
+    failure = failures[@unweighed]
+    if not failure.reaches(@position) { continue }
+    finding = failure.finding_at(@grade)
+    if finding.is_harsher_than(@worst) {
+      @worst = finding
+      @worst_at = @unweighed
+    }
   }
 
-  worst
+  @worst
 }
 
 // The harsher finding is the one that pays less, or in a tie, the one that was recorded first.

@@ -82,6 +82,24 @@ spec fn is_judged(load: Load, failures: [Box<Failure>]) -> Bool {
   is_harshest(load.finding, load, failures)
 }
 
+// Whether the failures that a search has weighed are all later than its load, and it holds the
+// harshest of those that cover that.
+spec fn has_weighed(search: Search, failures: [Box<Failure>]) -> Bool {
+  Search { position, grade, unweighed, worst, worst_at } = search
+  unweighed <= failures.size
+    and (every i in unweighed..failures.size {
+      precedes(position, failures[i].position)
+        and if covers(failures[i], position) {
+          worst is some(borne) and not outweighs(finding_of(failures[i], grade), borne)
+        }
+    })
+    and if worst is some(borne) {
+      worst_at < failures.size
+        and covers(failures[worst_at], position)
+        and finding_of(failures[worst_at], grade) == borne
+    }
+}
+
 // What a load comes to if this failure is added to those that it was judged on.
 spec fn bearing(load: Load, failure: Failure) -> Load {
   finding = finding_of(failure, load.grade)
