@@ -649,7 +649,7 @@ fn count_before(failures: [Box<Failure>], position: Position) -> Size {
   claim result <= failures.size
   claim every i, failure in failures { (i < result) == precedes(failure.position, position) }
 
-  failures.partition_point(failure => failure.position.is_before(position))
+  count_leading(failures, failure => failure.position.is_before(position))
 }
 
 // Counts the failures of loads that came by the time limit after this day. No later one can reach
@@ -662,7 +662,16 @@ fn count_in_time(failures: [Box<Failure>], reach_back_days: Size, day: DayNumber
     (i < result) == (failure.position.day - day <= reach_back_days)
   }
 
-  failures.partition_point(failure => failure.position.day - day <= reach_back_days)
+  count_leading(failures, failure => failure.position.day - day <= reach_back_days)
+}
+
+// This is `partition_point`, but it looks near the end first. Most records are prompt, and then it
+// needn't fetch old failures from memory.
+fn count_leading(failures: [Box<Failure>], is_early: pure fn(Failure) -> Bool) -> Size {
+  var tail = 1
+  while tail < failures.size and not is_early(failures[failures.size - tail]) { tail *= 2 }
+  start = max(failures.size - tail, 0)
+  start + failures[start..].partition_point(failure => is_early(failure))
 }
 
 // Finds the harshest failure for one untested load after another, going back in time. A failure
@@ -823,7 +832,8 @@ proof fn one_more_failure(before: [Box<Failure>], after: [Box<Failure>], new: Fa
 }
 
 proof fn one_more_retest(was: Failure, now: Failure, reading: Reading, grade: GradeTable) {
-  require now.load == was.load and now.position == was.position and now.reading == was.reading
+  require now.load == was.load and now.position == was.position and now.number == was.number
+  require now.reading == was.reading
   require now.retests == was.retests + [reading]
 
   claim is_eased(was, now, reading, grade)
