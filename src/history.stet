@@ -278,6 +278,12 @@ fn History.record_failure(
 
   claim reports(result, old @loads, @loads, (old @loads)[at].id)
   claim keeps_other_tests(old @loads, @loads, at)
+  claim @loads[at].status is :failed
+    and @loads[at].finding?.terms == @loads[at].grade.terms_for(reading)
+    and @loads[at].finding?.load == @loads[at].id
+  claim every repricing in result {
+    repricing.after.amount < repricing.before.amount or repricing.load == @loads[at].id
+  }
 
   id = copy @loads[at].id
   position = @loads[at].position
@@ -300,6 +306,7 @@ fn History.record_failure(
   var repricings = List<Repricing>(), finding = own, finding_day = position.day
   for index in failure.first_reached(@loads[..at])..at {
     invariant reports(repricings, old @loads, @loads, id)
+    invariant every repricing in repricings { repricing.after.amount < repricing.before.amount }
     invariant every i in index..@loads.size { @loads[i].finding == (old @loads)[i].finding }
     invariant finding == finding_of(failure, in_force(@schedule.periods, finding_day) else @grade)
     invariant every i, each in @loads { index <= i <= at or is_judged(each, @failures) }
@@ -325,6 +332,8 @@ fn History.record_pass(edit self, at: Size) -> List<Repricing> {
 
   claim reports(result, old @loads, @loads, (old @loads)[at].id)
   claim keeps_other_tests(old @loads, @loads, at)
+  claim @loads[at].status is :passed and @loads[at].finding is none
+  claim every repricing in result { repricing.after.amount > repricing.before.amount }
 
   id = copy @loads[at].id
   position = @loads[at].position
@@ -353,6 +362,12 @@ fn History.record_pass(edit self, at: Size) -> List<Repricing> {
   })
 
   @loads[at].set_finding(none, id, edit repricings)
+  prove every i, was in old @loads { rate_of(@loads[i]) >= rate_of(was) }
+  prove every i, was in old @loads { worth(@loads[i]) >= worth(was) } by {
+    a_better_finding_pays_no_less(was, @loads[i])
+  }
+
+  proof repricings_only_raise(repricings, old @loads, @loads, id)
   repricings
 }
 
@@ -455,6 +470,13 @@ pub fn History.record_retest(edit self, at: Size, reading: Reading) -> List<Repr
     harshest_pays_least(@failures, was, @loads[i].finding)
   }
 
+  prove every i, was in old @loads { rate_of(@loads[i]) >= rate_of(was) }
+  prove every i, was in old @loads { worth(@loads[i]) >= worth(was) } by {
+    a_better_finding_pays_no_less(was, @loads[i])
+  }
+
+  proof repricings_only_raise(repricings, old @loads, @loads, id)
+
   repricings
 }
 
@@ -468,7 +490,7 @@ fn rejudge(
   reach_back_days: Size,
   is_stale: pure fn(Load) -> Bool,
 ) -> List<Repricing> {
-  proved require start <= at < loads.size and is_in_order(loads)
+  proved require start <= at < loads.size and is_in_order(loads) and have_distinct_ids(loads)
   proved require are_filed(failures, reach_back_days)
 
   claim reports(result, old loads, loads, (old loads)[at].id)
@@ -483,6 +505,17 @@ fn rejudge(
   id = copy loads[at].id
   var repricings = List<Repricing>(), search = Search.new(loads[at], failures, reach_back_days)
   for index in reverse start..at {
+    invariant reports(repricings, old loads, loads, id)
+    invariant has_weighed(search, failures)
+    invariant every i in 0..index { precedes(loads[i].position, search.position) }
+    invariant loads.size == (old loads).size and every i, was in old loads {
+      if index <= i < at and was.status is :untested and is_stale(was) {
+        loads[i] == Load { ..was, finding: loads[i].finding } and is_judged(loads[i], failures)
+      } else {
+        loads[i] == was
+      }
+    }
+
     edit load = loads[index]
     if load.status is :untested and is_stale(load) {
       load.set_finding(search.harshest(load, failures, reach_back_days), id, edit repricings)
@@ -829,6 +862,21 @@ proof fn one_more_failure(before: [Box<Failure>], after: [Box<Failure>], new: Fa
   require every failure in after { failure.value == new or before.has(failure) }
 
   claim is_judged(bearing(load, new), after)
+}
+
+proof fn a_better_finding_pays_no_less(was: Load, now: Load) {
+  require now == Load { ..was, status: now.status, finding: now.finding }
+  require rate_of(now) >= rate_of(was)
+  require now.finding?.position != now.position or was.finding?.position == was.position
+
+  claim worth(now) >= worth(was)
+}
+
+proof fn repricings_only_raise(repricings: [Repricing], before: [Load], after: [Load], id: Text) {
+  require reports(repricings, before, after, id)
+  require every i, was in before { worth(after[i]) >= worth(was) }
+
+  claim every repricing in repricings { repricing.after.amount > repricing.before.amount }
 }
 
 proof fn one_more_retest(was: Failure, now: Failure, reading: Reading, grade: GradeTable) {

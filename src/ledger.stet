@@ -239,12 +239,13 @@ pub fn Ledger.record_delivery(edit self, delivery: Delivery) -> List<Note> fails
   position = Position { day: delivery.date.day_number(), number: @tickets.size }
 
   spec earlier = history.loads
+  spec place = history.index_of(position)
   prove net(@notes, delivery.load) == 0
 
   // allow(slow-guard): checking that the position is free is one binary search.
   repricings = history.deliver(delivery.load, position, delivery.kg)
   @tickets[delivery.load] = Ticket { delivery, position }
-  prove have_tickets(history.loads, delivery.supplier, delivery.grade, @tickets)
+  proof a_delivery_keeps_tickets(earlier, history.loads, place, delivery, old @tickets, @tickets)
   proof others_keep_tickets(old @tickets, @tickets, delivery)
 
   at = history.index_of(position)

@@ -18,6 +18,24 @@ proof fn others_keep_tickets(
   }
 }
 
+proof fn a_delivery_keeps_tickets(
+  earlier: [Load],
+  loads: [Load],
+  at: Int,
+  delivery: Delivery,
+  before: Map<Text, Ticket>,
+  after: Map<Text, Ticket>,
+) {
+  require 0 <= at < loads.size and loads[..at] + loads[at + 1..] == earlier
+  require loads[at].id == delivery.load and loads[at].weight == delivery.kg
+  require loads[at].status is :untested and not before.has(delivery.load)
+  require have_tickets(earlier, delivery.supplier, delivery.grade, before)
+  require every name: Text { name == delivery.load or after.get(name) == before.get(name) }
+  require after.get(delivery.load) == Ticket { delivery, position: loads[at].position }
+
+  claim have_tickets(loads, delivery.supplier, delivery.grade, after)
+}
+
 proof fn a_test_keeps_tickets(
   earlier: [Load],
   loads: [Load],
