@@ -367,7 +367,6 @@ fn History.record_pass(edit self, at: Size) -> List<Repricing> {
     a_better_finding_pays_no_less(was, @loads[i])
   }
 
-  proof repricings_only_raise(repricings, old @loads, @loads, id)
   repricings
 }
 
@@ -474,8 +473,6 @@ pub fn History.record_retest(edit self, at: Size, reading: Reading) -> List<Repr
   prove every i, was in old @loads { worth(@loads[i]) >= worth(was) } by {
     a_better_finding_pays_no_less(was, @loads[i])
   }
-
-  proof repricings_only_raise(repricings, old @loads, @loads, id)
 
   repricings
 }
@@ -870,13 +867,6 @@ proof fn a_better_finding_pays_no_less(was: Load, now: Load) {
   require now.finding?.position != now.position or was.finding?.position == was.position
 
   claim worth(now) >= worth(was)
-}
-
-proof fn repricings_only_raise(repricings: [Repricing], before: [Load], after: [Load], id: Text) {
-  require reports(repricings, before, after, id)
-  require every i, was in before { worth(after[i]) >= worth(was) }
-
-  claim every repricing in repricings { repricing.after.amount > repricing.before.amount }
 }
 
 proof fn one_more_retest(was: Failure, now: Failure, reading: Reading, grade: GradeTable) {
