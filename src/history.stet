@@ -459,8 +459,12 @@ pub fn History.record_retest(edit self, at: Size, reading: Reading) -> List<Repr
     load.rests_on(position) and (passes or load.gains_by(reading))
   })
 
-  own = if passes { none } else { @failures[appealed].finding_at(@loads[at].grade) }
-  @loads[at].set_finding(own, id, edit repricings)
+  edit own = @loads[at]
+  if passes {
+    own.set_finding(none, id, edit repricings)
+  } else if own.gains_by(reading) {
+    own.set_finding(@failures[appealed].finding_at(own.grade), id, edit repricings)
+  }
 
   // Before and after, each load is worth just what the failures that stand leave it.
   prove every was in old @loads { worth(was) == worth_under(old @failures, was) }

@@ -1,6 +1,6 @@
 #!/bin/sh
-# Runs the built program on long journals whose records are out of order. Each takes about a second
-# at most, and the time limit leaves room for a slow machine.
+# Runs the built program on long journals that are out of the ordinary. Each takes about a second at
+# most, and the time limit leaves room for a slow machine.
 set -e
 
 agreements=$PWD/example/agreements.json
@@ -41,6 +41,16 @@ report suppliers "a mistyped year"
 report notes "a mistyped year"
 test "$(deducted)" = 12000060.00
 test "$(grep -c ' debit .* 60.00 ' notes)" = 200001
+
+# One failure is retested 200,000 times, and no reading is better than the first.
+awk "$records"'
+  BEGIN {
+    deliver("X", "2027-01-01")
+    result("test", "X", "2027-01-01", 17)
+    for (n = 0; n < 200000; n++) result("retest", "X", "2027-01-02", 17 + n % 5)
+  }' > journal.jsonl
+report suppliers "many retests"
+test "$(deducted)" = 60.00
 
 # A faulty meter fails every test in February, and all the retests pass. There are 300 loads a day,
 # and one in three is tested. The failed readings tie, or run through five values.
