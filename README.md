@@ -162,9 +162,16 @@ Only tested:
 
 A slow model (src/model.tests) predicts every field of every note and statement after each record of
 random runs, on random agreements, fees and price lists. Scripts run the built command on a million
-loads, call the library from another project, and check that the work grows no faster than the journal.
+loads, and call the library from another project. They also check that the work on prompt records
+grows no faster than the journal, even with a mistyped year, and that undoing a run of failures grows
+no faster than the square of the run, in any order.
 
 A million loads replay in about two seconds, if their records are entered promptly, and in about three
-with monthly price lists. The later a record comes, the more it costs: 100,000 deliveries of one
-grade, newest first, take about 25 seconds. Each retest, even one that changes nothing, looks at every
-load that its failure reaches.
+with monthly price lists. A date with the wrong year makes no difference to that. Overturning all
+2,800 failures in a month of 8,400 loads takes under a second, in any order. Two things cost more:
+
+- **Late records.** The later a record comes, the more it costs. 100,000 deliveries of one grade,
+  newest first, take about 25 seconds. 250,000 appeals after a million loads, oldest first, take 30.
+- **Long runs with no pass.** Each failure and each retest, even one that changes nothing, looks at
+  every load that the failure reaches. At 4,000 loads a day, with every other one failing, 100,000
+  loads take about 15 seconds.
