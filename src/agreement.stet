@@ -135,7 +135,7 @@ internal fn Agreement.checked_tables(self) -> List<GradeTable> {
     prices[grade.name] = grade.price_per_tonne
   }
 
-  @grades.map(grade => GradeTable {
+  tables = @grades.map(grade => GradeTable {
     grade: grade.name,
     price: grade.price_per_tonne,
     limits: grade.limits,
@@ -143,6 +143,17 @@ internal fn Agreement.checked_tables(self) -> List<GradeTable> {
     fee: @failed_test_fee,
     fee_from: @failed_test_fee_from?.day_number(),
   })
+
+  // Each downgrade has become a band, so it has passed its checks.
+  prove every at, grade in @grades {
+    every k, downgrade in grade.downgrades {
+      prices.get(downgrade.to) == tables[at].bands[k].price
+        and tables[at].bands[k].price < grade.price_per_tonne
+        and downgrade.over >= grade.limits.of(downgrade.measure)
+    }
+  }
+
+  tables
 }
 
 // A downgrade that isn't cheaper would never apply, and one inside the limit would apply only when
