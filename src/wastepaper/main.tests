@@ -567,3 +567,135 @@ test "an agreement is refused if a name has white space at either end" with scen
     }
   })
 }
+
+// Each load's name, the load that it's judged on, and its worth.
+fn judgments(journal: [Text]) -> List<Text> {
+  rows("loads", journal).map(row => {
+    words = row.words().list()
+    "{words[0]} {words[4]} {words[words.size - 3]}"
+  })
+}
+
+test "after an appeal, each load takes the next harshest failure at its own prices" with scenarios {
+  with_tool(() => {
+    var journal: List<Text> = [
+      list("01-28", "02-01", 120, 100),
+      delivery("A", "01-31"),
+      delivery("B", "02-01"),
+      tested("C", "02-02", 47.0, 1.0),
+      tested("D", "02-03", 10.0, 6.5),
+      tested("E", "02-04", 72.0, 1.0),
+    ]
+    expect judgments(journal)[..2] == ["A E 480.00", "B E 480.00"]
+
+    issued = amounts(journal).size
+    journal.push(lab("retest", "E", "02-06", 10.0, 1.0))
+    expect amounts(journal)[issued..]
+      == ["reversal A 185.00", "reversal B 300.00", "reversal E 720.00"]
+    expect judgments(journal)[..2] == ["A D 665.00", "B C 780.00"]
+  })
+}
+
+test "after an appeal, each load takes the next harshest failure that reaches it" with scenarios {
+  with_tool(() => {
+    var journal: List<Text> = [
+      delivery("A", "02-01"),
+      delivery("B", "02-02"),
+      tested("C", "02-03", 17.0, 1.0),
+      delivery("D", "02-04"),
+      tested("E", "02-05", 32.0, 1.0),
+      lab("test", "D", "02-16", 22.0, 1.0),
+    ]
+    issued = amounts(journal).size
+    journal.push(lab("retest", "E", "02-17", 10.0, 1.0))
+    expect amounts(journal)[issued..]
+      == ["reversal A 180.00", "reversal B 120.00", "reversal E 240.00"]
+    expect judgments(journal)[..2] == ["A C 1140.00", "B D 1080.00"]
+
+    journal.push(lab("retest", "C", "02-18", 10.0, 1.0))
+    expect amounts(journal)[issued + 3..] == ["reversal A 60.00", "reversal C 60.00"]
+    expect rows("suppliers", journal) == ["Acme tightened 1 in 3 6000.00 240.00 0.00 5760.00"]
+  })
+}
+
+test "a passed retest doesn't stop a failure that was entered before it" with scenarios {
+  with_tool(() => {
+    var journal = one_reached() + [tested("C", "02-08", 17.0, 1.0)]
+    journal.push(lab("retest", "B", "02-04", 10.0, 1.0))
+    expect rows("notes", journal)[3..]
+      == ["4 2027-02-04 reversal Acme B B cardboard 9500 > 10000 60.00 1200.00"]
+    expect judgments(journal)[0] == "A C 1140.00"
+
+    journal.push(delivery("D", "02-01"))
+    expect rows("notes", journal)[4..]
+      == ["5 2027-02-08 debit Acme D C cardboard 10000 > 9500 60.00 1140.00"]
+  })
+}
+
+test "a downgraded load doesn't follow the lower grade's own downgrades" with scenarios {
+  with_tool(() => {
+    write_file(
+      "terms",
+      agreements.replace(
+        `"unwanted": 8 } }`,
+        """
+          "unwanted": 8 }, "downgrades": [\{ "measure": "unwanted", "over": 10, "to": "waste" }] },
+          \{ "name": "waste", "price_per_tonne": 10.00, "limits": \{ "moisture": 12, "unwanted": 50 } }
+          """,
+      ),
+    )
+    journal: List<Text> = [
+      tested("A", "02-01", 12.0, 11.5),
+      delivery("B", "02-01", "mixed"),
+      lab("test", "B", "02-01", 12.0, 11.5),
+    ]
+    expect rows("loads", journal) == [
+      "A 2027-02-01 Acme failed A cardboard > mixed 10000 > 9000 630.00 0.00 630.00",
+      "B 2027-02-01 Acme failed B mixed > waste 10000 > 9650 96.50 0.00 96.50",
+    ]
+  })
+}
+
+test "suppliers have their own fees and levels, but share note numbers and load names"
+    with scenarios {
+  with_tool(() => {
+    acme = agreements.trim().trim_chars(ascii_set("[]"))
+    bolt = acme.replace(`"Acme"`, `"Bolt", "failed_test_fee": 45.00`)
+    write_file("terms", concat(["[", acme, ",", bolt, "]"]))
+    journal: List<Text> = [
+      delivery("B", "02-01").replace("Acme", "Bolt"),
+      lab("test", "B", "02-01", 17.0, 1.0),
+      delivery("A", "02-01"),
+      lab("test", "A", "02-01", 17.0, 1.0),
+      lab("retest", "B", "02-03", 10.0, 1.0),
+    ]
+    expect rows("notes", journal) == [
+      "1 2027-02-01 debit Bolt B B cardboard 10000 > 9500 105.00 1095.00",
+      "2 2027-02-01 debit Acme A A cardboard 10000 > 9500 60.00 1140.00",
+      "3 2027-02-03 reversal Bolt B B cardboard 9500 > 10000 105.00 1200.00",
+    ]
+    expect rows("suppliers", journal) == [
+      "Acme tightened 1 in 3 1200.00 60.00 0.00 1140.00",
+      "Bolt normal 1 in 10 1200.00 0.00 0.00 1200.00",
+    ]
+
+    again = delivery("A", "02-04").replace("Acme", "Bolt")
+    expect_refusal_after(journal, again, "the load has already been delivered")
+  })
+}
+
+test "a test with a mistyped year reaches nothing, and its appeal is too early" with scenarios {
+  with_tool(() => {
+    journal: List<Text> = [
+      delivery("A", "02-01"),
+      delivery("B", "02-01"),
+      lab("test", "B", "02-01", 17.0, 1.0).replace("2027", "2072"),
+    ]
+    expect rows("notes", journal)
+      == ["1 2072-02-01 debit Acme B B cardboard 10000 > 9500 60.00 1140.00"]
+    expect worths(journal) == ["A 1200.00", "B 1140.00"]
+
+    appeal = lab("retest", "B", "02-05", 10.0, 1.0)
+    expect_refusal_after(journal, appeal, "the retest is dated before the test")
+  })
+}
