@@ -4,9 +4,9 @@ pub module
 
 import ./src/agreement
 import ./src/grades
-import ./src/history
 import ./src/journal
 import ./src/ledger
+import ./src/loads
 import ./src/prices
 import ./src/testing
 
@@ -34,7 +34,7 @@ pub type NoteKind = ledger.NoteKind
 pub type LoadStatement = ledger.LoadStatement
 pub type SupplierStatement = ledger.SupplierStatement
 pub type PriceStatement = ledger.PriceStatement
-pub type Status = history.Status
+pub type Status = loads.Status
 pub type Valuation = grades.Valuation
 
 // Why it refuses something.

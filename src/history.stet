@@ -2,33 +2,12 @@
 part history_terms, history_lemmas
 
 import time { DayNumber }
-import ./grades {
-  GradeTable, Kilograms, Reading, Terms, Valuation, best_of, cents_at, fee_on, have_same_fee,
+import ./grades { GradeTable, Kilograms, Reading, best_of, cents_at, have_same_fee }
+import ./loads {
+  Finding, Load, Position, Repricing, gain, have_distinct_ids, is_in_order, is_step_of, left_by,
+  outweighs, precedes, rate_of, reports, steps_add_up, worth,
 }
 import ./schedule { Period, Schedule, in_force, would_have }
-
-// Orders loads by the day of delivery, and within a day by when they were recorded.
-pub data Position { day: DayNumber, number: Size }
-
-fn Position.is_before(self, other: Position) -> Bool {
-  @day < other.day or (@day == other.day and @number < other.number)
-}
-
-// What became of a load's own test.
-pub type Status = untested | passed | failed | overturned
-
-// The terms that a failed test sets for a load, with the failure's own load and number.
-pub data Finding { load: Text, position: Position, number: Size, terms: Terms }
-
-// A load with no finding is paid in full.
-pub data Load {
-  id: Text,
-  position: Position,
-  weight: Kilograms,
-  grade: Frozen<GradeTable>,  // at this load's prices
-  status: Status = :untested,
-  finding: Finding? = none,
-}
 
 // A failure reaches back as far as `first_day`, and stops short of the passed load at `last_pass`.
 pub data Failure {
@@ -61,16 +40,6 @@ fn Failure.reaches(self, position: Position) -> Bool {
 
 fn Failure.applies_to(self, load: Load) -> Bool {
   if load.status is :untested { @reaches(load.position) } else { @position == load.position }
-}
-
-// A change in what a load is worth. It's put down to the result of `tested_load`, or with none, to
-// a change in the load's value on trust.
-pub data Repricing {
-  load: Text,
-  position: Position,
-  tested_load: Text?,
-  before: Valuation,
-  after: Valuation,
 }
 
 pub type History {
@@ -152,22 +121,6 @@ pub fn History.priced_from(self, from: DayNumber) -> (Size, Size) {
     @loads.partition_point(load => load.position.day < from),
     @loads.partition_point(load => load.position.day < end),
   )
-}
-
-pub fn Load.on_trust(self) -> Valuation { @grade.on_trust().value(@weight) }
-
-pub fn Load.value(self) -> Valuation {
-  claim result == valuation(self)
-  claim result.amount.units == worth(self)
-
-  finding = @finding else return @on_trust()
-  var value = finding.terms.value(@weight)
-
-  // Only the load that failed pays the fee, and no load is ever worth less than nothing. This goes
-  // by the finding and not the status, so that `set_finding` sees the fee come and go.
-  came_before_fee = @grade.fee_from is some(from) and @position.day < from
-  if @rests_on(@position) and not came_before_fee { value.amount -= min(@grade.fee, value.amount) }
-  value
 }
 
 // Adds a load. If its ticket came in late, a failure that's already known may reach it.
@@ -595,51 +548,6 @@ fn Failure.impose(self, grade: GradeTable, edit loads: List<Load>) {
   }
 }
 
-// Moves a load to other prices in two steps, which keep the change in its value on trust apart from
-// the change in its deduction.
-fn Load.reprice(edit self, take now: Load, edit repricings: List<Repricing>) {
-  proved require now.id == @id and now.weight == @weight
-
-  claim self == old now and are_moved(old repricings, repricings, old self, self)
-  claim every repricing in repricings {
-    (old repricings).has(repricing) or describes_step(repricing, old self, self)
-  }
-
-  before = @value()
-  after = now.value()
-  as_delivered = now.on_trust()
-  between = before.amount + as_delivered.amount - @on_trust().amount
-  if between != before.amount {
-    repricings.push(Repricing {
-      load: @id,
-      position: @position,
-      tested_load: none,
-      before: Valuation { ..as_delivered, amount: before.amount },
-      after: Valuation { ..as_delivered, amount: between },
-    })
-  }
-
-  if after.amount != between {
-    repricings.push(Repricing {
-      load: @id,
-      position: @position,
-      tested_load: now.finding?.load else panic("no list changes whether a failure reaches a load"),
-      before: Valuation { ..before, amount: between },
-      after,
-    })
-  }
-
-  self = now
-}
-
-fn Load.rests_on(self, failed: Position) -> Bool {
-  @finding is some(finding) and finding.position == failed
-}
-
-fn Load.gains_by(self, reading: Reading) -> Bool {
-  @finding is some(finding) and @grade.terms_for(reading).rate() > finding.terms.rate()
-}
-
 // Finds the last of these loads to have passed a test or a retest, unless it came before
 // `first_day`.
 fn last_pass(loads: [Load], first_day: Int) -> Position? {
@@ -760,25 +668,4 @@ fn Search.harshest(
   }
 
   @worst
-}
-
-// The harsher finding is the one that pays less, or in a tie, the one that was recorded first.
-fn Finding.is_harsher_than(self, other: Finding?) -> Bool {
-  current = other else return true
-  (@terms.rate(), @number) < (current.terms.rate(), current.number)
-}
-
-// Every change that a result makes to a finding comes through here, so that none goes unreported.
-fn Load.set_finding(
-  edit self,
-  take finding: Finding?,
-  tested_load: Str,
-  edit repricings: List<Repricing>,
-) {
-  before = @value()
-  @finding = finding
-  after = @value()
-  if after.amount != before.amount {
-    repricings.push(Repricing { load: @id, position: @position, tested_load, before, after })
-  }
 }

@@ -1,4 +1,4 @@
-import ./grades { Money, Percent, PricePerTonne }
+import ./grades { Money, Percent, PricePerTonne, Valuation }
 import ./prices
 import ./samples { agreement_with, price_list }
 

@@ -8,9 +8,11 @@ import ./grades {
   GradeTable, Kilograms, Money, PricePerTonne, Reading, Valuation, cents_at, fee_on, have_same_fee,
 }
 import ./history {
-  History, Load, Position, Repricing, Status, gain, have_distinct_ids, keeps_other_tests, movement,
-  reports, describes_step, is_step_of, steps_add_up, takes_list, trust, worth,
-  only_a_failed_load_pays_the_fee, worth_stays_in_bounds,
+  History, keeps_other_tests, only_a_failed_load_pays_the_fee, takes_list, worth_stays_in_bounds,
+}
+import ./loads {
+  Load, Position, Repricing, Status, gain, have_distinct_ids, is_step_of, movement, reports,
+  steps_add_up, trust, worth,
 }
 import ./prices { PriceList, at_prices, is_at_prices, is_same_list, suit }
 import ./schedule { would_have }

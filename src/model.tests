@@ -4,11 +4,11 @@ import random
 import time { Date }
 import ./agreement { Agreement, Downgrade, Flaw, Grade }
 import ./grades { ExactKilograms, Fee, Measure, Money, Percent, Percentage, Reading, Valuation }
-import ./history { Status }
 import ./ledger {
   Delivery, LabResult, Ledger, LoadStatement, Note, NoteKind, Payment, PriceStatement, Refusal,
   SupplierStatement,
 }
+import ./loads { Status }
 import ./prices { GradePrice, PriceList }
 import ./samples { agreement_with, day }
 import ./testing { Level, Plan }

@@ -1,0 +1,120 @@
+// One load: its place among the others, what it's worth, and how a change in that is reported.
+part loads_terms
+
+import time { DayNumber }
+import ./grades { GradeTable, Kilograms, Reading, Terms, Valuation, cents_at, fee_on }
+
+// Orders loads by the day of delivery, and within a day by when they were recorded.
+pub data Position { day: DayNumber, number: Size }
+
+pub fn Position.is_before(self, other: Position) -> Bool {
+  @day < other.day or (@day == other.day and @number < other.number)
+}
+
+// What became of a load's own test.
+pub type Status = untested | passed | failed | overturned
+
+// The terms that a failed test sets for a load, with the failure's own load and number.
+pub data Finding { load: Text, position: Position, number: Size, terms: Terms }
+
+// The harsher finding is the one that pays less, or in a tie, the one that was recorded first.
+pub fn Finding.is_harsher_than(self, other: Finding?) -> Bool {
+  current = other else return true
+  (@terms.rate(), @number) < (current.terms.rate(), current.number)
+}
+
+// A load with no finding is paid in full.
+pub data Load {
+  id: Text,
+  position: Position,
+  weight: Kilograms,
+  grade: Frozen<GradeTable>,  // at this load's prices
+  status: Status = :untested,
+  finding: Finding? = none,
+}
+
+pub fn Load.on_trust(self) -> Valuation { @grade.on_trust().value(@weight) }
+
+pub fn Load.value(self) -> Valuation {
+  claim result == valuation(self)
+  claim result.amount.units == worth(self)
+
+  finding = @finding else return @on_trust()
+  var value = finding.terms.value(@weight)
+
+  // Only the load that failed pays the fee, and no load is ever worth less than nothing. This goes
+  // by the finding and not the status, so that `set_finding` sees the fee come and go.
+  came_before_fee = @grade.fee_from is some(from) and @position.day < from
+  if @rests_on(@position) and not came_before_fee { value.amount -= min(@grade.fee, value.amount) }
+  value
+}
+
+pub fn Load.rests_on(self, failed: Position) -> Bool {
+  @finding is some(finding) and finding.position == failed
+}
+
+pub fn Load.gains_by(self, reading: Reading) -> Bool {
+  @finding is some(finding) and @grade.terms_for(reading).rate() > finding.terms.rate()
+}
+
+// A change in what a load is worth. It's put down to the result of `tested_load`, or with none, to
+// a change in the load's value on trust.
+pub data Repricing {
+  load: Text,
+  position: Position,
+  tested_load: Text?,
+  before: Valuation,
+  after: Valuation,
+}
+
+// Every change that a result makes to a finding comes through here, so that none goes unreported.
+pub fn Load.set_finding(
+  edit self,
+  take finding: Finding?,
+  tested_load: Str,
+  edit repricings: List<Repricing>,
+) {
+  before = @value()
+  @finding = finding
+  after = @value()
+  if after.amount != before.amount {
+    repricings.push(Repricing { load: @id, position: @position, tested_load, before, after })
+  }
+}
+
+// Moves a load to other prices in two steps, which keep the change in its value on trust apart from
+// the change in its deduction.
+pub fn Load.reprice(edit self, take now: Load, edit repricings: List<Repricing>) {
+  proved require now.id == @id and now.weight == @weight
+
+  claim self == old now and are_moved(old repricings, repricings, old self, self)
+  claim every repricing in repricings {
+    (old repricings).has(repricing) or describes_step(repricing, old self, self)
+  }
+
+  before = @value()
+  after = now.value()
+  as_delivered = now.on_trust()
+  between = before.amount + as_delivered.amount - @on_trust().amount
+  if between != before.amount {
+    repricings.push(Repricing {
+      load: @id,
+      position: @position,
+      tested_load: none,
+      before: Valuation { ..as_delivered, amount: before.amount },
+      after: Valuation { ..as_delivered, amount: between },
+    })
+  }
+
+  if after.amount != between {
+    repricings.push(Repricing {
+      load: @id,
+      position: @position,
+      tested_load: now.finding?.load else panic("no list changes whether a failure reaches a load"),
+      before: Valuation { ..before, amount: between },
+      after,
+    })
+  }
+
+  self = now
+}
