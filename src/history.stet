@@ -2,60 +2,32 @@
 part history_terms, history_lemmas
 
 import time { DayNumber }
-import ./grades { GradeTable, Kilograms, Reading, best_of, cents_at, have_same_fee }
+import ./failures { Failure, Failures, are_in_order, covers, finding_of, has_pass_between }
+import ./grades { GradeTable, Kilograms, Reading, cents_at, have_same_fee }
 import ./loads {
   Finding, Load, Position, Repricing, gain, have_distinct_ids, is_in_order, is_step_of, left_by,
   outweighs, precedes, rate_of, reports, steps_add_up, worth,
 }
 import ./schedule { Period, Schedule, in_force, would_have }
 
-// A failure reaches back as far as `first_day`, and stops short of the passed load at `last_pass`.
-pub data Failure {
-  load: Text,
-  position: Position,
-  number: Size,  // how many failures were recorded before it, which settles ties
-  reading: Reading,
-  // Every retest that failed is kept, since which reading pays most depends on a load's prices.
-  retests: List<Reading> = [],
-  first_day: Int,
-  last_pass: Position?,
-}
-
-fn Failure.finding_at(self, grade: GradeTable) -> Finding {
-  claim result == finding_of(self, grade)
-
-  Finding {
-    load: @load,
-    position: @position,
-    number: @number,
-    terms: grade.best_terms(@reading, @retests),
+fn applies_to(failure: Failure, load: Load) -> Bool {
+  if load.status is :untested {
+    failure.reaches(load.position)
+  } else {
+    failure.position == load.position
   }
-}
-
-fn Failure.reaches(self, position: Position) -> Bool {
-  position.is_before(@position)
-    and position.day >= @first_day
-    and not (@last_pass is some(pass) and not pass.is_before(position))
-}
-
-fn Failure.applies_to(self, load: Load) -> Bool {
-  if load.status is :untested { @reaches(load.position) } else { @position == load.position }
 }
 
 pub type History {
   pub readonly grade: Frozen<GradeTable>,  // at the agreement's own prices
   pub readonly schedule: Schedule = Schedule.new(),
-  pub readonly reach_back_days: Size,
   pub readonly loads: List<Load> = [],  // in order of position
-  // Those that stand, also in order of position. They're boxed so that a late one has little to
-  // move.
-  failures: List<Box<Failure>> = [],
-  next_number: Size = 0,
+  pub readonly failures: Failures,
 }
   claim is_in_order(@loads)
   claim have_distinct_ids(@loads)
   claim every method {
-    @grade == old @grade and @reach_back_days == old @reach_back_days
+    @grade == old @grade and @failures.reach_back_days == old @failures.reach_back_days
   }
 
   // Each load has the prices that are in force on its day, whenever they were recorded.
@@ -70,18 +42,13 @@ pub type History {
   }
 
   // The failures are those of the failed loads, one for each.
-  claim every failure in @failures { has_failed(@loads, failure.position) }
+  claim every failure in @failures.filed { has_failed(@loads, failure.position) }
   claim every load in @loads {
     if load.status is :failed { load.finding is not none }
   }
-  claim are_filed(@failures, @reach_back_days)
-
-  // Their numbers tell the order in which they were recorded.
-  claim have_distinct_numbers(@failures)
-  claim every failure in @failures { failure.number < @next_number }
 
   // No failure covers a load that passed, and so none gets past one.
-  claim every failure in @failures {
+  claim every failure in @failures.filed {
     every load in @loads {
       if load.status is :passed { not covers(failure, load.position) }
     }
@@ -89,10 +56,10 @@ pub type History {
 
   // Every load bears the harshest failure that concerns it, and no other. In a tie, that's the one
   // that was recorded first.
-  claim every load in @loads { is_judged(load, @failures) }
+  claim every load in @loads { is_judged(load, @failures.filed) }
 
 pub fn History.new(take grade: GradeTable, reach_back_days: Size) -> History {
-  History { grade: Frozen.of(grade), reach_back_days }
+  History { grade: Frozen.of(grade), failures: Failures.new(reach_back_days) }
 }
 
 // Returns the index that the load at this position has, or would have.
@@ -146,8 +113,8 @@ pub fn History.deliver(
   at = @index_of(position)
   var load = Load { id, position, weight, grade: @table_on(position.day) }
   var repricings = List<Repricing>()
-  var search = Search.new(load, @failures, @reach_back_days)
-  if search.harshest(load, @failures, @reach_back_days) is some(finding) {
+  var search = Search.new(load, @failures)
+  if search.harshest(load, @failures) is some(finding) {
     load.set_finding(finding, finding.load, edit repricings)
   }
 
@@ -187,30 +154,30 @@ pub fn History.record_test(
 
   // A failure covers exactly what's earlier, within the time limit and after the last pass.
   spec tested = (old @loads)[at].position
-  spec count = (old @failures).size
-  spec place = count_before(old @failures, tested)
+  spec count = (old @failures.filed).size
+  spec place = (old @failures).count_before(tested)
   claim if not @grade.passes(reading) {
-    @failures.size == count + 1
-      and @failures.without(place) == old @failures
-      and (every was in old @failures { was.number < @failures[place].number })
-      and @failures[place].load == @loads[at].id
-      and @failures[place].position == tested
-      and @failures[place].reading == reading
-      and @failures[place].retests.is_empty()
+    @failures.filed.size == count + 1
+      and @failures.filed.without(place) == old @failures.filed
+      and (every was in old @failures.filed { was.number < @failures.filed[place].number })
+      and @failures.filed[place].load == @loads[at].id
+      and @failures.filed[place].position == tested
+      and @failures.filed[place].reading == reading
+      and @failures.filed[place].retests.is_empty()
       and every position: Position {
-        covers(@failures[place], position)
+        covers(@failures.filed[place], position)
           == (precedes(position, tested)
-            and day - position.day <= @reach_back_days
+            and day - position.day <= @failures.reach_back_days
             and not has_pass_between(old @loads, position, tested))
       }
   }
 
   // A pass takes from each failure's reach just what lies at or past it.
   claim if @grade.passes(reading) {
-    @failures.size == count and every k, was in old @failures {
-      @failures[k].value == Failure { ..was.value, last_pass: @failures[k].last_pass }
+    @failures.filed.size == count and every k, was in old @failures.filed {
+      @failures.filed[k].value == Failure { ..was.value, last_pass: @failures.filed[k].last_pass }
         and every position: Position {
-          covers(@failures[k], position)
+          covers(@failures.filed[k], position)
             == (covers(was, position)
               and (precedes(tested, position) or precedes(was.position, tested)))
         }
@@ -240,18 +207,8 @@ fn History.record_failure(
 
   id = copy @loads[at].id
   position = @loads[at].position
-  first_day = day - @reach_back_days
-  failure = Failure {
-    load: id,
-    position,
-    number: @next_number,
-    reading,
-    first_day,
-    last_pass: last_pass(@loads[..at], first_day),
-  }
-
-  @failures.insert(count_before(@failures, position), Box.of(failure))
-  @next_number += 1
+  place = @failures.add(@loads, at, day, reading)
+  failure = @failures.filed[place]
   @loads[at].status = :failed
 
   // Loads of one day have the same prices, so the finding is worked out once for each day.
@@ -262,10 +219,10 @@ fn History.record_failure(
     invariant every repricing in repricings { repricing.after.amount < repricing.before.amount }
     invariant every i in index..@loads.size { @loads[i].finding == (old @loads)[i].finding }
     invariant finding == finding_of(failure, in_force(@schedule.periods, finding_day) else @grade)
-    invariant every i, each in @loads { index <= i <= at or is_judged(each, @failures) }
+    invariant every i, each in @loads { index <= i <= at or is_judged(each, @failures.filed) }
 
     edit load = @loads[index]
-    proof one_more_failure(old @failures, @failures, failure, (old @loads)[index])
+    proof one_more_failure(old @failures.filed, @failures.filed, failure, (old @loads)[index])
     if load.status is not :untested { continue }
     if load.position.day != finding_day {
       finding = failure.finding_at(load.grade)
@@ -290,27 +247,10 @@ fn History.record_pass(edit self, at: Size) -> List<Repricing> {
 
   id = copy @loads[at].id
   position = @loads[at].position
-  var start = at
-  in_time = count_in_time(@failures, @reach_back_days, position.day)
-  for done in count_before(@failures, position)..in_time {
-    invariant every k, was in old @failures {
-      if k < done and covers(was, position) {
-        @failures[k].value == Failure { ..was.value, last_pass: position }
-          and every i in 0..start { not covers(was, @loads[i].position) }
-      } else {
-        @failures[k] == was
-      }
-    }
-
-    edit failure = @failures[done]
-    if not failure.reaches(position) { continue }
-    start = min(start, failure.first_reached(@loads[..at]))
-    failure.last_pass = position
-  }
-
+  start = @failures.stop_at(@loads, at)
   @loads[at].status = :passed
 
-  var repricings = rejudge(edit @loads, start, at, @failures, @reach_back_days, load => {
+  var repricings = rejudge(edit @loads, start, at, @failures, load => {
     load.finding is some(finding) and position.is_before(finding.position)
   })
 
@@ -345,23 +285,28 @@ pub fn History.record_retest(edit self, at: Size, reading: Reading) -> List<Repr
   claim if @grade.passes(reading) {
     @loads[at].status is :overturned
       and @loads[at].finding is none
-      and (every failure in @failures {
-        failure.position != tested and (old @failures).has(failure)
+      and (every failure in @failures.filed {
+        failure.position != tested and (old @failures.filed).has(failure)
       })
-      and every failure in old @failures { failure.position == tested or @failures.has(failure) }
+      and every failure in old @failures.filed {
+        failure.position == tested or @failures.filed.has(failure)
+      }
   }
 
   // The rest keep their numbers, which settle ties.
-  claim every k, was in old @failures {
-    if @grade.passes(reading) and was.position == tested { @failures == (old @failures).without(k) }
+  claim every k, was in old @failures.filed {
+    if @grade.passes(reading) and was.position == tested {
+      @failures.filed == (old @failures.filed).without(k)
+    }
   }
 
   // Each load gets back, to the cent, what this failure took beyond what the others would have.
-  claim every k, appeal in old @failures {
+  claim every k, appeal in old @failures.filed {
     if @grade.passes(reading) and appeal.position == tested {
       every was in old @loads {
         gain(result, was.id)
-          == worth_under((old @failures).without(k), was) - worth_under(old @failures, was)
+          == worth_under((old @failures.filed).without(k), was)
+            - worth_under(old @failures.filed, was)
       }
     }
   }
@@ -371,9 +316,9 @@ pub fn History.record_retest(edit self, at: Size, reading: Reading) -> List<Repr
     @loads[at].status is :failed
       and rate_of(@loads[at])
         == max(rate_of((old @loads)[at]), @loads[at].grade.terms_for(reading).rate())
-      and @failures.size == (old @failures).size
-      and every k, was in old @failures {
-        now = @failures[k]
+      and @failures.filed.size == (old @failures.filed).size
+      and every k, was in old @failures.filed {
+        now = @failures.filed[k]
         now.value == Failure { ..was.value, retests: now.retests }
           and now.retests
             == if was.position == tested { was.retests + [reading] } else { was.retests }
@@ -389,26 +334,26 @@ pub fn History.record_retest(edit self, at: Size, reading: Reading) -> List<Repr
 
   id = copy @loads[at].id
   position = @loads[at].position
-  appealed = count_before(@failures, position)
-  start = @failures[appealed].first_reached(@loads[..at])
+  appealed = @failures.count_before(position)
+  start = @failures.filed[appealed].first_reached(@loads[..at])
   passes = @grade.passes(reading)
   if passes {
-    @failures.remove(appealed)
+    @failures.overturn(appealed)
     @loads[at].status = :overturned
   } else {
-    @failures[appealed].retests.push(reading)
+    @failures.add_retest(appealed, reading)
     prove every load in @loads {
-      is_judged(load, @failures) or (load.rests_on(position) and load.gains_by(reading))
+      is_judged(load, @failures.filed) or (load.rests_on(position) and load.gains_by(reading))
     } by {
-      easing_spares_the_rest(old @failures, @failures, appealed, reading, load)
+      easing_spares_the_rest(old @failures.filed, @failures.filed, appealed, reading, load)
     }
 
     prove every load in @loads {
-      is_eased((old @failures)[appealed], @failures[appealed], reading, load.grade)
+      is_eased((old @failures.filed)[appealed], @failures.filed[appealed], reading, load.grade)
     }
   }
 
-  var repricings = rejudge(edit @loads, start, at, @failures, @reach_back_days, load => {
+  var repricings = rejudge(edit @loads, start, at, @failures, load => {
     load.rests_on(position) and (passes or load.gains_by(reading))
   })
 
@@ -416,14 +361,14 @@ pub fn History.record_retest(edit self, at: Size, reading: Reading) -> List<Repr
   if passes {
     own.set_finding(none, id, edit repricings)
   } else if own.gains_by(reading) {
-    own.set_finding(@failures[appealed].finding_at(own.grade), id, edit repricings)
+    own.set_finding(@failures.filed[appealed].finding_at(own.grade), id, edit repricings)
   }
 
   // Before and after, each load is worth just what the failures that stand leave it.
-  prove every was in old @loads { worth(was) == worth_under(old @failures, was) }
+  prove every was in old @loads { worth(was) == worth_under(old @failures.filed, was) }
 
-  prove every i, was in old @loads { worth(@loads[i]) == worth_under(@failures, was) } by {
-    harshest_pays_least(@failures, was, @loads[i].finding)
+  prove every i, was in old @loads { worth(@loads[i]) == worth_under(@failures.filed, was) } by {
+    harshest_pays_least(@failures.filed, was, @loads[i].finding)
   }
 
   prove every i, was in old @loads { rate_of(@loads[i]) >= rate_of(was) }
@@ -440,31 +385,30 @@ fn rejudge(
   edit loads: List<Load>,
   start: Size,
   at: Size,
-  failures: [Box<Failure>],
-  reach_back_days: Size,
+  failures: Failures,
   is_stale: pure fn(Load) -> Bool,
 ) -> List<Repricing> {
   proved require start <= at < loads.size and is_in_order(loads) and have_distinct_ids(loads)
-  proved require are_filed(failures, reach_back_days)
 
   claim reports(result, old loads, loads, (old loads)[at].id)
   claim loads.size == (old loads).size and every i, was in old loads {
     if start <= i < at and was.status is :untested and is_stale(was) {
-      loads[i] == Load { ..was, finding: loads[i].finding } and is_judged(loads[i], failures)
+      loads[i] == Load { ..was, finding: loads[i].finding } and is_judged(loads[i], failures.filed)
     } else {
       loads[i] == was
     }
   }
 
   id = copy loads[at].id
-  var repricings = List<Repricing>(), search = Search.new(loads[at], failures, reach_back_days)
+  var repricings = List<Repricing>(), search = Search.new(loads[at], failures)
   for index in reverse start..at {
     invariant reports(repricings, old loads, loads, id)
-    invariant has_weighed(search, failures)
+    invariant has_weighed(search, failures.filed)
     invariant every i in 0..index { precedes(loads[i].position, search.position) }
     invariant loads.size == (old loads).size and every i, was in old loads {
       if index <= i < at and was.status is :untested and is_stale(was) {
-        loads[i] == Load { ..was, finding: loads[i].finding } and is_judged(loads[i], failures)
+        loads[i] == Load { ..was, finding: loads[i].finding }
+          and is_judged(loads[i], failures.filed)
       } else {
         loads[i] == was
       }
@@ -472,7 +416,7 @@ fn rejudge(
 
     edit load = loads[index]
     if load.status is :untested and is_stale(load) {
-      load.set_finding(search.harshest(load, failures, reach_back_days), id, edit repricings)
+      load.set_finding(search.harshest(load, failures), id, edit repricings)
     }
   }
 
@@ -497,7 +441,7 @@ pub fn History.record_prices(
 
   period = Period { from, grade: Frozen.of(grade) }
   (start, end) = @priced_from(from)
-  judged = judged_at(period.grade, @loads[start..end], @failures, @reach_back_days)
+  judged = judged_at(period.grade, @loads[start..end], @failures)
   @schedule.put(period)
 
   var repricings = List<Repricing>()
@@ -507,113 +451,42 @@ pub fn History.record_prices(
 
 // Judges these loads afresh at other prices. Each failure visits just the loads that it reaches, as
 // it did when it was recorded. A Search would start again at every pass among them.
-fn judged_at(
-  grade: Frozen<GradeTable>,
-  loads: [Load],
-  failures: [Box<Failure>],
-  reach_back_days: Size,
-) -> List<Load> {
-  proved require is_in_order(loads) and are_filed(failures, reach_back_days)
+fn judged_at(grade: Frozen<GradeTable>, loads: [Load], failures: Failures) -> List<Load> {
+  proved require is_in_order(loads)
 
   claim result.size == loads.size and every i, load in result {
-    load == Load { ..loads[i], grade, finding: load.finding } and is_judged(load, failures)
+    load == Load { ..loads[i], grade, finding: load.finding } and is_judged(load, failures.filed)
   }
 
   var judged = loads.map(load => Load { ..load, grade, finding: none })
   last = loads.last()?.position else return judged
-  in_time = count_in_time(failures, reach_back_days, last.day)
-  for index in count_before(failures, loads[0].position)..in_time {
-    invariant every load in judged { is_judged(load, failures[..index]) }
+  in_time = failures.count_in_time(last.day)
+  for index in failures.count_before(loads[0].position)..in_time {
+    invariant every load in judged { is_judged(load, failures.filed[..index]) }
 
-    failure = failures[index]
+    failure = failures.filed[index]
     if last.is_before(failure.position) and not failure.reaches(last) { continue }
-    failure.impose(grade, edit judged)
+    impose(failure, grade, edit judged)
   }
 
   judged
 }
 
 // Gives this failure's finding to each load that it applies to, unless that has a harsher one.
-fn Failure.impose(self, grade: GradeTable, edit loads: List<Load>) {
+fn impose(failure: Failure, grade: GradeTable, edit loads: List<Load>) {
   proved require is_in_order(loads) and every load in loads { load.grade.value == grade }
 
   claim loads.size == (old loads).size
-    and every i, was in old loads { loads[i] == bearing(was, self) }
+    and every i, was in old loads { loads[i] == bearing(was, failure) }
 
-  finding = @finding_at(grade)
-  at = loads.partition_point(load => load.position.is_before(@position))
-  for index in @first_reached(loads[..at])..min(at + 1, loads.size) {
+  finding = failure.finding_at(grade)
+  at = loads.partition_point(load => load.position.is_before(failure.position))
+  for index in failure.first_reached(loads[..at])..min(at + 1, loads.size) {
     edit load = loads[index]
-    if @applies_to(load) and finding.is_harsher_than(load.finding) { load.finding = finding }
-  }
-}
-
-// Finds the last of these loads to have passed a test or a retest, unless it came before
-// `first_day`.
-fn last_pass(loads: [Load], first_day: Int) -> Position? {
-  proved require is_in_order(loads)
-
-  claim if result is some(pass) {
-    any load in loads {
-      load.position == pass and load.status is :passed | :overturned
+    if applies_to(failure, load) and finding.is_harsher_than(load.finding) {
+      load.finding = finding
     }
   }
-
-  claim every load in loads {
-    if load.status is :passed | :overturned and load.position.day >= first_day {
-      result is some(pass) and not precedes(pass, load.position)
-    }
-  }
-
-  for load in reverse loads {
-    if load.position.day < first_day { break }
-    if load.status is :passed | :overturned { return load.position }
-  }
-
-  none
-}
-
-// Of loads that came before the failed one, returns the index of the first that it reaches.
-fn Failure.first_reached(self, earlier: [Load]) -> Size {
-  proved require is_in_order(earlier)
-  proved require every load in earlier { precedes(load.position, @position) }
-
-  claim result <= earlier.size
-  claim every i in 0..earlier.size { (i >= result) == covers(self, earlier[i].position) }
-
-  earlier.partition_point(load => not @reaches(load.position))
-}
-
-// Counts the failures of loads before this position, which can't concern a load there.
-fn count_before(failures: [Box<Failure>], position: Position) -> Size {
-  proved require are_in_order(failures)
-
-  claim result <= failures.size
-  claim every i, failure in failures { (i < result) == precedes(failure.position, position) }
-
-  count_leading(failures, failure => failure.position.is_before(position))
-}
-
-// Counts the failures of loads that came by the time limit after this day. No later one can reach
-// back to it.
-fn count_in_time(failures: [Box<Failure>], reach_back_days: Size, day: DayNumber) -> Size {
-  proved require are_filed(failures, reach_back_days)
-
-  claim result <= failures.size
-  claim every i, failure in failures {
-    (i < result) == (failure.position.day - day <= reach_back_days)
-  }
-
-  count_leading(failures, failure => failure.position.day - day <= reach_back_days)
-}
-
-// This is `partition_point`, but it looks near the end first. Most records are prompt, and then it
-// needn't fetch old failures from memory.
-fn count_leading(failures: [Box<Failure>], is_early: pure fn(Failure) -> Bool) -> Size {
-  var tail = 1
-  while tail < failures.size and not is_early(failures[failures.size - tail]) { tail *= 2 }
-  start = max(failures.size - tail, 0)
-  start + failures[start..].partition_point(failure => is_early(failure))
 }
 
 // Finds the harshest failure for one untested load after another, going back in time. A failure
@@ -627,38 +500,33 @@ data Search {
   worst_at: Size = 0,
 }
 
-fn Search.new(load: Load, failures: [Box<Failure>], reach_back_days: Size) -> Search {
-  proved require are_filed(failures, reach_back_days)
-
+fn Search.new(load: Load, failures: Failures) -> Search {
   claim result.position == load.position and result.grade == load.grade
-  claim has_weighed(result, failures)
+  claim has_weighed(result, failures.filed)
 
-  unweighed = count_in_time(failures, reach_back_days, load.position.day)
+  unweighed = failures.count_in_time(load.position.day)
   Search { position: load.position, grade: load.grade, unweighed }
 }
 
 // Of the failures that reach this load, returns the harshest one's finding.
-fn Search.harshest(
-  edit self,
-  load: Load,
-  failures: [Box<Failure>],
-  reach_back_days: Size,
-) -> Finding? {
-  proved require are_filed(failures, reach_back_days) and has_weighed(self, failures)
+fn Search.harshest(edit self, load: Load, failures: Failures) -> Finding? {
+  proved require has_weighed(self, failures.filed)
   proved require load.status is :untested and not precedes(@position, load.position)
 
-  claim is_harshest(result, load, failures)
-  claim @position == load.position and has_weighed(self, failures)
+  claim is_harshest(result, load, failures.filed)
+  claim @position == load.position and has_weighed(self, failures.filed)
 
-  falls_short = @worst is not none and not failures[@worst_at].reaches(load.position)
-  if falls_short or load.grade != @grade { self = Search.new(load, failures, reach_back_days) }
+  falls_short = @worst is not none and not failures.filed[@worst_at].reaches(load.position)
+  if falls_short or load.grade != @grade { self = Search.new(load, failures) }
 
   @position = load.position
-  while @unweighed > 0 and @position.is_before(failures[@unweighed - 1].position) {
-    invariant @position == load.position and @grade == load.grade and has_weighed(self, failures)
+  while @unweighed > 0 and @position.is_before(failures.filed[@unweighed - 1].position) {
+    invariant @position == load.position
+      and @grade == load.grade
+      and has_weighed(self, failures.filed)
 
     @unweighed -= 1
-    failure = failures[@unweighed]
+    failure = failures.filed[@unweighed]
     if not failure.reaches(@position) { continue }
     finding = failure.finding_at(@grade)
     if finding.is_harsher_than(@worst) {

@@ -44,7 +44,7 @@ pub proof fn only_a_failed_load_pays_the_fee(history: History, at: Size) {
 pub proof fn only_what_stands_counts(a: History, b: History, in_a: Load, in_b: Load) {
   require a.grade == b.grade
     and a.schedule.periods == b.schedule.periods
-    and a.failures == b.failures
+    and a.failures.filed == b.failures.filed
   require a.loads.has(in_a) and b.loads.has(in_b)
   require in_a.position == in_b.position
     and in_a.weight == in_b.weight

@@ -1,32 +1,8 @@
 // The terms that a history's claims use. They share no code with the functions that they judge.
 part of history
 
-spec fn are_in_order(failures: [Box<Failure>]) -> Bool {
-  every j in 0..failures.size {
-    every i in 0..j { precedes(failures[i].position, failures[j].position) }
-  }
-}
-
-// They're in order, and none reaches back from its own load's day by more than the time limit.
-spec fn are_filed(failures: [Box<Failure>], reach_back_days: Int) -> Bool {
-  are_in_order(failures)
-    and every failure in failures { failure.position.day - failure.first_day <= reach_back_days }
-}
-
-spec fn have_distinct_numbers(failures: [Box<Failure>]) -> Bool {
-  every j in 0..failures.size {
-    every i in 0..j { failures[i].number != failures[j].number }
-  }
-}
-
 spec fn has_failed(loads: [Load], position: Position) -> Bool {
   any load in loads { load.position == position and load.status is :failed }
-}
-
-spec fn covers(failure: Failure, position: Position) -> Bool {
-  failure.first_day <= position.day
-    and precedes(position, failure.position)
-    and if failure.last_pass is some(pass) { precedes(pass, position) } else { true }
 }
 
 spec fn concerns(failure: Failure, load: Load) -> Bool {
@@ -35,12 +11,6 @@ spec fn concerns(failure: Failure, load: Load) -> Bool {
   } else {
     failure.position == load.position
   }
-}
-
-// What a failure comes to at these prices.
-spec fn finding_of(failure: Failure, grade: GradeTable) -> Finding {
-  terms = best_of(grade, failure.reading, failure.retests)
-  Finding { load: failure.load, position: failure.position, number: failure.number, terms }
 }
 
 spec fn is_harshest(finding: Finding?, load: Load, failures: [Box<Failure>]) -> Bool {
@@ -109,7 +79,6 @@ pub spec fn takes_list(
   opaque
   periods = after.schedule.periods
   after.grade == before.grade
-    and after.reach_back_days == before.reach_back_days
     and after.failures == before.failures
     and in_force(periods, from)?.value == grade
     and (any period in periods { period.from == from })
@@ -124,15 +93,6 @@ pub spec fn takes_list(
         now == was
       }
     }
-}
-
-// Whether a load that has passed a test or a retest lies from `from` up to `to`.
-spec fn has_pass_between(loads: [Load], from: Position, to: Position) -> Bool {
-  any load in loads {
-    load.status is :passed | :overturned
-      and not precedes(load.position, from)
-      and precedes(load.position, to)
-  }
 }
 
 // Only the load at `at` has a new status, and the other tested loads are just as they were.

@@ -177,7 +177,7 @@ pub fn Ledger.add_agreement(edit self, agreement: Agreement) fails Refusal | Fla
     every grade in agreement.grades {
       @history(agreement.supplier, grade.name) is some(history)
         and is_table_of(history.grade, grade, agreement)
-        and history.reach_back_days == agreement.reach_back_days
+        and history.failures.reach_back_days == agreement.reach_back_days
         and history.loads.is_empty()
         and history.schedule.periods.is_empty()
     }

@@ -137,7 +137,7 @@ spec fn keeps_terms(before: Ledger, after: Ledger) -> Bool {
     if before.history(supplier, grade) is some(was) {
       after.history(supplier, grade) is some(now)
         and now.grade == was.grade
-        and now.reach_back_days == was.reach_back_days
+        and now.failures.reach_back_days == was.failures.reach_back_days
     }
   }
 }
