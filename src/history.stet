@@ -4,19 +4,12 @@ part history_terms, history_lemmas
 import time { DayNumber }
 import ./failures { Failure, Failures, are_in_order, covers, finding_of, has_pass_between }
 import ./grades { GradeTable, Kilograms, Reading, cents_at, have_same_fee }
+import ./judging { bearing, concerns, harshest_for, is_harshest, is_judged, judged_at, rejudge }
 import ./loads {
   Finding, Load, Position, Repricing, gain, have_distinct_ids, is_in_order, is_step_of, left_by,
   outweighs, precedes, rate_of, reports, steps_add_up, worth,
 }
 import ./schedule { Period, Schedule, in_force, would_have }
-
-fn applies_to(failure: Failure, load: Load) -> Bool {
-  if load.status is :untested {
-    failure.reaches(load.position)
-  } else {
-    failure.position == load.position
-  }
-}
 
 pub type History {
   pub readonly grade: Frozen<GradeTable>,  // at the agreement's own prices
@@ -113,8 +106,7 @@ pub fn History.deliver(
   at = @index_of(position)
   var load = Load { id, position, weight, grade: @table_on(position.day) }
   var repricings = List<Repricing>()
-  var search = Search.new(load, @failures)
-  if search.harshest(load, @failures) is some(finding) {
+  if harshest_for(load, @failures) is some(finding) {
     load.set_finding(finding, finding.load, edit repricings)
   }
 
@@ -379,51 +371,6 @@ pub fn History.record_retest(edit self, at: Size, reading: Reading) -> List<Repr
   repricings
 }
 
-// Judges afresh the stale loads from `start` up to the one at `at`, whose result made them so, and
-// returns their repricings, oldest load first.
-fn rejudge(
-  edit loads: List<Load>,
-  start: Size,
-  at: Size,
-  failures: Failures,
-  is_stale: pure fn(Load) -> Bool,
-) -> List<Repricing> {
-  proved require start <= at < loads.size and is_in_order(loads) and have_distinct_ids(loads)
-
-  claim reports(result, old loads, loads, (old loads)[at].id)
-  claim loads.size == (old loads).size and every i, was in old loads {
-    if start <= i < at and was.status is :untested and is_stale(was) {
-      loads[i] == Load { ..was, finding: loads[i].finding } and is_judged(loads[i], failures.filed)
-    } else {
-      loads[i] == was
-    }
-  }
-
-  id = copy loads[at].id
-  var repricings = List<Repricing>(), search = Search.new(loads[at], failures)
-  for index in reverse start..at {
-    invariant reports(repricings, old loads, loads, id)
-    invariant has_weighed(search, failures.filed)
-    invariant every i in 0..index { precedes(loads[i].position, search.position) }
-    invariant loads.size == (old loads).size and every i, was in old loads {
-      if index <= i < at and was.status is :untested and is_stale(was) {
-        loads[i] == Load { ..was, finding: loads[i].finding }
-          and is_judged(loads[i], failures.filed)
-      } else {
-        loads[i] == was
-      }
-    }
-
-    edit load = loads[index]
-    if load.status is :untested and is_stale(load) {
-      load.set_finding(search.harshest(load, failures), id, edit repricings)
-    }
-  }
-
-  repricings.reverse()
-  repricings
-}
-
 // Records this grade's table under a price list, and reprices the loads that it prices.
 pub fn History.record_prices(
   edit self,
@@ -447,93 +394,4 @@ pub fn History.record_prices(
   var repricings = List<Repricing>()
   for done, load in take judged { @loads[start + done].reprice(load, edit repricings) }
   repricings
-}
-
-// Judges these loads afresh at other prices. Each failure visits just the loads that it reaches, as
-// it did when it was recorded. A Search would start again at every pass among them.
-fn judged_at(grade: Frozen<GradeTable>, loads: [Load], failures: Failures) -> List<Load> {
-  proved require is_in_order(loads)
-
-  claim result.size == loads.size and every i, load in result {
-    load == Load { ..loads[i], grade, finding: load.finding } and is_judged(load, failures.filed)
-  }
-
-  var judged = loads.map(load => Load { ..load, grade, finding: none })
-  last = loads.last()?.position else return judged
-  in_time = failures.count_in_time(last.day)
-  for index in failures.count_before(loads[0].position)..in_time {
-    invariant every load in judged { is_judged(load, failures.filed[..index]) }
-
-    failure = failures.filed[index]
-    if last.is_before(failure.position) and not failure.reaches(last) { continue }
-    impose(failure, grade, edit judged)
-  }
-
-  judged
-}
-
-// Gives this failure's finding to each load that it applies to, unless that has a harsher one.
-fn impose(failure: Failure, grade: GradeTable, edit loads: List<Load>) {
-  proved require is_in_order(loads) and every load in loads { load.grade.value == grade }
-
-  claim loads.size == (old loads).size
-    and every i, was in old loads { loads[i] == bearing(was, failure) }
-
-  finding = failure.finding_at(grade)
-  at = loads.partition_point(load => load.position.is_before(failure.position))
-  for index in failure.first_reached(loads[..at])..min(at + 1, loads.size) {
-    edit load = loads[index]
-    if applies_to(failure, load) and finding.is_harsher_than(load.finding) {
-      load.finding = finding
-    }
-  }
-}
-
-// Finds the harshest failure for one untested load after another, going back in time. A failure
-// that has been weighed for one load needn't be weighed again for an earlier one: if it lost then,
-// it loses now, so long as the prices are the same and the winner reaches that far.
-data Search {
-  position: Position,  // of the load that it has got to
-  grade: Frozen<GradeTable>,
-  unweighed: Size,  // how many failures, at the start of the list
-  worst: Finding? = none,
-  worst_at: Size = 0,
-}
-
-fn Search.new(load: Load, failures: Failures) -> Search {
-  claim result.position == load.position and result.grade == load.grade
-  claim has_weighed(result, failures.filed)
-
-  unweighed = failures.count_in_time(load.position.day)
-  Search { position: load.position, grade: load.grade, unweighed }
-}
-
-// Of the failures that reach this load, returns the harshest one's finding.
-fn Search.harshest(edit self, load: Load, failures: Failures) -> Finding? {
-  proved require has_weighed(self, failures.filed)
-  proved require load.status is :untested and not precedes(@position, load.position)
-
-  claim is_harshest(result, load, failures.filed)
-  claim @position == load.position and has_weighed(self, failures.filed)
-
-  falls_short = @worst is not none and not failures.filed[@worst_at].reaches(load.position)
-  if falls_short or load.grade != @grade { self = Search.new(load, failures) }
-
-  @position = load.position
-  while @unweighed > 0 and @position.is_before(failures.filed[@unweighed - 1].position) {
-    invariant @position == load.position
-      and @grade == load.grade
-      and has_weighed(self, failures.filed)
-
-    @unweighed -= 1
-    failure = failures.filed[@unweighed]
-    if not failure.reaches(@position) { continue }
-    finding = failure.finding_at(@grade)
-    if finding.is_harsher_than(@worst) {
-      @worst = finding
-      @worst_at = @unweighed
-    }
-  }
-
-  @worst
 }

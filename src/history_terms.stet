@@ -5,54 +5,6 @@ spec fn has_failed(loads: [Load], position: Position) -> Bool {
   any load in loads { load.position == position and load.status is :failed }
 }
 
-spec fn concerns(failure: Failure, load: Load) -> Bool {
-  if load.status is :untested {
-    covers(failure, load.position)
-  } else {
-    failure.position == load.position
-  }
-}
-
-spec fn is_harshest(finding: Finding?, load: Load, failures: [Box<Failure>]) -> Bool {
-  borne = finding else return every failure in failures { not concerns(failure, load) }
-  (any failure in failures {
-    concerns(failure, load) and finding_of(failure, load.grade) == borne
-  })
-    and every failure in failures {
-      if concerns(failure, load) { not outweighs(finding_of(failure, load.grade), borne) }
-    }
-}
-
-spec fn is_judged(load: Load, failures: [Box<Failure>]) -> Bool {
-  is_harshest(load.finding, load, failures)
-}
-
-// Whether the failures that a search has weighed are all later than its load, and it holds the
-// harshest of those that cover that.
-spec fn has_weighed(search: Search, failures: [Box<Failure>]) -> Bool {
-  Search { position, grade, unweighed, worst, worst_at } = search
-  unweighed <= failures.size
-    and (every i in unweighed..failures.size {
-      precedes(position, failures[i].position)
-        and if covers(failures[i], position) {
-          worst is some(borne) and not outweighs(finding_of(failures[i], grade), borne)
-        }
-    })
-    and if worst is some(borne) {
-      worst_at < failures.size
-        and covers(failures[worst_at], position)
-        and finding_of(failures[worst_at], grade) == borne
-    }
-}
-
-// What a load comes to if this failure is added to those that it was judged on.
-spec fn bearing(load: Load, failure: Failure) -> Load {
-  finding = finding_of(failure, load.grade)
-  is_harsher = if load.finding is some(borne) { outweighs(finding, borne) } else { true }
-
-  if concerns(failure, load) and is_harsher { Load { ..load, finding } } else { load }
-}
-
 // Whether a failure now counts as this reading if that pays more, and otherwise as it did.
 spec fn is_eased(was: Failure, now: Failure, reading: Reading, grade: GradeTable) -> Bool {
   before = finding_of(was, grade)
