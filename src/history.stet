@@ -4,7 +4,9 @@ part history_terms, history_lemmas
 import time { DayNumber }
 import ./failures { Failure, Failures, are_in_order, covers, finding_of, has_pass_between }
 import ./grades { GradeTable, Kilograms, Reading, cents_at, have_same_fee }
-import ./judging { bearing, concerns, harshest_for, is_harshest, is_judged, judged_at, rejudge }
+import ./judging {
+  bearing, concerns, harshest_for, impose_new, is_harshest, is_judged, judged_at, rejudge,
+}
 import ./loads {
   Finding, Load, Position, Repricing, gain, have_distinct_ids, is_in_order, is_step_of, left_by,
   outweighs, precedes, rate_of, reports, steps_add_up, worth,
@@ -197,34 +199,13 @@ fn History.record_failure(
     repricing.after.amount < repricing.before.amount or repricing.load == @loads[at].id
   }
 
-  id = copy @loads[at].id
-  position = @loads[at].position
   place = @failures.add(@loads, at, day, reading)
-  failure = @failures.filed[place]
   @loads[at].status = :failed
-
-  // Loads of one day have the same prices, so the finding is worked out once for each day.
-  own = failure.finding_at(@loads[at].grade)
-  var repricings = List<Repricing>(), finding = own, finding_day = position.day
-  for index in failure.first_reached(@loads[..at])..at {
-    invariant reports(repricings, old @loads, @loads, id)
-    invariant every repricing in repricings { repricing.after.amount < repricing.before.amount }
-    invariant every i in index..@loads.size { @loads[i].finding == (old @loads)[i].finding }
-    invariant finding == finding_of(failure, in_force(@schedule.periods, finding_day) else @grade)
-    invariant every i, each in @loads { index <= i <= at or is_judged(each, @failures.filed) }
-
-    edit load = @loads[index]
-    proof one_more_failure(old @failures.filed, @failures.filed, failure, (old @loads)[index])
-    if load.status is not :untested { continue }
-    if load.position.day != finding_day {
-      finding = failure.finding_at(load.grade)
-      finding_day = load.position.day
-    }
-
-    if finding.is_harsher_than(load.finding) { load.set_finding(finding, id, edit repricings) }
+  repricings = impose_new(@failures.filed[place], edit @loads, at, @schedule)
+  prove every i, was in old @loads { i == at or is_judged(@loads[i], @failures.filed) } by {
+    one_more_failure(old @failures.filed, @failures.filed, @failures.filed[place], was)
   }
 
-  @loads[at].set_finding(own, id, edit repricings)
   repricings
 }
 

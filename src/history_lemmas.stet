@@ -81,7 +81,7 @@ proof fn one_more_failure(before: [Box<Failure>], after: [Box<Failure>], new: Fa
   require any failure in after { failure.value == new }
   require every failure in after { failure.value == new or before.has(failure) }
 
-  claim is_judged(bearing(load, new), after)
+  claim load.position == new.position or is_judged(bearing(load, new), after)
 }
 
 proof fn a_better_finding_pays_no_less(was: Load, now: Load) {

@@ -1,39 +1,64 @@
-// Finds the harshest failure that concerns a load.
+// Finds which failure each load bears. That's its own if it has one, and for an untested load, the
+// harshest that reaches it. There are two ways to find that, since each is slow at the other's job.
+//
+// `impose` takes one failure to all the loads that it reaches, and each keeps the harsher finding.
+// That serves when findings can only get harsher: for a new failure (`impose_new`), and for a price
+// list, whose loads start again with none (`judged_at`). To free a load this way, every failure
+// would have to visit every load again.
+//
+// A `Search` takes one load after another to the failures that may reach it. That serves when a
+// load needs a finding from failures that are already known: for a new ticket (`harshest_for`), and
+// after a retest or a late pass (`rejudge`). It starts again at every pass, and a price list's
+// loads may have many among them.
 import ./failures { Failure, Failures, covers, finding_of }
 import ./grades { GradeTable }
 import ./loads {
   Finding, Load, Position, Repricing, have_distinct_ids, is_in_order, outweighs, precedes, reports,
 }
+import ./schedule { Schedule, would_have }
 
-// Gives this failure's finding to each load that it applies to, unless that has a harsher one.
-fn impose(failure: Failure, grade: GradeTable, edit loads: List<Load>) {
-  proved require is_in_order(loads) and every load in loads { load.grade.value == grade }
+// Imposes the failure of the load at `at`, which has just been filed, and returns the repricings,
+// oldest load first.
+pub fn impose_new(
+  failure: Failure,
+  edit loads: List<Load>,
+  at: Size,
+  schedule: Schedule,
+) -> List<Repricing> {
+  proved require is_in_order(loads) and have_distinct_ids(loads)
+  proved require at < loads.size and loads[at].position == failure.position
+  proved require keep_to(loads, schedule)
+  proved require every load in loads {
+    if load.status is :untested { load.finding?.position != load.position }
+  }
+
+  claim reports(result, old loads, loads, failure.load)
+  claim every repricing in result {
+    repricing.after.amount < repricing.before.amount or repricing.load == loads[at].id
+  }
 
   claim loads.size == (old loads).size
     and every i, was in old loads { loads[i] == bearing(was, failure) }
 
-  finding = failure.finding_at(grade)
-  at = loads.partition_point(load => load.position.is_before(failure.position))
-  for index in failure.first_reached(loads[..at])..min(at + 1, loads.size) {
-    edit load = loads[index]
-    if applies_to(failure, load) and finding.is_harsher_than(load.finding) {
-      load.finding = finding
+  var repricings = List<Repricing>()
+  impose(failure, edit loads, at, schedule, (edit load, finding) => {
+    invariant reports(repricings, old loads, loads, failure.load)
+    invariant every repricing in repricings {
+      repricing.after.amount < repricing.before.amount or repricing.load == (old loads)[at].id
     }
-  }
+
+    load.set_finding(finding, failure.load, edit repricings)
+  })
+
+  repricings
 }
 
-fn applies_to(failure: Failure, load: Load) -> Bool {
-  if load.status is :untested {
-    failure.reaches(load.position)
-  } else {
-    failure.position == load.position
-  }
-}
-
-// Judges these loads afresh at other prices. Each failure visits just the loads that it reaches, as
-// it did when it was recorded. A Search would start again at every pass among them.
+// Judges these loads afresh, all at this one table's prices.
 pub fn judged_at(grade: Frozen<GradeTable>, loads: [Load], failures: Failures) -> List<Load> {
   proved require is_in_order(loads)
+  proved require every failure in failures.filed {
+    every load in loads { load.position != failure.position or load.status is :failed }
+  }
 
   claim result.size == loads.size and every i, load in result {
     load == Load { ..loads[i], grade, finding: load.finding } and is_judged(load, failures.filed)
@@ -41,16 +66,71 @@ pub fn judged_at(grade: Frozen<GradeTable>, loads: [Load], failures: Failures) -
 
   var judged = loads.map(load => Load { ..load, grade, finding: none })
   last = loads.last()?.position else return judged
+  no_changes = Schedule.new()
   in_time = failures.count_in_time(last.day)
   for index in failures.count_before(loads[0].position)..in_time {
     invariant every load in judged { is_judged(load, failures.filed[..index]) }
 
     failure = failures.filed[index]
     if last.is_before(failure.position) and not failure.reaches(last) { continue }
-    impose(failure, grade, edit judged)
+    at = judged.partition_point(load => load.position.is_before(failure.position))
+    impose(failure, edit judged, at, no_changes, (edit load, finding) => { load.finding = finding })
   }
 
   judged
+}
+
+// Calls `give` for each load that should now bear this failure, oldest first. That's its own, and
+// each untested one that it reaches, unless that bears a harsher one. `at` is the index that its
+// own has or would have, and the schedule says on which days the loads' prices change.
+fn impose(
+  failure: Failure,
+  edit loads: List<Load>,
+  at: Size,
+  schedule: Schedule,
+  give: fn(edit Load, Finding),
+) {
+  proved require is_in_order(loads) and keep_to(loads, schedule)
+  proved require at <= loads.size
+    and every i, load in loads { (i < at) == precedes(load.position, failure.position) }
+
+  claim loads.size == (old loads).size
+    and every i, was in old loads { loads[i] == bearing(was, failure) }
+
+  var start = failure.first_reached(loads[..at])
+  while start < at {
+    invariant loads.size == (old loads).size and every i, was in old loads {
+      loads[i] == if i < start { bearing(was, failure) } else { was }
+    }
+
+    // The finding is worked out once for each run of loads that have the same prices.
+    finding = failure.finding_at(loads[start].grade)
+    next_prices = schedule.end_after(loads[start].position.day)
+    end = start + loads[start..at].partition_point(load => load.position.day < next_prices)
+    prove every was in (old loads)[start..end] {
+      covers(failure, was.position) and finding == finding_of(failure, was.grade)
+    }
+
+    for index in start..end {
+      invariant loads.size == (old loads).size and every i, was in old loads {
+        loads[i] == if i < index { bearing(was, failure) } else { was }
+      }
+
+      prove loads[index] == (old loads)[index]
+        and covers(failure, loads[index].position)
+        and finding == finding_of(failure, loads[index].grade)
+      edit load = loads[index]
+      if load.status is :untested and finding.is_harsher_than(load.finding) {
+        give(edit load, finding)
+      }
+    }
+
+    start = end
+  }
+
+  if edit loads.get(at) is some(load) and load.position == failure.position {
+    give(edit load, failure.finding_at(load.grade))
+  }
 }
 
 // Judges afresh the stale loads from `start` up to the one at `at`, whose result made them so, and
@@ -181,6 +261,15 @@ pub spec fn is_judged(load: Load, failures: [Box<Failure>]) -> Bool {
   is_harshest(load.finding, load, failures)
 }
 
+// Whether the loads' prices change only where this schedule says that they do.
+spec fn keep_to(loads: [Load], schedule: Schedule) -> Bool {
+  every a in loads {
+    every b in loads {
+      if would_have(schedule.periods, a.position.day, b.position.day) { a.grade == b.grade }
+    }
+  }
+}
+
 // Whether the failures that a search has weighed are all later than its load, and it holds the
 // harshest of those that cover that.
 spec fn has_weighed(search: Search, failures: [Box<Failure>]) -> Bool {
@@ -203,6 +292,7 @@ spec fn has_weighed(search: Search, failures: [Box<Failure>]) -> Bool {
 pub spec fn bearing(load: Load, failure: Failure) -> Load {
   finding = finding_of(failure, load.grade)
   is_harsher = if load.finding is some(borne) { outweighs(finding, borne) } else { true }
+  is_own = load.position == failure.position
 
-  if concerns(failure, load) and is_harsher { Load { ..load, finding } } else { load }
+  if is_own or (concerns(failure, load) and is_harsher) { Load { ..load, finding } } else { load }
 }
