@@ -1,6 +1,9 @@
 // A Ledger takes agreements, price lists, deliveries, tests, retests and payments, and issues the
 // notes that follow. A call that fails changes nothing.
-part ledger_terms, ledger_lemmas
+//
+// This file has what a caller uses: the records and statements, then the calls that enter a record,
+// and last those that say where things stand.
+part ledger_accounts, ledger_notes, ledger_prices, ledger_terms, ledger_lemmas
 
 import time { Date, DayNumber }
 import ./agreement { Agreement, Flaw, Name, is_sound, is_table_of }
@@ -144,26 +147,6 @@ pub type Ledger {
 
   // No call changes a grade's own table or time limit once they're agreed.
   claim every method { keeps_terms(old self, self) }
-
-type Account {
-  histories: Map<Text, History>,
-  standing: Standing,
-  on_trust: Money = 0,
-  deducted: Money = 0,
-  paid: Money = 0,
-}
-
-// Where to find a load, and what's known of it apart from its worth.
-data Ticket {
-  delivery: Delivery,
-  position: Position,
-  first_test: FirstTest? = none,
-  last_note: Date? = none,
-  paid: Money = 0,
-}
-
-// `number` is its number in the supplier's Standing.
-data FirstTest { date: Date, number: Size }
 
 pub fn Ledger.new() -> Ledger { Ledger {} }
 
@@ -388,6 +371,42 @@ pub fn Ledger.record_retest(edit self, lab: LabResult) -> List<Note> fails Refus
   notes
 }
 
+// A payment for more than is due is accepted, since it may have left before a debit note came.
+pub fn Ledger.record_payment(edit self, payment: Payment) fails Refusal {
+  claim if fails { identical(self, old self) }
+  claim succeeds == can_pay(old self, payment)
+
+  // It counts toward its own load alone, and its reference is then used up.
+  claim if succeeds {
+    was = (old @tickets)[payment.load]
+    @tickets.get(payment.load) is some(now)
+      and now.paid.units == was.paid.units + payment.amount.units
+      and now == Ticket { ..was, paid: now.paid }
+      and leaves_others_alone(old self, self, was.delivery)
+      and every load: Text, reference: Text {
+        @payments.has((load, reference))
+          == ((old @payments).has((load, reference))
+            or (load == payment.load and reference == payment.reference))
+      }
+  }
+
+  // A payment changes no load's worth.
+  claim @notes == old @notes and keeps_standings(old self, self)
+  claim every supplier: Text, grade: Text {
+    identical(@history(supplier, grade), (old self).history(supplier, grade))
+  }
+
+  edit ticket = @tickets.get(payment.load) else fail Refusal.unknown_load
+  key: (Text, Text) = (payment.load, payment.reference)
+  if @payments.has(key) { fail Refusal.repeated_payment }
+  if payment.amount < -ticket.paid { fail Refusal.more_than_was_paid }
+
+  edit account = @accounts[ticket.delivery.supplier]
+  account.paid = account.paid.checked_add(payment.amount) else fail Refusal.total_too_large
+  ticket.paid += payment.amount
+  @payments.add(key)
+}
+
 // Records a price list, and returns the notes for the loads that are already entered. Fails with a
 // Refusal, or with the list's Flaw.
 pub fn Ledger.record_prices(edit self, list: PriceList) -> List<Note> fails Refusal | Flaw {
@@ -456,189 +475,6 @@ pub fn Ledger.record_prices(edit self, list: PriceList) -> List<Note> fails Refu
   notes
 }
 
-// Returns each agreed grade's table at these prices.
-fn Account.tables_at(self, prices: Map<Text, PricePerTonne>) -> Map<Text, GradeTable> fails Flaw {
-  claim succeeds
-    == ((every grade, _ in prices { @histories.has(grade) })
-      and every _, history in @histories { suit(prices, history.grade.value) })
-  claim if succeeds {
-    (every grade: Text { result.has(grade) == @histories.has(grade) })
-      and every grade, history in @histories {
-        is_at_prices(result[grade], history.grade.value, prices)
-      }
-  }
-
-  for grade, _ in prices {
-    if not @histories.has(grade) { fail :unagreed_grade(grade) }
-  }
-
-  var tables = Map<Text, GradeTable>()
-  for grade, history in @histories { tables[grade] = at_prices(history.grade.value, prices) }
-  tables
-}
-
-// Returns what the total on trust would be with these tables from this day, or none if that or the
-// `due` after a cut would be too large to count.
-fn Account.on_trust_at(
-  self,
-  from: DayNumber,
-  tables: Map<Text, GradeTable>,
-  tickets: Map<Text, Ticket>,
-) -> Money? {
-  claim (result is not none) == can_count(self, from, tables, tickets)
-  claim if result is some(sum) {
-    sum.units == @on_trust.units + total_rise(@histories.entry_list(), from, tables)
-  }
-
-  // Only the end result has to fit, since one grade may rise while another falls.
-  var total = i128(@on_trust.units)
-  for grade, history in @histories {
-    invariant total + total_rise(_rest.entry_list(), from, tables)
-      == @on_trust.units + total_rise(@histories.entry_list(), from, tables)
-
-    total += try rise_in(history, from, tables[grade], tickets)
-  }
-
-  Money.units(try Int.of(total))
-}
-
-// The same for one grade, as the cents by which its loads would rise.
-fn rise_in(
-  history: History,
-  from: DayNumber,
-  table: GradeTable,
-  tickets: Map<Text, Ticket>,
-) -> i128? {
-  claim (result is not none) == dues_fit(history, from, table, tickets)
-  claim if result is some(cents) { cents == rise_from(history, from, table) }
-
-  terms = table.on_trust()
-  (start, end) = history.priced_from(from)
-  var total: i128 = 0
-  for index in start..end {
-    invariant total
-      == history.loads[..index].sum(
-        load => if would_have(history.schedule.periods, from, load.position.day) {
-          rise_at(load, table)
-        } else {
-          0
-        }
-      )
-    invariant every i in start..index {
-      tickets.get(history.loads[i].id) is some(ticket)
-        and fits(worth(history.loads[i]) + rise_at(history.loads[i], table) - ticket.paid.units)
-    }
-
-    load = history.loads[index]
-    rise = terms.value(load.weight).amount - load.on_trust().amount
-    _ = try (load.value().amount + rise).checked_sub(tickets[load.id].paid)
-    total += rise.units
-  }
-
-  total
-}
-
-// Gives each of a supplier's histories its table, and returns the repricings, oldest load first.
-fn reprice_all(
-  edit histories: Map<Text, History>,
-  from: DayNumber,
-  tables: Map<Text, GradeTable>,
-  tickets: ProofOnly<Map<Text, Ticket>>,
-  supplier: ProofOnly<Text>,
-) -> List<Repricing> {
-  proved require every grade: Text { tables.has(grade) == histories.has(grade) }
-  proved require every grade, history in histories {
-    have_tickets(history.loads, supplier, grade, tickets)
-      and have_same_fee(tables[grade], history.grade)
-  }
-
-  claim all_take(old histories, histories, from, tables)
-  claim are_steps(result, old histories, histories, tickets, supplier)
-
-  var repricings = List<Repricing>()
-  for grade, table in tables {
-    invariant every name: Text { histories.has(name) == tables.has(name) }
-    invariant every name, was in old histories {
-      if _rest.has(name) {
-        histories[name] == was
-      } else {
-        takes_list(was, histories[name], from, tables[name])
-          and have_tickets(histories[name].loads, supplier, name, tickets)
-          and steps_add_up(repricings, was.loads, histories[name].loads)
-      }
-    }
-
-    invariant every repricing in repricings {
-      tickets.get(repricing.load) is some(ticket)
-        and ticket.delivery.supplier == supplier
-        and tables.has(ticket.delivery.grade)
-        and not _rest.has(ticket.delivery.grade)
-        and is_step_of(
-          repricing,
-          (old histories)[ticket.delivery.grade].loads,
-          histories[ticket.delivery.grade].loads,
-        )
-    }
-
-    spec earlier = histories[grade]
-    steps = histories[grade].record_prices(from, table)
-    proof a_list_keeps_tickets(earlier, histories[grade], from, table, supplier, grade, tickets)
-    proof steps_join(
-      repricings,
-      steps,
-      earlier.loads,
-      histories[grade].loads,
-      supplier,
-      grade,
-      tickets,
-    )
-    repricings.append(steps)
-  }
-
-  spec unsorted = repricings
-
-  // The sort is stable, so a load's two steps keep their order.
-  repricings.sort_by(each => (each.position.day, each.position.number))
-  proof order_keeps_steps(unsorted, repricings)
-  repricings
-}
-
-// A payment for more than is due is accepted, since it may have left before a debit note came.
-pub fn Ledger.record_payment(edit self, payment: Payment) fails Refusal {
-  claim if fails { identical(self, old self) }
-  claim succeeds == can_pay(old self, payment)
-
-  // It counts toward its own load alone, and its reference is then used up.
-  claim if succeeds {
-    was = (old @tickets)[payment.load]
-    @tickets.get(payment.load) is some(now)
-      and now.paid.units == was.paid.units + payment.amount.units
-      and now == Ticket { ..was, paid: now.paid }
-      and leaves_others_alone(old self, self, was.delivery)
-      and every load: Text, reference: Text {
-        @payments.has((load, reference))
-          == ((old @payments).has((load, reference))
-            or (load == payment.load and reference == payment.reference))
-      }
-  }
-
-  // A payment changes no load's worth.
-  claim @notes == old @notes and keeps_standings(old self, self)
-  claim every supplier: Text, grade: Text {
-    identical(@history(supplier, grade), (old self).history(supplier, grade))
-  }
-
-  edit ticket = @tickets.get(payment.load) else fail Refusal.unknown_load
-  key: (Text, Text) = (payment.load, payment.reference)
-  if @payments.has(key) { fail Refusal.repeated_payment }
-  if payment.amount < -ticket.paid { fail Refusal.more_than_was_paid }
-
-  edit account = @accounts[ticket.delivery.supplier]
-  account.paid = account.paid.checked_add(payment.amount) else fail Refusal.total_too_large
-  ticket.paid += payment.amount
-  @payments.add(key)
-}
-
 pub fn Ledger.testing_level(self, supplier: Str) -> Level? {
   claim result == @accounts.get(supplier)?.standing.level()
 
@@ -681,141 +517,4 @@ pub fn Ledger.prices(self) -> List<PriceStatement> {
   var all = List<PriceStatement>()
   for supplier, account in @accounts { all.append(account.prices(supplier)) }
   all
-}
-
-fn Ledger.statement_of(self, ticket: Ticket) -> LoadStatement {
-  proved require @tickets.get(ticket.delivery.load) == ticket
-
-  claim is_statement_of(result, self, ticket)
-
-  history = @accounts[ticket.delivery.supplier].histories[ticket.delivery.grade]
-  at = history.index_of(ticket.position)
-  prove at < history.loads.size and history.loads[at].id == ticket.delivery.load
-  proof worth_stays_in_bounds(history, at)
-  proof only_a_failed_load_pays_the_fee(history, at)
-  load = history.loads[at]
-  value = load.value()
-  LoadStatement {
-    delivery: ticket.delivery,
-    status: load.status,
-    judged_on: load.finding?.load,
-    on_trust: load.on_trust().amount,
-    value,
-    paid: ticket.paid,
-    due: value.amount - ticket.paid,
-  }
-}
-
-fn Account.statement(self, supplier: Str) -> SupplierStatement {
-  SupplierStatement {
-    supplier,
-    level: @standing.level(),
-    on_trust: @on_trust,
-    deducted: @deducted,
-    paid: @paid,
-    due: @on_trust - @deducted - @paid,
-  }
-}
-
-fn Account.prices(self, supplier: Str) -> List<PriceStatement> {
-  var rows = List<PriceStatement>()
-  for grade, history in @histories {
-    rows.push(PriceStatement { supplier, from: none, grade, price: history.grade.price })
-    for period in history.schedule.periods {
-      from = Date.from_day_number(period.from)
-      rows.push(PriceStatement { supplier, from, grade, price: period.grade.price })
-    }
-  }
-
-  // The sort is stable, so each list's grades keep their order.
-  rows.sort_by(row => row.from?.day_number() else Int.min_value())
-  rows
-}
-
-// The repriced loads are all one supplier's, and `deducted` is that supplier's total. This takes
-// the fields and not the Ledger, whose claims don't hold until the notes are issued.
-fn issue_notes(
-  edit notes: List<Note>,
-  edit tickets: Map<Text, Ticket>,
-  edit deducted: Money,
-  repricings: [Repricing],
-  date: Date,
-) -> List<Note> {
-  proved require every name, ticket in tickets { ticket.last_note == last_date(notes, name) }
-
-  claim notes == old notes + result
-  claim are_issued(notes, (old notes).size, repricings, tickets, date)
-  claim every name, ticket in tickets { ticket.last_note == last_date(notes, name) }
-  claim every note in result { tickets.has(note.load) }
-  claim every load: Text {
-    net(notes, load) == net(old notes, load) + gain(repricings, load)
-  }
-
-  claim every supplier: Text {
-    if are_all_for(repricings, old tickets, supplier) {
-      deducts_only_from(old notes, notes, supplier, deducted.units - (old deducted).units)
-    }
-  }
-
-  claim differ_only_in_last_note(old tickets, tickets)
-  claim every supplier: Text { paid_to(tickets, supplier) == paid_to(old tickets, supplier) }
-  claim every loads: List<Load>, supplier: Text, grade: Text {
-    if have_tickets(loads, supplier, grade, old tickets) {
-      have_tickets(loads, supplier, grade, tickets)
-    }
-  }
-
-  // A list's debit notes may take the total past 64 bits before its reversals bring it back.
-  var total = i128(deducted.units)
-  first = notes.size
-  for done, repricing in repricings {
-    invariant notes.size == first + done and notes[..first] == old notes
-    invariant every k in first..notes.size { tickets.has(notes[k].load) }
-    invariant every name: Text {
-      net(notes, name) == net(old notes, name) + gain(repricings[..done], name)
-    }
-
-    invariant every supplier: Text {
-      if are_all_for(repricings, old tickets, supplier) {
-        deducts_only_from(old notes, notes, supplier, total - (old deducted).units)
-      }
-    }
-
-    invariant are_issued(notes, first, repricings[..done], old tickets, date)
-    invariant every name, each in tickets { each.last_note == last_date(notes, name) }
-    invariant differ_only_in_last_note(old tickets, tickets)
-    invariant every supplier: Text { paid_to(tickets, supplier) == paid_to(old tickets, supplier) }
-
-    Repricing { load, tested_load, before, after, .. } = repricing
-    edit ticket = tickets[load]
-    if tested_load is not none { total += (before.amount - after.amount).units }
-
-    // Records can be entered out of order, but a reversal mustn't be dated before its debit note,
-    // or any note before its load came.
-    earliest = max(date, ticket.delivery.date)
-    issued = if ticket.last_note is some(last) and last > earliest { last } else { earliest }
-    ticket.last_note = issued
-    notes.push(Note {
-      number: notes.size + 1,
-      kind: note_kind(tested_load is none, after.amount < before.amount),
-      date: issued,
-      supplier: ticket.delivery.supplier,
-      load,
-      tested_load,
-      before,
-      after,
-      amount: (after.amount - before.amount).abs(),
-      due: after.amount - ticket.paid,
-    })
-  }
-
-  deducted = Money.units(Int(total))
-  notes[first..]
-}
-
-table note_kind(is_price_move: Bool, is_down: Bool) -> NoteKind {
-  false | true  => :debit
-  false | false => :reversal
-  true  | true  => :cut
-  true  | false => :rise
 }
