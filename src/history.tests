@@ -152,7 +152,7 @@ fn History.set_prices(
 ) -> List<Text> {
   grade = prices.at_prices(@grade.value, price_list(from, cardboard, mixed).by_grade())
   @record_prices(from, grade).map(step => {
-    test = step.tested_load else "-"
+    test = if step.cause is :deduction(tested_load) { tested_load } else { "-" }
     "{step.load} {test} {step.after.amount - step.before.amount}"
   })
 }

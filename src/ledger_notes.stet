@@ -55,9 +55,9 @@ fn issue_notes(
     invariant differ_only_in_last_note(old tickets, tickets)
     invariant every supplier: Text { paid_to(tickets, supplier) == paid_to(old tickets, supplier) }
 
-    Repricing { load, tested_load, before, after, .. } = repricing
+    Repricing { load, cause, before, after, .. } = repricing
     edit ticket = tickets[load]
-    if tested_load is not none { total += (before.amount - after.amount).units }
+    if cause is :deduction(_) { total += (before.amount - after.amount).units }
 
     // Records can be entered out of order, but a reversal mustn't be dated before its debit note,
     // or any note before its load came.
@@ -66,11 +66,11 @@ fn issue_notes(
     ticket.last_note = issued
     notes.push(Note {
       number: notes.size + 1,
-      kind: note_kind(tested_load is none, after.amount < before.amount),
+      kind: note_kind(repricing),
       date: issued,
       supplier: ticket.delivery.supplier,
       load,
-      tested_load,
+      tested_load: if cause is :deduction(tested_load) { tested_load } else { none },
       before,
       after,
       amount: (after.amount - before.amount).abs(),
@@ -82,9 +82,10 @@ fn issue_notes(
   notes[first..]
 }
 
-table note_kind(is_price_move: Bool, is_down: Bool) -> NoteKind {
-  false | true  => :debit
-  false | false => :reversal
-  true  | true  => :cut
-  true  | false => :rise
+fn note_kind(repricing: Repricing) -> NoteKind {
+  is_down = repricing.after.amount < repricing.before.amount
+  match repricing.cause {
+    :price_move => if is_down { :cut } else { :rise }
+    :deduction(_) => if is_down { :debit } else { :reversal }
+  }
 }

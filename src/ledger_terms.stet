@@ -82,7 +82,10 @@ spec fn is_note_for(
   note.number == earlier.size + 1
     and note.supplier == ticket.delivery.supplier
     and note.load == repricing.load
-    and note.tested_load == repricing.tested_load
+    and match repricing.cause {
+      :price_move => note.tested_load is none
+      :deduction(tested_load) => note.tested_load == tested_load
+    }
     and (note.kind is :rise | :cut) == (note.tested_load is none)
     and note.before == repricing.before
     and note.after == repricing.after

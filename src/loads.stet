@@ -57,12 +57,15 @@ pub fn Load.gains_by(self, reading: Reading) -> Bool {
   @finding is some(finding) and @grade.terms_for(reading).rate() > finding.terms.rate()
 }
 
-// A change in what a load is worth. It's put down to the result of `tested_load`, or with none, to
-// a change in the load's value on trust.
+// A price move is a rise or a cut in a load's value on trust. A change in its deduction is put down
+// to the result of `tested_load`.
+pub type Cause = price_move | deduction(tested_load: Text)
+
+// A change in what a load is worth.
 pub data Repricing {
   load: Text,
   position: Position,
-  tested_load: Text?,
+  cause: Cause,
   before: Valuation,
   after: Valuation,
 }
@@ -78,7 +81,8 @@ pub fn Load.set_finding(
   @finding = finding
   after = @value()
   if after.amount != before.amount {
-    repricings.push(Repricing { load: @id, position: @position, tested_load, before, after })
+    cause = Cause.deduction(tested_load)
+    repricings.push(Repricing { load: @id, position: @position, cause, before, after })
   }
 }
 
@@ -100,17 +104,18 @@ pub fn Load.reprice(edit self, take now: Load, edit repricings: List<Repricing>)
     repricings.push(Repricing {
       load: @id,
       position: @position,
-      tested_load: none,
+      cause: :price_move,
       before: Valuation { ..as_delivered, amount: before.amount },
       after: Valuation { ..as_delivered, amount: between },
     })
   }
 
   if after.amount != between {
+    tested_load = now.finding?.load else panic("no list changes whether a failure reaches a load")
     repricings.push(Repricing {
       load: @id,
       position: @position,
-      tested_load: now.finding?.load else panic("no list changes whether a failure reaches a load"),
+      cause: :deduction(tested_load),
       before: Valuation { ..before, amount: between },
       after,
     })

@@ -61,7 +61,7 @@ spec fn change(repricing: Repricing) -> Int {
 
 // By how many cents these repricings lower the deduction of the load with this id, all told.
 pub spec fn gain(repricings: [Repricing], id: Text) -> Int {
-  repricings.sum(each => if each.load == id and each.tested_load is not none {
+  repricings.sum(each => if each.load == id and each.cause is :deduction(_) {
     change(each)
   } else {
     0
@@ -70,7 +70,7 @@ pub spec fn gain(repricings: [Repricing], id: Text) -> Int {
 
 // And by how many they raise its value on trust.
 pub spec fn movement(repricings: [Repricing], id: Text) -> Int {
-  repricings.sum(each => if each.load == id and each.tested_load is none {
+  repricings.sum(each => if each.load == id and each.cause is :price_move {
     change(each)
   } else {
     0
@@ -92,7 +92,8 @@ pub spec fn reports(repricings: [Repricing], before: [Load], after: [Load], test
   opaque
   after.size == before.size
     and (every repricing in repricings {
-      repricing.tested_load == tested
+      repricing.cause is :deduction(tested_load)
+        and tested_load == tested
         and any i in 0..after.size { describes(repricing, before[i], after[i]) }
     })
     and every i in 0..after.size {
@@ -104,18 +105,19 @@ pub spec fn reports(repricings: [Repricing], before: [Load], after: [Load], test
 // trust and keeps its deduction, and the second changes its deduction.
 pub spec fn describes_step(repricing: Repricing, was: Load, now: Load) -> Bool {
   opaque
-  Repricing { load, tested_load, before, after, .. } = repricing
+  Repricing { load, cause, before, after, .. } = repricing
   between = trust(now) - deduction(was)
   load == now.id
     and before.amount != after.amount
-    and if tested_load is none {
+    and if cause is :price_move {
       before.amount.units == worth(was)
         and after.amount.units == between
         and before.grade == now.grade.grade
         and before.payable_kg.units == now.weight * 10_000
         and after == Valuation { ..before, amount: after.amount }
     } else {
-      tested_load == now.finding?.load
+      cause is :deduction(tested_load)
+        and tested_load == now.finding?.load
         and before.amount.units == between
         and before == Valuation { ..valuation(was), amount: before.amount }
         and after == valuation(now)
