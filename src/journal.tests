@@ -1,25 +1,30 @@
-const agreements: [u8] = embed "../example/agreements.json"
-const records: [u8] = embed "../example/journal.jsonl"
+import ./example { agreements, agreements_with_fee, records }
 
-fn example() -> Ledger {
+fn replayed_example() -> Ledger {
   var ledger = open_ledger(agreements)
   for line in records.split('\n') { enter(edit ledger, line) }
   ledger
 }
 
-fn mistake_in_agreements(good: Str, bad: Str) -> Text {
-  _ = open_ledger(agreements.replace(good, bad)) catch e { return e.message }
+fn mistake_on_opening(source: [u8]) -> Text {
+  _ = open_ledger(source) catch e { return e.message }
   "accepted"
 }
 
+fn mistake_in_agreements(good: Str, bad: Str) -> Text {
+  mistake_on_opening(agreements.replace(good, bad))
+}
+
+fn mistake_in_fee(fee: Str) -> Text { mistake_on_opening(agreements_with_fee(fee)) }
+
 fn mistake_in(line: Str) -> Text {
-  var ledger = example()
+  var ledger = replayed_example()
   enter(edit ledger, line) catch e { return e.message }
   "accepted"
 }
 
 test "every kind of record is read" {
-  expect example().loads().map(load => load.due) == [0, -120, 2109, 2640, 2280]
+  expect replayed_example().loads().map(load => load.due) == [0, -120, 2109, 2640, 2280]
 }
 
 test "a mistake in an agreement is named" {
@@ -45,10 +50,6 @@ test "each other flaw in an agreement is named" {
   expect open_ledger(concat(["[", acme, ",", acme, "]"])) fails Mistake {
     message: "Acme: the supplier already has an agreement",
   }
-}
-
-fn mistake_in_fee(fee: Str) -> Text {
-  mistake_in_agreements(`"grades"`, `"failed_test_fee": ` + fee + `, "grades"`)
 }
 
 test "a fee is 0 to 1,000,000, in whole cents" {

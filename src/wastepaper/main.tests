@@ -1,9 +1,13 @@
-// These tests run the real main on a simulated machine.
+// These tests run the real main on a simulated machine. They go by subject: the command itself,
+// failures and appeals, price lists, the lab's fee, and names. helpers.tests writes their journals.
 import server/scenarios { CommandResult, run_command, start_command, write_file }
+import ../example { agreements, agreements_with_fee, records }
+import ./helpers {
+  amounts, delivery, expect_refusal, judgments, lab, list, list_of, paid_on_trust, printed, rows,
+  tested, worths,
+}
 
-const agreements: [u8] = embed "../../example/agreements.json"
-const records: [u8] = embed "../../example/journal.jsonl"
-
+// Runs a scene with the example's agreements in the file `terms`, and its journal in `records`.
 fn with_tool(scene: fn()) {
   scenarios.run(main, autostart: false, () => {
     write_file("terms", agreements)
@@ -11,6 +15,20 @@ fn with_tool(scene: fn()) {
     scene()
   })
 }
+
+fn agree_fee(fee: Str, from: Str? = none) { write_file("terms", agreements_with_fee(fee, from)) }
+
+fn with_fee_of_45(scene: fn()) {
+  with_tool(() => {
+    agree_fee("45.00")
+    scene()
+  })
+}
+
+// B fails, and reaches A.
+fn one_reached() -> List<Text> { [delivery("A", "02-01"), tested("B", "02-02", 17.0, 1.0)] }
+
+// The command itself.
 
 const expected_notes = """
   note  date        kind      supplier  load  test  grade                 payable kg   amount       due
@@ -41,17 +59,17 @@ const expected_suppliers = """
 
   """
 
-test "each report of the example" with scenarios {
-  with_tool(() => {
-    expect run_command("notes terms records") == CommandResult { stdout: expected_notes }
-    expect run_command("loads terms records") == CommandResult { stdout: expected_loads }
-    expect run_command("suppliers terms records") == CommandResult { stdout: expected_suppliers }
-  })
+fn expect_example_reports() {
+  expect run_command("notes terms records") == CommandResult { stdout: expected_notes }
+  expect run_command("loads terms records") == CommandResult { stdout: expected_loads }
+  expect run_command("suppliers terms records") == CommandResult { stdout: expected_suppliers }
 }
+
+test "each report of the example" with scenarios { with_tool(() => expect_example_reports()) }
 
 test "a refused record is named by its line, and no report is printed" with scenarios {
   with_tool(() => {
-    payment = `{"type":"payment","load":"T9","reference":"a","amount":1}`
+    payment = paid_on_trust("T9")
     expect run_command("notes terms -", input: "\n{payment}\n") == CommandResult {
       exit_code: 1,
       stderr: "wastepaper: journal line 2: the load hasn't been delivered\n",
@@ -81,43 +99,134 @@ test "a reader that goes away ends the tool with 141" with scenarios {
   })
 }
 
-// The tests of price lists and fees write their own journals, of Acme's ten-tonne loads in 2027.
+// Failures and appeals.
 
-fn delivery(load: Str, date: Str, grade: Str = "cardboard", kg: Int = 10_000) -> Text {
-  `{"type":"delivery","supplier":"Acme",`
-    + "\"date\":\"2027-{date}\",\"load\":\"{load}\",\"grade\":\"{grade}\",\"kg\":{kg}}"
+test "a downgraded load doesn't follow the lower grade's own downgrades" with scenarios {
+  with_tool(() => {
+    write_file(
+      "terms",
+      agreements.replace(
+        `"unwanted": 8 } }`,
+        """
+          "unwanted": 8 }, "downgrades": [\{ "measure": "unwanted", "over": 10, "to": "waste" }] },
+          \{ "name": "waste", "price_per_tonne": 10.00, "limits": \{ "moisture": 12, "unwanted": 50 } }
+          """,
+      ),
+    )
+    journal: List<Text> = [
+      tested("A", "02-01", 12.0, 11.5),
+      delivery("B", "02-01", "mixed"),
+      lab("test", "B", "02-01", 12.0, 11.5),
+    ]
+    expect rows("loads", journal) == [
+      "A 2027-02-01 Acme failed A cardboard > mixed 10000 > 9000 630.00 0.00 630.00",
+      "B 2027-02-01 Acme failed B mixed > waste 10000 > 9650 96.50 0.00 96.50",
+    ]
+  })
 }
 
-fn lab(kind: Str, load: Str, date: Str, moisture: F64, unwanted: F64) -> Text {
-  "\{\"type\":\"{kind}\",\"date\":\"2027-{date}\",\"load\":\"{load}\","
-    + "\"reading\":\{\"moisture\":{moisture},\"unwanted\":{unwanted}}}"
+test "after an appeal, each load takes the next harshest failure that reaches it" with scenarios {
+  with_tool(() => {
+    var journal: List<Text> = [
+      delivery("A", "02-01"),
+      delivery("B", "02-02"),
+      tested("C", "02-03", 17.0, 1.0),
+      delivery("D", "02-04"),
+      tested("E", "02-05", 32.0, 1.0),
+      lab("test", "D", "02-16", 22.0, 1.0),
+    ]
+    issued = amounts(journal).size
+    journal.push(lab("retest", "E", "02-17", 10.0, 1.0))
+    expect amounts(journal)[issued..]
+      == ["reversal A 180.00", "reversal B 120.00", "reversal E 240.00"]
+    expect judgments(journal)[..2] == ["A C 1140.00", "B D 1080.00"]
+
+    journal.push(lab("retest", "C", "02-18", 10.0, 1.0))
+    expect amounts(journal)[issued + 3..] == ["reversal A 60.00", "reversal C 60.00"]
+    expect rows("suppliers", journal) == ["Acme tightened 1 in 3 6000.00 240.00 0.00 5760.00"]
+  })
 }
 
-// A load that's tested on its day of delivery.
-fn tested(load: Str, date: Str, moisture: F64, unwanted: F64, kg: Int = 10_000) -> Text {
-  delivery(load, date, kg: kg) + "\n" + lab("test", load, date, moisture, unwanted)
+test "after an appeal, each load takes the next harshest failure at its own prices" with scenarios {
+  with_tool(() => {
+    var journal: List<Text> = [
+      list("01-28", "02-01", 120, 100),
+      delivery("A", "01-31"),
+      delivery("B", "02-01"),
+      tested("C", "02-02", 47.0, 1.0),
+      tested("D", "02-03", 10.0, 6.5),
+      tested("E", "02-04", 72.0, 1.0),
+    ]
+    expect judgments(journal)[..2] == ["A E 480.00", "B E 480.00"]
+
+    issued = amounts(journal).size
+    journal.push(lab("retest", "E", "02-06", 10.0, 1.0))
+    expect amounts(journal)[issued..]
+      == ["reversal A 185.00", "reversal B 300.00", "reversal E 720.00"]
+    expect judgments(journal)[..2] == ["A D 665.00", "B C 780.00"]
+  })
 }
 
-fn list_of(date: Str, from: Str, prices: [(Str, Int)]) -> Text {
-  items = prices.map(((grade, price)) => "\{\"grade\":\"{grade}\",\"price_per_tonne\":{price}}")
-  `{"type":"prices","supplier":"Acme",`
-    + "\"date\":\"2027-{date}\",\"from\":\"2027-{from}\",\"prices\":[{items.join(",")}]}"
+test "a passed retest doesn't stop a failure that was entered before it" with scenarios {
+  with_tool(() => {
+    var journal = one_reached() + [tested("C", "02-08", 17.0, 1.0)]
+    journal.push(lab("retest", "B", "02-04", 10.0, 1.0))
+    expect rows("notes", journal)[3..]
+      == ["4 2027-02-04 reversal Acme B B cardboard 9500 > 10000 60.00 1200.00"]
+    expect judgments(journal)[0] == "A C 1140.00"
+
+    journal.push(delivery("D", "02-01"))
+    expect rows("notes", journal)[4..]
+      == ["5 2027-02-08 debit Acme D C cardboard 10000 > 9500 60.00 1140.00"]
+  })
 }
 
-fn list(date: Str, from: Str, cardboard: Int, mixed: Int) -> Text {
-  list_of(date, from, [("cardboard", cardboard), ("mixed", mixed)])
+test "a test with a mistyped year reaches nothing, and its appeal is too early" with scenarios {
+  with_tool(() => {
+    journal: List<Text> = [
+      delivery("A", "02-01"),
+      delivery("B", "02-01"),
+      lab("test", "B", "02-01", 17.0, 1.0).replace("2027", "2072"),
+    ]
+    expect rows("notes", journal)
+      == ["1 2072-02-01 debit Acme B B cardboard 10000 > 9500 60.00 1140.00"]
+    expect worths(journal) == ["A 1200.00", "B 1140.00"]
+
+    appeal = lab("retest", "B", "02-05", 10.0, 1.0)
+    expect_refusal(journal, appeal, "the retest is dated before the test")
+  })
 }
 
-fn printed(name: Str, journal: [Text]) -> Text {
-  result = run_command("{name} terms -", input: journal.join("\n"))
-  expect result.exit_code == 0 and result.stderr == ""
-  result.stdout
+// Price lists.
+
+fn paid_then_repriced() -> List<Text> {
+  [
+    delivery("A", "02-01"),
+    paid_on_trust("A"),
+    tested("B", "02-02", 17.0, 1.0),
+    list("02-05", "02-01", 130, 60),
+  ]
 }
 
-// A report's rows, without the headings or the padding.
-fn rows(name: Str, journal: [Text]) -> List<Text> {
-  printed(name, journal).lines()[1..].map(line => line.words().list().join(" "))
-}
+const repriced_notes = """
+  note  date        kind   supplier  load  test  grade        payable kg  amount      due
+  1     2027-02-02  debit  Acme      A     B     cardboard  10000 > 9500   60.00   -60.00
+  2     2027-02-02  debit  Acme      B     B     cardboard  10000 > 9500   60.00  1140.00
+  3     2027-02-05  rise   Acme      A     -     cardboard         10000  100.00    40.00
+  4     2027-02-05  debit  Acme      A     B     cardboard          9500    5.00    35.00
+  5     2027-02-05  rise   Acme      B     -     cardboard         10000  100.00  1240.00
+  6     2027-02-05  debit  Acme      B     B     cardboard          9500    5.00  1235.00
+
+  """
+
+const expected_prices = """
+  supplier  from        grade       price
+  Acme      -           cardboard  120.00
+  Acme      -           mixed       70.00
+  Acme      2027-02-01  cardboard  110.00
+  Acme      2027-02-01  mixed       60.00
+
+  """
 
 test "each load is judged at its own prices, whatever those of the failed load" with scenarios {
   with_tool(() => {
@@ -141,26 +250,6 @@ test "each load is judged at its own prices, whatever those of the failed load" 
   })
 }
 
-fn paid_then_repriced() -> List<Text> {
-  [
-    delivery("A", "02-01"),
-    `{"type":"payment","load":"A","reference":"week 5","amount":1200.00}`,
-    tested("B", "02-02", 17.0, 1.0),
-    list("02-05", "02-01", 130, 60),
-  ]
-}
-
-const repriced_notes = """
-  note  date        kind   supplier  load  test  grade        payable kg  amount      due
-  1     2027-02-02  debit  Acme      A     B     cardboard  10000 > 9500   60.00   -60.00
-  2     2027-02-02  debit  Acme      B     B     cardboard  10000 > 9500   60.00  1140.00
-  3     2027-02-05  rise   Acme      A     -     cardboard         10000  100.00    40.00
-  4     2027-02-05  debit  Acme      A     B     cardboard          9500    5.00    35.00
-  5     2027-02-05  rise   Acme      B     -     cardboard         10000  100.00  1240.00
-  6     2027-02-05  debit  Acme      B     B     cardboard          9500    5.00  1235.00
-
-  """
-
 test "a list reprices loads that are already entered, and an appeal gives all back" with scenarios {
   with_tool(() => {
     var journal = paid_then_repriced()
@@ -175,15 +264,6 @@ test "a list reprices loads that are already entered, and an appeal gives all ba
     expect rows("suppliers", journal) == ["Acme normal 1 in 10 2600.00 0.00 1200.00 1400.00"]
   })
 }
-
-const expected_prices = """
-  supplier  from        grade       price
-  Acme      -           cardboard  120.00
-  Acme      -           mixed       70.00
-  Acme      2027-02-01  cardboard  110.00
-  Acme      2027-02-01  mixed       60.00
-
-  """
 
 test "a list replaces one from the same day, and the same prices again give no notes"
     with scenarios {
@@ -274,61 +354,68 @@ test "a list's notes are the differences of rounded amounts" with scenarios {
   })
 }
 
-fn expect_refusal(line: Str, reason: Str) {
-  expect_refusal_after([delivery("A", "02-01")], line, reason)
-}
-
 test "a list that's refused is named by its line, with the reason" with scenarios {
   with_tool(() => {
     card: (Str, Int) = ("cardboard", 130)
     mixed: (Str, Int) = ("mixed", 0)
     good = list_of("02-05", "02-01", [mixed, card])
-    expect rows("notes", [delivery("A", "02-01"), good]).size == 1
+    journal: List<Text> = [delivery("A", "02-01")]
+    expect rows("notes", journal + [good]).size == 1
 
-    expect_refusal(good.replace("Acme", "Bolt"), "the supplier has no agreement")
-    expect_refusal(list_of("02-05", "02-01", [card]), "the grade mixed has no price")
+    expect_refusal(journal, good.replace("Acme", "Bolt"), "the supplier has no agreement")
+    expect_refusal(journal, list_of("02-05", "02-01", [card]), "the grade mixed has no price")
     expect_refusal(
+      journal,
       list_of("02-05", "02-01", [card, card, mixed]),
       "the grade cardboard is listed twice",
     )
     expect_refusal(
+      journal,
       list_of("02-05", "02-01", [card, mixed, ("news", 50)]),
       "the grade news isn't in the supplier's agreement",
     )
     expect_refusal(
+      journal,
       list("02-05", "02-01", 70, 70),
       "cardboard is downgraded to mixed, which isn't cheaper",
     )
     expect_refusal(
+      journal,
       list("02-05", "02-01", 130, -1),
       `"prices[1].price_per_tonne": must be 0 to 100000000`,
     )
     expect_refusal(
+      journal,
       list("02-05", "02-01", 100_000_001, 60),
       `"prices[0].price_per_tonne": must be 0 to 100000000`,
     )
   })
 }
 
-fn agree_fee(fee: Str) {
-  write_file("terms", agreements.replace(`"grades"`, `"failed_test_fee": ` + fee + `, "grades"`))
-}
-
-fn with_fee_of_45(scene: fn()) {
+test "a list that was accepted before is refused, whether or not it still stands" with scenarios {
   with_tool(() => {
-    agree_fee("45.00")
-    scene()
+    first = list("02-05", "02-01", 130, 60)
+    correction = list("02-06", "02-01", 110, 60)
+    journal: List<Text> = [delivery("A", "02-01"), first, correction]
+    expect worths(journal) == ["A 1100.00"]
+
+    reordered = list_of("02-05", "02-01", [("mixed", 60), ("cardboard", 130)])
+    for again in [first, reordered, first.replace("130", "130.00"), correction] {
+      expect_refusal(journal, again, "the same price list has already been entered")
+    }
+
+    expect amounts(journal + [list("02-07", "02-01", 130, 60)])[2..] == ["rise A 200.00"]
   })
 }
 
-fn one_reached() -> List<Text> { [delivery("A", "02-01"), tested("B", "02-02", 17.0, 1.0)] }
+// The lab's fee.
 
-// Each load's name and worth.
-fn worths(journal: [Text]) -> List<Text> {
-  rows("loads", journal).map(row => {
-    words = row.words().list()
-    "{words[0]} {words[words.size - 3]}"
-  })
+fn then_a_reads(moisture: F64) -> List<Text> {
+  one_reached() + [lab("test", "A", "02-03", moisture, 1.0)]
+}
+
+fn failures_on_the_2nd_and_10th() -> List<Text> {
+  one_reached() + [delivery("C", "02-09"), tested("D", "02-10", 17.0, 1.0)]
 }
 
 const fee_notes = """
@@ -342,6 +429,34 @@ test "the load that failed pays the fee, and the one that it reaches doesn't" wi
   with_fee_of_45(() => {
     expect printed("notes", one_reached()) == fee_notes
     expect rows("suppliers", one_reached()) == ["Acme tightened 1 in 3 2400.00 165.00 0.00 2235.00"]
+  })
+}
+
+test "each failed load pays its own fee, and a late ticket pays none" with scenarios {
+  with_fee_of_45(() => {
+    journal: List<Text> = [
+      tested("A", "02-01", 17.0, 1.0),
+      delivery("B", "02-02"),
+      tested("C", "02-03", 10.0, 6.5),
+      delivery("D", "02-02"),
+    ]
+    expect worths(journal) == ["A 1095.00", "B 665.00", "C 620.00", "D 665.00"]
+    expect rows("suppliers", journal) == ["Acme every load 1 in 1 4800.00 1755.00 0.00 3045.00"]
+  })
+}
+
+test "a reading at the limits pays no fee, and one just over pays it all" with scenarios {
+  with_fee_of_45(() => {
+    journal: List<Text> = [
+      delivery("A", "02-01"),
+      paid_on_trust("A"),
+      lab("test", "A", "02-01", 12.0, 1.5),
+      delivery("B", "02-02"),
+      paid_on_trust("B"),
+      lab("test", "B", "02-02", 12.01, 1.0),
+    ]
+    expect rows("notes", journal)
+      == ["1 2027-02-02 debit Acme B B cardboard 10000 > 9999 45.12 -45.12"]
   })
 }
 
@@ -366,24 +481,6 @@ test "a failed retest keeps the one fee, and a passed one gives it back" with sc
   })
 }
 
-test "a price list doesn't change the fee" with scenarios {
-  with_fee_of_45(() => {
-    var journal = one_reached()
-    journal.push(list("02-05", "02-01", 130, 60))
-    expect rows("notes", journal)[2..] == [
-      "3 2027-02-05 rise Acme A - cardboard 10000 100.00 1240.00",
-      "4 2027-02-05 debit Acme A B cardboard 9500 5.00 1235.00",
-      "5 2027-02-05 rise Acme B - cardboard 10000 100.00 1195.00",
-      "6 2027-02-05 debit Acme B B cardboard 9500 5.00 1190.00",
-    ]
-    expect worths(journal) == ["A 1235.00", "B 1190.00"]
-  })
-}
-
-fn then_a_reads(moisture: F64) -> List<Text> {
-  one_reached() + [lab("test", "A", "02-03", moisture, 1.0)]
-}
-
 test "a late first test gives one note at most, for the whole change" with scenarios {
   with_fee_of_45(() => {
     expect rows("notes", then_a_reads(17.0))[2..]
@@ -398,35 +495,50 @@ test "a late first test gives one note at most, for the whole change" with scena
   })
 }
 
-test "each failed load pays its own fee, and a late ticket pays none" with scenarios {
+test "a price list doesn't change the fee" with scenarios {
   with_fee_of_45(() => {
-    journal: List<Text> = [
-      tested("A", "02-01", 17.0, 1.0),
-      delivery("B", "02-02"),
-      tested("C", "02-03", 10.0, 6.5),
-      delivery("D", "02-02"),
+    var journal = one_reached()
+    journal.push(list("02-05", "02-01", 130, 60))
+    expect rows("notes", journal)[2..] == [
+      "3 2027-02-05 rise Acme A - cardboard 10000 100.00 1240.00",
+      "4 2027-02-05 debit Acme A B cardboard 9500 5.00 1235.00",
+      "5 2027-02-05 rise Acme B - cardboard 10000 100.00 1195.00",
+      "6 2027-02-05 debit Acme B B cardboard 9500 5.00 1190.00",
     ]
-    expect worths(journal) == ["A 1095.00", "B 665.00", "C 620.00", "D 665.00"]
-    expect rows("suppliers", journal) == ["Acme every load 1 in 1 4800.00 1755.00 0.00 3045.00"]
+    expect worths(journal) == ["A 1235.00", "B 1190.00"]
   })
 }
 
-fn paid_on_trust(load: Str) -> Text {
-  "\{\"type\":\"payment\",\"load\":\"{load}\",\"reference\":\"week 5\",\"amount\":1200.00}"
+test "a load that came before the fee's start doesn't pay it" with scenarios {
+  with_tool(() => {
+    journal = failures_on_the_2nd_and_10th()
+    agree_fee("45.00", from: `"2027-02-10"`)
+    expect amounts(journal) == ["debit A 60.00", "debit B 60.00", "debit C 60.00", "debit D 105.00"]
+    expect rows("suppliers", journal) == ["Acme every load 1 in 1 4800.00 285.00 0.00 4515.00"]
+
+    agree_fee("45.00", from: `"2027-02-11"`)
+    expect rows("suppliers", journal) == ["Acme every load 1 in 1 4800.00 240.00 0.00 4560.00"]
+
+    agree_fee("0", from: `"2027-02-01"`)
+    expect rows("suppliers", journal) == ["Acme every load 1 in 1 4800.00 240.00 0.00 4560.00"]
+
+    agree_fee("45.00")
+    expect rows("suppliers", journal) == ["Acme every load 1 in 1 4800.00 330.00 0.00 4470.00"]
+  })
 }
 
-test "a reading at the limits pays no fee, and one just over pays it all" with scenarios {
-  with_fee_of_45(() => {
-    journal: List<Text> = [
-      delivery("A", "02-01"),
-      paid_on_trust("A"),
-      lab("test", "A", "02-01", 12.0, 1.5),
-      delivery("B", "02-02"),
-      paid_on_trust("B"),
-      lab("test", "B", "02-02", 12.01, 1.0),
-    ]
-    expect rows("notes", journal)
-      == ["1 2027-02-02 debit Acme B B cardboard 10000 > 9999 45.12 -45.12"]
+test "the fee's start goes by a load's delivery, and not by its test or its list" with scenarios {
+  with_tool(() => {
+    agree_fee("45.00", from: `"2027-02-10"`)
+    var journal = failures_on_the_2nd_and_10th()
+    journal.push(lab("test", "C", "02-12", 17.0, 1.0))
+    expect amounts(journal).size == 4
+
+    journal.push(list("02-13", "02-01", 130, 60))
+    expect worths(journal) == ["A 1235.00", "B 1235.00", "C 1235.00", "D 1190.00"]
+
+    for load in ["B", "D"] { journal.push(lab("retest", load, "02-14", 10.0, 1.0)) }
+    expect amounts(journal)[12..] == ["reversal B 65.00", "reversal D 110.00"]
   })
 }
 
@@ -440,57 +552,7 @@ test "a fee that's out of range is refused, and one of 0 changes no report" with
     }
 
     agree_fee("0")
-    expect run_command("notes terms records") == CommandResult { stdout: expected_notes }
-    expect run_command("loads terms records") == CommandResult { stdout: expected_loads }
-    expect run_command("suppliers terms records") == CommandResult { stdout: expected_suppliers }
-  })
-}
-
-// `from` is JSON.
-fn start_fee(from: Str, fee: Str = "45.00") { agree_fee(fee + `, "failed_test_fee_from": ` + from) }
-
-fn failures_on_the_2nd_and_10th() -> List<Text> {
-  one_reached() + [delivery("C", "02-09"), tested("D", "02-10", 17.0, 1.0)]
-}
-
-// Each note's kind, load and amount.
-fn amounts(journal: [Text]) -> List<Text> {
-  rows("notes", journal).map(row => {
-    words = row.words().list()
-    "{words[2]} {words[4]} {words[words.size - 2]}"
-  })
-}
-
-test "a load that came before the fee's start doesn't pay it" with scenarios {
-  with_tool(() => {
-    journal = failures_on_the_2nd_and_10th()
-    start_fee(`"2027-02-10"`)
-    expect amounts(journal) == ["debit A 60.00", "debit B 60.00", "debit C 60.00", "debit D 105.00"]
-    expect rows("suppliers", journal) == ["Acme every load 1 in 1 4800.00 285.00 0.00 4515.00"]
-
-    start_fee(`"2027-02-11"`)
-    expect rows("suppliers", journal) == ["Acme every load 1 in 1 4800.00 240.00 0.00 4560.00"]
-
-    start_fee(`"2027-02-01"`, fee: "0")
-    expect rows("suppliers", journal) == ["Acme every load 1 in 1 4800.00 240.00 0.00 4560.00"]
-
-    agree_fee("45.00")
-    expect rows("suppliers", journal) == ["Acme every load 1 in 1 4800.00 330.00 0.00 4470.00"]
-  })
-}
-
-test "the fee's start goes by a load's delivery, and not by its test or its list" with scenarios {
-  with_tool(() => {
-    start_fee(`"2027-02-10"`)
-    var journal = failures_on_the_2nd_and_10th()
-    journal.push(lab("test", "C", "02-12", 17.0, 1.0))
-    expect amounts(journal).size == 4
-
-    journal.push(list("02-13", "02-01", 130, 60))
-    expect worths(journal) == ["A 1235.00", "B 1235.00", "C 1235.00", "D 1190.00"]
-
-    for load in ["B", "D"] { journal.push(lab("retest", load, "02-14", 10.0, 1.0)) }
-    expect amounts(journal)[12..] == ["reversal B 65.00", "reversal D 110.00"]
+    expect_example_reports()
   })
 }
 
@@ -503,7 +565,7 @@ test "a fee's start has to be a real date, even with no fee" with scenarios {
       ("null", "is null"),
     ] {
       for fee in ["45.00", "0"] {
-        start_fee(from, fee)
+        agree_fee(fee, from)
         expect run_command("notes terms records") == CommandResult {
           exit_code: 1,
           stderr: "wastepaper: agreements: \"[0].failed_test_fee_from\": {reason}\n",
@@ -513,40 +575,18 @@ test "a fee's start has to be a real date, even with no fee" with scenarios {
   })
 }
 
-fn expect_refusal_after(journal: [Text], line: Str, reason: Str) {
-  expect run_command("notes terms -", input: journal.join("\n") + "\n" + line) == CommandResult {
-    exit_code: 1,
-    stderr: "wastepaper: journal line {journal.size + 1}: {reason}\n",
-  }
-}
-
-test "a list that was accepted before is refused, whether or not it still stands" with scenarios {
-  with_tool(() => {
-    first = list("02-05", "02-01", 130, 60)
-    correction = list("02-06", "02-01", 110, 60)
-    journal: List<Text> = [delivery("A", "02-01"), first, correction]
-    expect worths(journal) == ["A 1100.00"]
-
-    reordered = list_of("02-05", "02-01", [("mixed", 60), ("cardboard", 130)])
-    for again in [first, reordered, first.replace("130", "130.00"), correction] {
-      expect_refusal_after(journal, again, "the same price list has already been entered")
-    }
-
-    expect amounts(journal + [list("02-07", "02-01", 130, 60)])[2..] == ["rise A 200.00"]
-  })
-}
+// Names, and more than one supplier.
 
 const padded = "can't begin or end with white space"
 
 test "a name with white space at either end is refused, and any other is exact" with scenarios {
   with_tool(() => {
-    payment = `{"type":"payment","load":"T1","reference":"w","amount":1200.00}`
-    journal: List<Text> = [delivery("T1", "02-01"), payment]
+    journal: List<Text> = [delivery("T1", "02-01"), paid_on_trust("T1", "w")]
     for load in ["T1 ", " T1", `T1\t`, `T1\u00a0`] {
-      expect_refusal_after(journal, delivery(load, "02-01"), "\"load\": {padded}")
+      expect_refusal(journal, delivery(load, "02-01"), "\"load\": {padded}")
     }
 
-    expect_refusal_after(journal, payment.replace(`"w"`, `"w "`), "\"reference\": {padded}")
+    expect_refusal(journal, paid_on_trust("T1", "w "), "\"reference\": {padded}")
     expect rows("suppliers", journal + [delivery("t1", "02-01"), delivery("T 1", "02-01")])
       == ["Acme normal 1 in 10 3600.00 0.00 1200.00 2400.00"]
   })
@@ -568,102 +608,13 @@ test "an agreement is refused if a name has white space at either end" with scen
   })
 }
 
-// Each load's name, the load that it's judged on, and its worth.
-fn judgments(journal: [Text]) -> List<Text> {
-  rows("loads", journal).map(row => {
-    words = row.words().list()
-    "{words[0]} {words[4]} {words[words.size - 3]}"
-  })
-}
-
-test "after an appeal, each load takes the next harshest failure at its own prices" with scenarios {
-  with_tool(() => {
-    var journal: List<Text> = [
-      list("01-28", "02-01", 120, 100),
-      delivery("A", "01-31"),
-      delivery("B", "02-01"),
-      tested("C", "02-02", 47.0, 1.0),
-      tested("D", "02-03", 10.0, 6.5),
-      tested("E", "02-04", 72.0, 1.0),
-    ]
-    expect judgments(journal)[..2] == ["A E 480.00", "B E 480.00"]
-
-    issued = amounts(journal).size
-    journal.push(lab("retest", "E", "02-06", 10.0, 1.0))
-    expect amounts(journal)[issued..]
-      == ["reversal A 185.00", "reversal B 300.00", "reversal E 720.00"]
-    expect judgments(journal)[..2] == ["A D 665.00", "B C 780.00"]
-  })
-}
-
-test "after an appeal, each load takes the next harshest failure that reaches it" with scenarios {
-  with_tool(() => {
-    var journal: List<Text> = [
-      delivery("A", "02-01"),
-      delivery("B", "02-02"),
-      tested("C", "02-03", 17.0, 1.0),
-      delivery("D", "02-04"),
-      tested("E", "02-05", 32.0, 1.0),
-      lab("test", "D", "02-16", 22.0, 1.0),
-    ]
-    issued = amounts(journal).size
-    journal.push(lab("retest", "E", "02-17", 10.0, 1.0))
-    expect amounts(journal)[issued..]
-      == ["reversal A 180.00", "reversal B 120.00", "reversal E 240.00"]
-    expect judgments(journal)[..2] == ["A C 1140.00", "B D 1080.00"]
-
-    journal.push(lab("retest", "C", "02-18", 10.0, 1.0))
-    expect amounts(journal)[issued + 3..] == ["reversal A 60.00", "reversal C 60.00"]
-    expect rows("suppliers", journal) == ["Acme tightened 1 in 3 6000.00 240.00 0.00 5760.00"]
-  })
-}
-
-test "a passed retest doesn't stop a failure that was entered before it" with scenarios {
-  with_tool(() => {
-    var journal = one_reached() + [tested("C", "02-08", 17.0, 1.0)]
-    journal.push(lab("retest", "B", "02-04", 10.0, 1.0))
-    expect rows("notes", journal)[3..]
-      == ["4 2027-02-04 reversal Acme B B cardboard 9500 > 10000 60.00 1200.00"]
-    expect judgments(journal)[0] == "A C 1140.00"
-
-    journal.push(delivery("D", "02-01"))
-    expect rows("notes", journal)[4..]
-      == ["5 2027-02-08 debit Acme D C cardboard 10000 > 9500 60.00 1140.00"]
-  })
-}
-
-test "a downgraded load doesn't follow the lower grade's own downgrades" with scenarios {
-  with_tool(() => {
-    write_file(
-      "terms",
-      agreements.replace(
-        `"unwanted": 8 } }`,
-        """
-          "unwanted": 8 }, "downgrades": [\{ "measure": "unwanted", "over": 10, "to": "waste" }] },
-          \{ "name": "waste", "price_per_tonne": 10.00, "limits": \{ "moisture": 12, "unwanted": 50 } }
-          """,
-      ),
-    )
-    journal: List<Text> = [
-      tested("A", "02-01", 12.0, 11.5),
-      delivery("B", "02-01", "mixed"),
-      lab("test", "B", "02-01", 12.0, 11.5),
-    ]
-    expect rows("loads", journal) == [
-      "A 2027-02-01 Acme failed A cardboard > mixed 10000 > 9000 630.00 0.00 630.00",
-      "B 2027-02-01 Acme failed B mixed > waste 10000 > 9650 96.50 0.00 96.50",
-    ]
-  })
-}
-
 test "suppliers have their own fees and levels, but share note numbers and load names"
     with scenarios {
   with_tool(() => {
-    acme = agreements.trim().trim_chars(ascii_set("[]"))
-    bolt = acme.replace(`"Acme"`, `"Bolt", "failed_test_fee": 45.00`)
-    write_file("terms", concat(["[", acme, ",", bolt, "]"]))
+    bolt = agreements_with_fee("45.00").replace("Acme", "Bolt")
+    write_file("terms", concat([agreements.cut_last(']').0, ",", bolt[1..]]))
     journal: List<Text> = [
-      delivery("B", "02-01").replace("Acme", "Bolt"),
+      delivery("B", "02-01", supplier: "Bolt"),
       lab("test", "B", "02-01", 17.0, 1.0),
       delivery("A", "02-01"),
       lab("test", "A", "02-01", 17.0, 1.0),
@@ -679,23 +630,7 @@ test "suppliers have their own fees and levels, but share note numbers and load 
       "Bolt normal 1 in 10 1200.00 0.00 0.00 1200.00",
     ]
 
-    again = delivery("A", "02-04").replace("Acme", "Bolt")
-    expect_refusal_after(journal, again, "the load has already been delivered")
-  })
-}
-
-test "a test with a mistyped year reaches nothing, and its appeal is too early" with scenarios {
-  with_tool(() => {
-    journal: List<Text> = [
-      delivery("A", "02-01"),
-      delivery("B", "02-01"),
-      lab("test", "B", "02-01", 17.0, 1.0).replace("2027", "2072"),
-    ]
-    expect rows("notes", journal)
-      == ["1 2072-02-01 debit Acme B B cardboard 10000 > 9500 60.00 1140.00"]
-    expect worths(journal) == ["A 1200.00", "B 1140.00"]
-
-    appeal = lab("retest", "B", "02-05", 10.0, 1.0)
-    expect_refusal_after(journal, appeal, "the retest is dated before the test")
+    again = delivery("A", "02-04", supplier: "Bolt")
+    expect_refusal(journal, again, "the load has already been delivered")
   })
 }
