@@ -508,11 +508,7 @@ fn Run.check_prices(self) {
   expect @ledger.prices() == expected
 }
 
-fn compare_on(
-  take agreements: List<Agreement>,
-  take rng: random.Rng,
-  has_lists: Bool = false,
-) -> Ledger {
+fn compare_on(take agreements: List<Agreement>, take rng: random.Rng, has_lists: Bool) -> Ledger {
   var run = Run { agreements, has_lists, rng }
   for agreement in agreements { run.ledger.add_agreement(agreement) }
   for step in 0..50 {
@@ -528,60 +524,57 @@ fn compare_on(
   run.ledger
 }
 
-test "the ledger agrees with the model after every record" (seed: u32) {
-  _ = compare_on([agreement_with("acme"), agreement_with("bale")], random.new(seed))
-}
+type Frequency = always | sometimes | not_at_all
 
-test "the ledger agrees with the model on any agreements" (seed: u32) {
-  var rng = random.new(seed)
-  agreements = ["acme", "bale"].map(supplier => draw_agreement(edit rng, supplier))
-  _ = compare_on(agreements, rng)
-}
-
-test "the ledger agrees with the model under price lists" (seed: u32) {
-  _ = compare_on(
-    [agreement_with("acme"), agreement_with("bale")],
-    random.new(seed),
-    has_lists: true,
-  )
-}
-
-test "the ledger agrees with the model under price lists on any agreements" (seed: u32) {
-  var rng = random.new(seed)
-  agreements = ["acme", "bale"].map(supplier => draw_agreement(edit rng, supplier))
-  _ = compare_on(agreements, rng, has_lists: true)
+fn Frequency.draw(self, edit rng: random.Rng) -> Bool {
+  self is :always or (self is :sometimes and rng.below(2) == 0)
 }
 
 // Each of these is more than some loads are worth, and less than others.
 const fees: List<Fee> = [0.01, 0.05, 45, 950, 1_000_000]
 
-test "the ledger agrees with the model when each supplier has its own fee" (seed: u32) {
+// What a run's two suppliers have agreed, and whether it has price lists. A supplier whose terms
+// aren't drawn has those in samples.tests. Each supplier has its own fee and its own start.
+table Mix            | drawn_terms: Frequency | lists: Frequency | has_fee: Bool | has_start: Bool {
+  plain              | :not_at_all            | :not_at_all      | false         | false
+  any_terms          | :always                | :not_at_all      | false         | false
+  with_lists         | :not_at_all            | :always          | false         | false
+  lists_on_any_terms | :always                | :always          | false         | false
+  with_fees          | :sometimes             | :sometimes       | true          | false
+  with_fee_starts    | :not_at_all            | :sometimes       | true          | true
+}
+
+fn Mix.agreement_for(self, edit rng: random.Rng, supplier: Str) -> Agreement {
+  is_drawn = @drawn_terms.draw(edit rng)
+  var agreement = if is_drawn {
+    draw_agreement(edit rng, supplier)
+  } else {
+    agreement_with(supplier)
+  }
+
+  // A start may come with a fee of 0.
+  if @has_fee {
+    agreement.failed_test_fee = pick(edit rng, if @has_start { fees + [0] } else { fees })
+  }
+
+  if @has_start { agreement.failed_test_fee_from = day(rng.between(-3, 15)) }
+  agreement
+}
+
+fn Mix.compare(self, seed: u32) {
   var rng = random.new(seed)
-  agreements = ["acme", "bale"].map(supplier => {
-    terms = if rng.below(2) == 0 {
-      agreement_with(supplier)
-    } else {
-      draw_agreement(edit rng, supplier)
-    }
-
-    Agreement { ..terms, failed_test_fee: pick(edit rng, fees) }
-  })
-
-  has_lists = rng.below(2) == 0
+  agreements = ["acme", "bale"].map(supplier => @agreement_for(edit rng, supplier))
+  has_lists = @lists.draw(edit rng)
   _ = compare_on(agreements, rng, has_lists)
 }
 
-test "the ledger agrees with the model when each supplier's fee has its own start" (seed: u32) {
-  var rng = random.new(seed)
-  agreements = ["acme", "bale"].map(supplier => Agreement {
-    ..agreement_with(supplier),
-    failed_test_fee: pick(edit rng, fees + [0]),
-    failed_test_fee_from: day(rng.between(-3, 15)),
-  })
-
-  has_lists = rng.below(2) == 0
-  _ = compare_on(agreements, rng, has_lists)
-}
+// Each mix has a test of its own, since `each(Mix.all)` would share one test's runs among them all.
+test "the ledger and the model agree on plain records" (seed: u32) { Mix.plain.compare(seed) }
+test "they agree on any terms" (seed: u32) { Mix.any_terms.compare(seed) }
+test "they agree under price lists" (seed: u32) { Mix.with_lists.compare(seed) }
+test "they agree under lists on any terms" (seed: u32) { Mix.lists_on_any_terms.compare(seed) }
+test "they agree when there are fees" (seed: u32) { Mix.with_fees.compare(seed) }
+test "they agree when fees have starts" (seed: u32) { Mix.with_fee_starts.compare(seed) }
 
 test "starting a fee after all the deliveries so far changes no note" (seed: u32) {
   agreement = agreement_with("acme")
