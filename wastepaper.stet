@@ -3,6 +3,7 @@
 pub module
 
 import ./src/agreement
+import ./src/fees
 import ./src/grades
 import ./src/journal
 import ./src/ledger
@@ -47,7 +48,7 @@ pub type Name = agreement.Name
 pub type Count = testing.Count
 pub type Money = grades.Money
 pub type PricePerTonne = grades.PricePerTonne
-pub type Fee = grades.Fee
+pub type Fee = fees.Fee
 pub type Percentage = grades.Percentage
 pub type Percent = grades.Percent
 pub type Kilograms = grades.Kilograms

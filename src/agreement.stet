@@ -1,7 +1,8 @@
 // A supplier's agreement as the mill writes it down, and the checks that it makes sense.
 import json { Json }
 import time { Date }
-import ./grades { Band, Fee, GradeTable, Measure, Percent, PricePerTonne, Reading }
+import ./fees { AgreedFee, Fee }
+import ./grades { Band, GradeTable, Measure, Percent, PricePerTonne, Reading }
 import ./testing
 
 // A supplier's, a grade's or a load's name, or a payment's reference. Names are compared exactly.
@@ -66,12 +67,10 @@ Flaw is Shown {
   }
 }
 
-// Whether a table has this grade's terms and the agreed fee, with each downgrade at the price of
-// the grade that it names.
+// Whether a table has this grade's terms, with each downgrade at the price of the grade that it
+// names.
 pub spec fn is_table_of(made: GradeTable, grade: Grade, agreement: Agreement) -> Bool {
   made.grade == grade.name
-    and made.fee == agreement.failed_test_fee
-    and made.fee_from == agreement.failed_test_fee_from?.day_number()
     and made.price == grade.price_per_tonne
     and made.limits == grade.limits
     and made.bands.size == grade.downgrades.size
@@ -100,6 +99,10 @@ pub spec fn is_sound(agreement: Agreement) -> Bool {
         }
       }
     }
+}
+
+internal fn Agreement.fee(self) -> AgreedFee {
+  AgreedFee { amount: @failed_test_fee, from: @failed_test_fee_from?.day_number() }
 }
 
 // Returns each grade's table, with the prices of its downgrades filled in, or fails with the
@@ -140,8 +143,6 @@ internal fn Agreement.checked_tables(self) -> List<GradeTable> {
     price: grade.price_per_tonne,
     limits: grade.limits,
     bands: grade.downgrades.map(downgrade => grade.checked_band(downgrade, prices)),
-    fee: @failed_test_fee,
-    fee_from: @failed_test_fee_from?.day_number(),
   })
 
   // Each downgrade has become a band, so it has passed its checks.

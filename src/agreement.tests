@@ -6,13 +6,6 @@ test "a downgrade takes its price from the grade that it names" {
   expect tables[0].bands == [Band { measure: :unwanted, over: 5, grade: "mixed", price: 60 }]
 }
 
-test "every grade has the agreed fee, which is 0 if it's left out" {
-  agreement = agreement_with("acme")
-  expect agreement.checked_tables().map(each => each.fee) == [0, 0]
-  expect Agreement { ..agreement, failed_test_fee: 45 }.checked_tables().map(each => each.fee)
-    == [45, 45]
-}
-
 fn with_downgrade(over: Percent, to: Name) -> Agreement {
   var agreement = agreement_with("acme")
   agreement.grades[0].downgrades = [Downgrade { measure: :unwanted, over, to }]

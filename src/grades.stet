@@ -1,6 +1,5 @@
 // What a test's reading means for a load: whether it passes, and the weight and grade that are
 // paid.
-import time { DayNumber }
 
 pub type Money = Decimal(2)
 pub type Percentage = Decimal(2)
@@ -9,9 +8,6 @@ pub type Percent = Percentage where 0 <= it <= 100
 // The upper bounds, a shipload and a price in any currency, keep a load's value exact in 64 bits.
 pub type Kilograms = Int where 1 <= it <= 100_000_000
 pub type PricePerTonne = Money where 0 <= it <= 100_000_000
-
-// What a supplier pays for a test that its load fails.
-pub type Fee = Money where 0 <= it <= 1_000_000
 
 // Four places hold any percentage of whole kilograms, so a payable weight is never rounded.
 pub type ExactKilograms = Decimal(4)
@@ -63,16 +59,8 @@ pub fn Terms.value(self, weight: Kilograms) -> Valuation {
 // A reading that's over this much of a measure is paid as another grade.
 pub data Band { measure: Measure, over: Percent, grade: Text, price: PricePerTonne }
 
-// One grade's price, the most that a load may hold and still pass, its downgrades, and the fee for
-// failing.
-pub data GradeTable {
-  grade: Text,
-  price: PricePerTonne,
-  limits: Reading,
-  bands: List<Band>,
-  fee: Fee = 0,
-  fee_from: DayNumber? = none,  // the first day whose deliveries may pay it
-}
+// One grade's price, the most that a load may hold and still pass, and its downgrades.
+pub data GradeTable { grade: Text, price: PricePerTonne, limits: Reading, bands: List<Band> }
 
 // The terms that the claims use. They share no code with the functions that they judge.
 
@@ -84,15 +72,6 @@ spec fn excess(reading: Reading, limits: Reading) -> Int {
 
 spec fn is_over(reading: Reading, band: Band) -> Bool {
   band.over < if band.measure is :moisture { reading.moisture } else { reading.unwanted }
-}
-
-// The fee for a load that's delivered on this day.
-pub spec fn fee_on(grade: GradeTable, day: Int) -> Fee {
-  if grade.fee_from is some(from) and day < from { 0 } else { grade.fee }
-}
-
-pub spec fn have_same_fee(a: GradeTable, b: GradeTable) -> Bool {
-  a.fee == b.fee and a.fee_from == b.fee_from
 }
 
 // Whether the terms are those of the first of these bands that's as cheap and that the reading is

@@ -3,7 +3,8 @@ part history_terms, history_lemmas
 
 import time { DayNumber }
 import ./failures { Failure, Failures, are_in_order, covers, finding_of, has_pass_between }
-import ./grades { GradeTable, Kilograms, Reading, cents_at, have_same_fee }
+import ./fees { AgreedFee, fee_on }
+import ./grades { GradeTable, Kilograms, Reading, cents_at }
 import ./judging {
   bearing, concerns, harshest_for, impose_new, is_harshest, is_judged, judged_at, rejudge,
 }
@@ -15,6 +16,7 @@ import ./schedule { Period, Schedule, in_force, would_have }
 
 pub type History {
   pub readonly grade: Frozen<GradeTable>,  // at the agreement's own prices
+  pub readonly fee: AgreedFee,
   pub readonly schedule: Schedule = Schedule.new(),
   pub readonly loads: List<Load> = [],  // in order of position
   pub readonly failures: Failures,
@@ -22,7 +24,9 @@ pub type History {
   claim is_in_order(@loads)
   claim have_distinct_ids(@loads)
   claim every method {
-    @grade == old @grade and @failures.reach_back_days == old @failures.reach_back_days
+    @grade == old @grade
+      and @fee == old @fee
+      and @failures.reach_back_days == old @failures.reach_back_days
   }
 
   // Each load has the prices that are in force on its day, whenever they were recorded.
@@ -31,10 +35,8 @@ pub type History {
   }
   claim every method except [record_prices] { @schedule == old @schedule }
 
-  // No list changes the fee, or when it starts.
-  claim every day: DayNumber {
-    have_same_fee(in_force(@schedule.periods, day) else @grade, @grade)
-  }
+  // Each load has the fee for its day, whatever the lists.
+  claim every load in @loads { load.fee_cents == fee_on(@fee, load.position.day).units }
 
   // The failures are those of the failed loads, one for each.
   claim every failure in @failures.filed { has_failed(@loads, failure.position) }
@@ -53,8 +55,8 @@ pub type History {
   // that was recorded first.
   claim every load in @loads { is_judged(load, @failures.filed) }
 
-pub fn History.new(take grade: GradeTable, reach_back_days: Size) -> History {
-  History { grade: Frozen.of(grade), failures: Failures.new(reach_back_days) }
+pub fn History.new(take grade: GradeTable, fee: AgreedFee, reach_back_days: Size) -> History {
+  History { grade: Frozen.of(grade), fee, failures: Failures.new(reach_back_days) }
 }
 
 // Returns the index that the load at this position has, or would have.
@@ -98,7 +100,14 @@ pub fn History.deliver(
   // The other loads and the failures stay as they were.
   spec place = (old self).index_of(position)
   claim @loads.size == (old @loads).size + 1 and @loads[..place] + @loads[place + 1..] == old @loads
-  spec fresh = Load { id, position, weight, grade: (old self).table_on(position.day) }
+  spec fresh = Load {
+    id,
+    position,
+    weight,
+    grade: (old self).table_on(position.day),
+    fee_cents: u32(fee_on(old @fee, position.day).units),
+  }
+
   claim @loads[place] == Load { ..fresh, finding: @loads[place].finding }
   claim @failures == old @failures
 
@@ -106,7 +115,8 @@ pub fn History.deliver(
   claim reports(result, [fresh], [@loads[place]], @loads[place].finding?.load)
 
   at = @index_of(position)
-  var load = Load { id, position, weight, grade: @table_on(position.day) }
+  fee_cents = u32(@fee.for_delivery_on(position.day).units)
+  var load = Load { id, position, weight, grade: @table_on(position.day), fee_cents }
   var repricings = List<Repricing>()
   if harshest_for(load, @failures) is some(finding) {
     load.set_finding(finding, finding.load, edit repricings)
@@ -358,8 +368,6 @@ pub fn History.record_prices(
   from: DayNumber,
   take grade: GradeTable,
 ) -> List<Repricing> {
-  proved require have_same_fee(grade, @grade)
-
   claim takes_list(old self, self, from, old grade)
 
   // Every repricing is a true step, and each kind adds up to its part of each load's change. So

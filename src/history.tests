@@ -4,7 +4,7 @@ import ./samples { agreement_with, price_list }
 
 // Ten tonnes of cardboard, worth 1,000, on each of these days. A failure reaches back ten days.
 fn delivered_on(days: [DayNumber]) -> History {
-  var history = History.new(agreement_with("acme").checked_tables()[0], 10)
+  var history = History.new(agreement_with("acme").checked_tables()[0], AgreedFee {}, 10)
   for number, day in days {
     _ = history.deliver("L{number}", Position { day, number }, 10_000)
   }

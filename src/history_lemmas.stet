@@ -29,10 +29,10 @@ pub proof fn only_a_failed_load_pays_the_fee(history: History, at: Size) {
   spec graded = (load.finding?.terms else load.grade.on_trust()).value(load.weight)
   spec value = load.value()
   spec taken = graded.amount.units - value.amount.units
-  spec came_before = history.grade.fee_from is some(from) and load.position.day < from
-  claim 0 <= taken <= history.grade.fee.units
+  spec came_before = history.fee.from is some(from) and load.position.day < from
+  claim 0 <= taken <= history.fee.amount.units
   claim if load.status is :failed and not came_before {
-    taken == history.grade.fee.units or value.amount == 0
+    taken == history.fee.amount.units or value.amount == 0
   } else {
     taken == 0
   }
@@ -43,6 +43,7 @@ pub proof fn only_a_failed_load_pays_the_fee(history: History, at: Size) {
 // Whenever the lists were entered, a load is worth the same if the same lists and failures stand.
 pub proof fn only_what_stands_counts(a: History, b: History, in_a: Load, in_b: Load) {
   require a.grade == b.grade
+    and a.fee == b.fee
     and a.schedule.periods == b.schedule.periods
     and a.failures.filed == b.failures.filed
   require a.loads.has(in_a) and b.loads.has(in_b)

@@ -31,6 +31,7 @@ pub spec fn takes_list(
   opaque
   periods = after.schedule.periods
   after.grade == before.grade
+    and after.fee == before.fee
     and after.failures == before.failures
     and in_force(periods, from)?.value == grade
     and (any period in periods { period.from == from })

@@ -7,9 +7,8 @@ part ledger_accounts, ledger_notes, ledger_prices, ledger_terms, ledger_lemmas
 
 import time { Date, DayNumber }
 import ./agreement { Agreement, Flaw, Name, is_sound, is_table_of }
-import ./grades {
-  GradeTable, Kilograms, Money, PricePerTonne, Reading, Valuation, cents_at, fee_on, have_same_fee,
-}
+import ./fees { fee_on }
+import ./grades { GradeTable, Kilograms, Money, PricePerTonne, Reading, Valuation, cents_at }
 import ./history {
   History, keeps_other_tests, only_a_failed_load_pays_the_fee, takes_list, worth_stays_in_bounds,
 }
@@ -145,7 +144,7 @@ pub type Ledger {
   claim every list in @lists { list.prices.is_sorted() }
   claim every method except [record_prices] { identical(@lists, old @lists) }
 
-  // No call changes a grade's own table or time limit once they're agreed.
+  // No call changes a grade's own table, fee or time limit once they're agreed.
   claim every method { keeps_terms(old self, self) }
 
 pub fn Ledger.new() -> Ledger { Ledger {} }
@@ -155,11 +154,13 @@ pub fn Ledger.add_agreement(edit self, agreement: Agreement) fails Refusal | Fla
   claim if fails { identical(self, old self) }
   claim succeeds == (not (old @accounts).has(agreement.supplier) and is_sound(agreement))
 
-  // Each grade starts with no loads, on the agreed table and time limit.
+  // Each grade starts with no loads, on the agreed table, fee and time limit.
   claim if succeeds {
     every grade in agreement.grades {
       @history(agreement.supplier, grade.name) is some(history)
         and is_table_of(history.grade, grade, agreement)
+        and history.fee.amount == agreement.failed_test_fee
+        and history.fee.from == agreement.failed_test_fee_from?.day_number()
         and history.failures.reach_back_days == agreement.reach_back_days
         and history.loads.is_empty()
         and history.schedule.periods.is_empty()
@@ -186,7 +187,10 @@ pub fn Ledger.add_agreement(edit self, agreement: Agreement) fails Refusal | Fla
   if @accounts.has(agreement.supplier) { fail Refusal.repeated_agreement }
   tables = agreement.checked_tables()
   @accounts[agreement.supplier] = Account {
-    histories: Map.of(tables, each => (each.grade, History.new(each, agreement.reach_back_days))),
+    histories: Map.of(
+      tables,
+      each => (each.grade, History.new(each, agreement.fee(), agreement.reach_back_days)),
+    ),
     standing: Standing.new(agreement.testing),
   }
 }
@@ -239,6 +243,7 @@ pub fn Ledger.record_delivery(edit self, delivery: Delivery) -> List<Note> fails
     position,
     weight: delivery.kg,
     grade: history.table_on(position.day),
+    fee_cents: u32(fee_on(history.fee, position.day).units),
   }
 
   finding = history.loads[at].finding else {

@@ -1,4 +1,5 @@
-import ./grades { Fee, Percent }
+import ./fees { Fee }
+import ./grades { Percent }
 import ./samples { agreement_with, day, price_list }
 
 fn cardboard(load: Name, on: Int) -> Delivery {
@@ -331,6 +332,14 @@ test "prices are listed in the agreements' order, and then by date" {
     "acme - cardboard 100.00",
     "acme - mixed 60.00",
   ]
+}
+
+test "every grade has the agreed fee, which is 0 if it's left out" {
+  var ledger = Ledger.new()
+  ledger.add_agreement(agreement_with("acme"))
+  ledger.add_agreement(Agreement { ..agreement_with("bale"), failed_test_fee: 45 })
+  expect ledger.accounts["acme"].histories.map((_, history) => history.fee.amount) == [0, 0]
+  expect ledger.accounts["bale"].histories.map((_, history) => history.fee.amount) == [45, 45]
 }
 
 // Acme has delivered just A, which is worth 1,000 on trust.

@@ -147,7 +147,9 @@ proof fn a_list_keeps_tickets(
   require takes_list(was, now, from, table) and have_tickets(was.loads, supplier, grade, tickets)
 
   claim have_tickets(now.loads, supplier, grade, tickets)
-  claim now.grade == was.grade and now.failures.reach_back_days == was.failures.reach_back_days
+  claim now.grade == was.grade
+    and now.fee == was.fee
+    and now.failures.reach_back_days == was.failures.reach_back_days
   claim now.loads.size == was.loads.size
     and every i, load in was.loads { now.loads[i].id == load.id }
 }
@@ -240,6 +242,7 @@ proof fn a_list_keeps_the_books(
     have_tickets(now.loads, supplier, grade, tickets)
       and add_up(after, now.loads)
       and now.grade == was.grade
+      and now.fee == was.fee
       and now.failures.reach_back_days == was.failures.reach_back_days
       and now.loads.size == was.loads.size
       and every i, load in was.loads { now.loads[i].id == load.id }

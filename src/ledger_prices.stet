@@ -94,7 +94,6 @@ fn reprice_all(
   proved require every grade: Text { tables.has(grade) == histories.has(grade) }
   proved require every grade, history in histories {
     have_tickets(history.loads, supplier, grade, tickets)
-      and have_same_fee(tables[grade], history.grade)
   }
 
   claim all_take(old histories, histories, from, tables)

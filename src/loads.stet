@@ -2,7 +2,7 @@
 part loads_terms
 
 import time { DayNumber }
-import ./grades { GradeTable, Kilograms, Reading, Terms, Valuation, cents_at, fee_on }
+import ./grades { GradeTable, Kilograms, Money, Reading, Terms, Valuation, cents_at }
 
 // Orders loads by the day of delivery, and within a day by when they were recorded.
 pub data Position { day: DayNumber, number: Size }
@@ -29,6 +29,9 @@ pub data Load {
   position: Position,
   weight: Kilograms,
   grade: Frozen<GradeTable>,  // at this load's prices
+  // What it pays while its own test stands failed. As a u32 it fits beside the status, so that a
+  // late ticket has no more to move.
+  fee_cents: u32,
   status: Status = :untested,
   finding: Finding? = none,
 }
@@ -44,8 +47,7 @@ pub fn Load.value(self) -> Valuation {
 
   // Only the load that failed pays the fee, and no load is ever worth less than nothing. This goes
   // by the finding and not the status, so that `set_finding` sees the fee come and go.
-  came_before_fee = @grade.fee_from is some(from) and @position.day < from
-  if @rests_on(@position) and not came_before_fee { value.amount -= min(@grade.fee, value.amount) }
+  if @rests_on(@position) { value.amount -= min(Money.units(@fee_cents), value.amount) }
   value
 }
 

@@ -35,8 +35,7 @@ pub spec fn rate_of(load: Load) -> Int {
 // the rounded amount, down to nothing.
 pub spec fn left_by(finding: Finding, load: Load) -> Int {
   graded = cents_at(finding.terms.rate(), load.weight)
-  fee = fee_on(load.grade, load.position.day)
-  if finding.position == load.position { max(graded - fee.units, 0) } else { graded }
+  if finding.position == load.position { max(graded - load.fee_cents, 0) } else { graded }
 }
 
 // What a load is worth, in cents.
@@ -52,7 +51,7 @@ spec fn deduction(load: Load) -> Int { trust(load) - worth(load) }
 spec fn valuation(load: Load) -> Valuation {
   graded = (load.finding?.terms else load.grade.on_trust()).value(load.weight)
   if load.finding?.position != load.position { return graded }
-  Valuation { ..graded, amount: max(graded.amount - fee_on(load.grade, load.position.day), 0) }
+  Valuation { ..graded, amount: max(graded.amount - Money.units(load.fee_cents), 0) }
 }
 
 spec fn change(repricing: Repricing) -> Int {

@@ -3,7 +3,8 @@
 import random
 import time { Date }
 import ./agreement { Agreement, Downgrade, Flaw, Grade }
-import ./grades { ExactKilograms, Fee, Measure, Money, Percent, Percentage, Reading, Valuation }
+import ./fees { Fee }
+import ./grades { ExactKilograms, Measure, Money, Percent, Percentage, Reading, Valuation }
 import ./ledger {
   Delivery, LabResult, Ledger, LoadStatement, Note, NoteKind, Payment, PriceStatement, Refusal,
   SupplierStatement,
@@ -531,7 +532,7 @@ fn Frequency.draw(self, edit rng: random.Rng) -> Bool {
 }
 
 // Each of these is more than some loads are worth, and less than others.
-const fees: List<Fee> = [0.01, 0.05, 45, 950, 1_000_000]
+const fee_amounts: List<Fee> = [0.01, 0.05, 45, 950, 1_000_000]
 
 // What a run's two suppliers have agreed, and whether it has price lists. A supplier whose terms
 // aren't drawn has those in samples.tests. Each supplier has its own fee and its own start.
@@ -554,7 +555,8 @@ fn Mix.agreement_for(self, edit rng: random.Rng, supplier: Str) -> Agreement {
 
   // A start may come with a fee of 0.
   if @has_fee {
-    agreement.failed_test_fee = pick(edit rng, if @has_start { fees + [0] } else { fees })
+    agreement.failed_test_fee =
+      pick(edit rng, if @has_start { fee_amounts + [0] } else { fee_amounts })
   }
 
   if @has_start { agreement.failed_test_fee_from = day(rng.between(-3, 15)) }

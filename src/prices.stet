@@ -1,7 +1,7 @@
 // A price list as the mill writes it down, and what it makes of an agreed grade's table.
 import time { Date }
 import ./agreement { Flaw, Name }
-import ./grades { Band, GradeTable, PricePerTonne, have_same_fee }
+import ./grades { Band, GradeTable, PricePerTonne }
 
 // New prices for all of a supplier's grades. They were agreed on `date`, and are for the loads that
 // are delivered on or after `from`.
@@ -58,7 +58,6 @@ pub spec fn is_at_prices(
   made.grade == agreed.grade
     and made.price == prices.get(agreed.grade)
     and made.limits == agreed.limits
-    and have_same_fee(made, agreed)
     and made.bands.size == agreed.bands.size
     and every at, band in made.bands {
       band == Band { ..agreed.bands[at], price: band.price }
