@@ -69,13 +69,13 @@ Flaw is Shown {
 
 // Whether a table has this grade's terms, with each downgrade at the price of the grade that it
 // names.
-pub spec fn is_table_of(made: GradeTable, grade: Grade, agreement: Agreement) -> Bool {
-  made.grade == grade.name
-    and made.price == grade.price_per_tonne
-    and made.limits == grade.limits
-    and made.bands.size == grade.downgrades.size
+pub spec fn is_table_of(made: GradeTable, agreed: Grade, agreement: Agreement) -> Bool {
+  made.grade == agreed.name
+    and made.price == agreed.price_per_tonne
+    and made.limits == agreed.limits
+    and made.bands.size == agreed.downgrades.size
     and every at, band in made.bands {
-      downgrade = grade.downgrades[at]
+      downgrade = agreed.downgrades[at]
       band.measure == downgrade.measure
         and band.over == downgrade.over
         and band.grade == downgrade.to
@@ -92,10 +92,10 @@ pub spec fn is_sound(agreement: Agreement) -> Bool {
     and (every j in 0..grades.size {
       every i in 0..j { grades[i].name != grades[j].name }
     })
-    and every grade in grades {
-      every downgrade in grade.downgrades {
-        downgrade.over >= grade.limits.of(downgrade.measure) and any lower in grades {
-          lower.name == downgrade.to and lower.price_per_tonne < grade.price_per_tonne
+    and every agreed in grades {
+      every downgrade in agreed.downgrades {
+        downgrade.over >= agreed.limits.of(downgrade.measure) and any lower in grades {
+          lower.name == downgrade.to and lower.price_per_tonne < agreed.price_per_tonne
         }
       }
     }
@@ -111,7 +111,7 @@ internal fn Agreement.checked_tables(self) -> List<GradeTable> {
   claim succeeds == is_sound(self)
   claim if succeeds {
     result.size == @grades.size
-      and every at, grade in @grades { is_table_of(result[at], grade, self) }
+      and every at, agreed in @grades { is_table_of(result[at], agreed, self) }
   }
 
   levels = @testing.levels
@@ -122,7 +122,7 @@ internal fn Agreement.checked_tables(self) -> List<GradeTable> {
   }
 
   var prices = Map<Text, PricePerTonne>()
-  for done, grade in @grades {
+  for done, agreed in @grades {
     invariant every i in 0..done { prices.get(@grades[i].name) == @grades[i].price_per_tonne }
     invariant every name, price in prices {
       any i in 0..done {
@@ -134,23 +134,23 @@ internal fn Agreement.checked_tables(self) -> List<GradeTable> {
       every i in 0..j { @grades[i].name != @grades[j].name }
     }
 
-    if prices.has(grade.name) { fail Flaw.repeated_grade(grade.name) }
-    prices[grade.name] = grade.price_per_tonne
+    if prices.has(agreed.name) { fail Flaw.repeated_grade(agreed.name) }
+    prices[agreed.name] = agreed.price_per_tonne
   }
 
-  tables = @grades.map(grade => GradeTable {
-    grade: grade.name,
-    price: grade.price_per_tonne,
-    limits: grade.limits,
-    bands: grade.downgrades.map(downgrade => grade.checked_band(downgrade, prices)),
+  tables = @grades.map(agreed => GradeTable {
+    grade: agreed.name,
+    price: agreed.price_per_tonne,
+    limits: agreed.limits,
+    bands: agreed.downgrades.map(downgrade => agreed.checked_band(downgrade, prices)),
   })
 
   // Each downgrade has become a band, so it has passed its checks.
-  prove every at, grade in @grades {
-    every k, downgrade in grade.downgrades {
+  prove every at, agreed in @grades {
+    every k, downgrade in agreed.downgrades {
       prices.get(downgrade.to) == tables[at].bands[k].price
-        and tables[at].bands[k].price < grade.price_per_tonne
-        and downgrade.over >= grade.limits.of(downgrade.measure)
+        and tables[at].bands[k].price < agreed.price_per_tonne
+        and downgrade.over >= agreed.limits.of(downgrade.measure)
     }
   }
 

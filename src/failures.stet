@@ -15,14 +15,14 @@ pub data Failure {
   last_pass: Position?,
 }
 
-pub fn Failure.finding_at(self, grade: GradeTable) -> Finding {
-  claim result == finding_of(self, grade)
+pub fn Failure.finding_at(self, table: GradeTable) -> Finding {
+  claim result == finding_of(self, table)
 
   Finding {
     load: @load,
     position: @position,
     number: @number,
-    terms: grade.best_terms(@reading, @retests),
+    terms: table.best_terms(@reading, @retests),
   }
 }
 
@@ -200,8 +200,8 @@ pub spec fn covers(failure: Failure, position: Position) -> Bool {
 }
 
 // What a failure comes to at these prices.
-pub spec fn finding_of(failure: Failure, grade: GradeTable) -> Finding {
-  terms = best_of(grade, failure.reading, failure.retests)
+pub spec fn finding_of(failure: Failure, table: GradeTable) -> Finding {
+  terms = best_of(table, failure.reading, failure.retests)
   Finding { load: failure.load, position: failure.position, number: failure.number, terms }
 }
 

@@ -1,5 +1,6 @@
 // What a test's reading means for a load: whether it passes, and the weight and grade that are
-// paid.
+// paid. Throughout the library, `grade` is a grade's name, `table` is its GradeTable, and `agreed`
+// is the Grade that an agreement gives.
 
 pub type Money = Decimal(2)
 pub type Percentage = Decimal(2)
@@ -136,14 +137,14 @@ pub fn GradeTable.terms_for(self, reading: Reading) -> Terms {
 }
 
 // The terms of whichever of a failure's readings pays most, for the claims.
-pub spec fn best_of(grade: GradeTable, first: Reading, retests: [Reading]) -> Terms {
+pub spec fn best_of(table: GradeTable, first: Reading, retests: [Reading]) -> Terms {
   opaque
 
-  claim result.rate() <= grade.on_trust().rate()
+  claim result.rate() <= table.on_trust().rate()
 
-  last = retests.last() else return grade.terms_for(first)
-  so_far = best_of(grade, first, retests[..retests.size - 1])
-  if grade.terms_for(last).rate() > so_far.rate() { grade.terms_for(last) } else { so_far }
+  last = retests.last() else return table.terms_for(first)
+  so_far = best_of(table, first, retests[..retests.size - 1])
+  if table.terms_for(last).rate() > so_far.rate() { table.terms_for(last) } else { so_far }
 }
 
 // Returns the terms of the reading that pays most at these prices, and of the first in a tie.
@@ -173,22 +174,22 @@ pub proof fn a_lower_rate_never_pays_more(low: Terms, high: Terms, weight: Kilog
 }
 
 // A load that's taken on trust is paid for its whole weight, as its own grade and at that price.
-pub proof fn trust_pays_in_full(grade: GradeTable, weight: Kilograms) {
-  spec value = grade.on_trust().value(weight)
-  claim value.grade == grade.grade and value.payable_kg.units == weight * 10_000
-  claim -500 < value.amount.units * 1_000 - weight * grade.price.units <= 500
+pub proof fn trust_pays_in_full(table: GradeTable, weight: Kilograms) {
+  spec value = table.on_trust().value(weight)
+  claim value.grade == table.grade and value.payable_kg.units == weight * 10_000
+  claim -500 < value.amount.units * 1_000 - weight * table.price.units <= 500
 }
 
 // The mill never pays the full rate for a load that failed, unless the grade is free anyway.
-pub proof fn a_failure_always_costs(grade: GradeTable, reading: Reading) {
-  require not grade.passes(reading) and grade.price > 0
+pub proof fn a_failure_always_costs(table: GradeTable, reading: Reading) {
+  require not table.passes(reading) and table.price > 0
 
-  claim grade.terms_for(reading).rate() < grade.on_trust().rate()
+  claim table.terms_for(reading).rate() < table.on_trust().rate()
 }
 
 // A supplier can't gain by adding water or rubbish to a reading.
-pub proof fn a_worse_reading_never_pays_more(grade: GradeTable, worse: Reading, better: Reading) {
+pub proof fn a_worse_reading_never_pays_more(table: GradeTable, worse: Reading, better: Reading) {
   require worse.moisture >= better.moisture and worse.unwanted >= better.unwanted
 
-  claim grade.terms_for(worse).rate() <= grade.terms_for(better).rate()
+  claim table.terms_for(worse).rate() <= table.terms_for(better).rate()
 }

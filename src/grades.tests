@@ -38,9 +38,9 @@ test "the cheapest band that a reading is over sets the grade" {
 }
 
 test "of two bands at one price, the first sets the grade" {
-  var grade = cardboard()
-  grade.bands[2].grade = "damp"
-  expect grade.terms_for(Reading { moisture: 31, unwanted: 6 }).grade == "mixed"
+  var table = cardboard()
+  table.bands[2].grade = "damp"
+  expect table.terms_for(Reading { moisture: 31, unwanted: 6 }).grade == "mixed"
 }
 
 test "which of a failure's readings pays most depends on the prices, and a tie goes to the first" {
@@ -48,10 +48,10 @@ test "which of a failure's readings pays most depends on the prices, and a tie g
   dirty = Reading { moisture: 0, unwanted: 11.5 }
   (mixed, wet_first, dirty_first) =
     each((109, "cardboard", "cardboard"), (110, "cardboard", "mixed"), (111, "mixed", "mixed"))
-  var grade = cardboard()
-  grade.bands[1].price = Money(mixed)
-  expect grade.best_terms(wet, [dirty]).grade == wet_first
-  expect grade.best_terms(dirty, [wet]).grade == dirty_first
+  var table = cardboard()
+  table.bands[1].price = Money(mixed)
+  expect table.best_terms(wet, [dirty]).grade == wet_first
+  expect table.best_terms(dirty, [wet]).grade == dirty_first
 }
 
 test "an amount is rounded once, with half a cent going up" {
@@ -61,7 +61,7 @@ test "an amount is rounded once, with half a cent going up" {
   expect dearest.value(100_000_000).amount == 10_000_000_000_000
 }
 
-test "a dirtier or wetter load never earns more" (grade: GradeTable, a: Reading, b: Reading) {
+test "a dirtier or wetter load never earns more" (table: GradeTable, a: Reading, b: Reading) {
   worse = Reading { moisture: max(a.moisture, b.moisture), unwanted: max(a.unwanted, b.unwanted) }
-  expect grade.terms_for(worse).rate() <= grade.terms_for(a).rate()
+  expect table.terms_for(worse).rate() <= table.terms_for(a).rate()
 }

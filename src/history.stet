@@ -15,7 +15,7 @@ import ./loads {
 import ./schedule { Period, Schedule, in_force, would_have }
 
 pub type History {
-  pub readonly grade: Frozen<GradeTable>,  // at the agreement's own prices
+  pub readonly agreed_table: Frozen<GradeTable>,  // at the agreement's own prices
   pub readonly fee: AgreedFee,
   pub readonly schedule: Schedule = Schedule.new(),
   pub readonly loads: List<Load> = [],  // in order of position
@@ -24,14 +24,14 @@ pub type History {
   claim is_in_order(@loads)
   claim have_distinct_ids(@loads)
   claim every method {
-    @grade == old @grade
+    @agreed_table == old @agreed_table
       and @fee == old @fee
       and @failures.reach_back_days == old @failures.reach_back_days
   }
 
   // Each load has the prices that are in force on its day, whenever they were recorded.
   claim every load in @loads {
-    load.grade == (in_force(@schedule.periods, load.position.day) else @grade)
+    load.table == (in_force(@schedule.periods, load.position.day) else @agreed_table)
   }
   claim every method except [record_prices] { @schedule == old @schedule }
 
@@ -55,8 +55,8 @@ pub type History {
   // that was recorded first.
   claim every load in @loads { is_judged(load, @failures.filed) }
 
-pub fn History.new(take grade: GradeTable, fee: AgreedFee, reach_back_days: Size) -> History {
-  History { grade: Frozen.of(grade), fee, failures: Failures.new(reach_back_days) }
+pub fn History.new(take table: GradeTable, fee: AgreedFee, reach_back_days: Size) -> History {
+  History { agreed_table: Frozen.of(table), fee, failures: Failures.new(reach_back_days) }
 }
 
 // Returns the index that the load at this position has, or would have.
@@ -68,9 +68,9 @@ pub fn History.index_of(self, position: Position) -> Size {
 }
 
 pub fn History.table_on(self, day: DayNumber) -> Frozen<GradeTable> {
-  claim result == (in_force(@schedule.periods, day) else @grade)
+  claim result == (in_force(@schedule.periods, day) else @agreed_table)
 
-  @schedule.table_on(day) else @grade
+  @schedule.table_on(day) else @agreed_table
 }
 
 // Returns the range of the loads that a price list from this day would price.
@@ -104,7 +104,7 @@ pub fn History.deliver(
     id,
     position,
     weight,
-    grade: (old self).table_on(position.day),
+    table: (old self).table_on(position.day),
     fee_cents: u32(fee_on(old @fee, position.day).units),
   }
 
@@ -116,7 +116,7 @@ pub fn History.deliver(
 
   at = @index_of(position)
   fee_cents = u32(@fee.for_delivery_on(position.day).units)
-  var load = Load { id, position, weight, grade: @table_on(position.day), fee_cents }
+  var load = Load { id, position, weight, table: @table_on(position.day), fee_cents }
   var repricings = List<Repricing>()
   if harshest_for(load, @failures) is some(finding) {
     load.set_finding(finding, finding.load, edit repricings)
@@ -139,17 +139,17 @@ pub fn History.record_test(
 
   // A load with its own test is judged on that test alone.
   claim keeps_other_tests(old @loads, @loads, at)
-  claim if @grade.passes(reading) {
+  claim if @agreed_table.passes(reading) {
     @loads[at].status is :passed and @loads[at].finding is none
   } else {
     @loads[at].status is :failed
-      and @loads[at].finding?.terms == @loads[at].grade.terms_for(reading)
+      and @loads[at].finding?.terms == @loads[at].table.terms_for(reading)
       and @loads[at].finding?.load == @loads[at].id
   }
 
   // A pass never costs the supplier anything, and a failure never raises another load.
   claim every repricing in result {
-    if @grade.passes(reading) {
+    if @agreed_table.passes(reading) {
       repricing.after.amount > repricing.before.amount
     } else {
       repricing.after.amount < repricing.before.amount or repricing.load == @loads[at].id
@@ -160,7 +160,7 @@ pub fn History.record_test(
   spec tested = (old @loads)[at].position
   spec count = (old @failures.filed).size
   spec place = (old @failures).count_before(tested)
-  claim if not @grade.passes(reading) {
+  claim if not @agreed_table.passes(reading) {
     @failures.filed.size == count + 1
       and @failures.filed.without(place) == old @failures.filed
       and (every was in old @failures.filed { was.number < @failures.filed[place].number })
@@ -177,7 +177,7 @@ pub fn History.record_test(
   }
 
   // A pass takes from each failure's reach just what lies at or past it.
-  claim if @grade.passes(reading) {
+  claim if @agreed_table.passes(reading) {
     @failures.filed.size == count and every k, was in old @failures.filed {
       @failures.filed[k].value == Failure { ..was.value, last_pass: @failures.filed[k].last_pass }
         and every position: Position {
@@ -188,7 +188,7 @@ pub fn History.record_test(
     }
   }
 
-  if @grade.passes(reading) { @record_pass(at) } else { @record_failure(at, day, reading) }
+  if @agreed_table.passes(reading) { @record_pass(at) } else { @record_failure(at, day, reading) }
 }
 
 fn History.record_failure(
@@ -203,7 +203,7 @@ fn History.record_failure(
   claim reports(result, old @loads, @loads, (old @loads)[at].id)
   claim keeps_other_tests(old @loads, @loads, at)
   claim @loads[at].status is :failed
-    and @loads[at].finding?.terms == @loads[at].grade.terms_for(reading)
+    and @loads[at].finding?.terms == @loads[at].table.terms_for(reading)
     and @loads[at].finding?.load == @loads[at].id
   claim every repricing in result {
     repricing.after.amount < repricing.before.amount or repricing.load == @loads[at].id
@@ -265,7 +265,7 @@ pub fn History.record_retest(edit self, at: Size, reading: Reading) -> List<Repr
   }
 
   // Overturning removes this failure and no other, so each load goes back to what the rest cause.
-  claim if @grade.passes(reading) {
+  claim if @agreed_table.passes(reading) {
     @loads[at].status is :overturned
       and @loads[at].finding is none
       and (every failure in @failures.filed {
@@ -278,14 +278,14 @@ pub fn History.record_retest(edit self, at: Size, reading: Reading) -> List<Repr
 
   // The rest keep their numbers, which settle ties.
   claim every k, was in old @failures.filed {
-    if @grade.passes(reading) and was.position == tested {
+    if @agreed_table.passes(reading) and was.position == tested {
       @failures.filed == (old @failures.filed).without(k)
     }
   }
 
   // Each load gets back, to the cent, what this failure took beyond what the others would have.
   claim every k, appeal in old @failures.filed {
-    if @grade.passes(reading) and appeal.position == tested {
+    if @agreed_table.passes(reading) and appeal.position == tested {
       every was in old @loads {
         gain(result, was.id)
           == worth_under((old @failures.filed).without(k), was)
@@ -295,10 +295,10 @@ pub fn History.record_retest(edit self, at: Size, reading: Reading) -> List<Repr
   }
 
   // A retest that fails changes no failure's reach, and the load is paid by its better reading.
-  claim if not @grade.passes(reading) {
+  claim if not @agreed_table.passes(reading) {
     @loads[at].status is :failed
       and rate_of(@loads[at])
-        == max(rate_of((old @loads)[at]), @loads[at].grade.terms_for(reading).rate())
+        == max(rate_of((old @loads)[at]), @loads[at].table.terms_for(reading).rate())
       and @failures.filed.size == (old @failures.filed).size
       and every k, was in old @failures.filed {
         now = @failures.filed[k]
@@ -310,7 +310,7 @@ pub fn History.record_retest(edit self, at: Size, reading: Reading) -> List<Repr
 
   // It changes no load that it pays no more, even if it's a different reading at the same rate.
   claim every i, was in old @loads {
-    if not @grade.passes(reading) and was.grade.terms_for(reading).rate() <= rate_of(was) {
+    if not @agreed_table.passes(reading) and was.table.terms_for(reading).rate() <= rate_of(was) {
       @loads[i] == was
     }
   }
@@ -319,7 +319,7 @@ pub fn History.record_retest(edit self, at: Size, reading: Reading) -> List<Repr
   position = @loads[at].position
   appealed = @failures.count_before(position)
   start = @failures.filed[appealed].first_reached(@loads[..at])
-  passes = @grade.passes(reading)
+  passes = @agreed_table.passes(reading)
   if passes {
     @failures.overturn(appealed)
     @loads[at].status = :overturned
@@ -332,7 +332,7 @@ pub fn History.record_retest(edit self, at: Size, reading: Reading) -> List<Repr
     }
 
     prove every load in @loads {
-      is_eased((old @failures.filed)[appealed], @failures.filed[appealed], reading, load.grade)
+      is_eased((old @failures.filed)[appealed], @failures.filed[appealed], reading, load.table)
     }
   }
 
@@ -344,7 +344,7 @@ pub fn History.record_retest(edit self, at: Size, reading: Reading) -> List<Repr
   if passes {
     own.set_finding(none, id, edit repricings)
   } else if own.gains_by(reading) {
-    own.set_finding(@failures.filed[appealed].finding_at(own.grade), id, edit repricings)
+    own.set_finding(@failures.filed[appealed].finding_at(own.table), id, edit repricings)
   }
 
   // Before and after, each load is worth just what the failures that stand leave it.
@@ -366,18 +366,18 @@ pub fn History.record_retest(edit self, at: Size, reading: Reading) -> List<Repr
 pub fn History.record_prices(
   edit self,
   from: DayNumber,
-  take grade: GradeTable,
+  take table: GradeTable,
 ) -> List<Repricing> {
-  claim takes_list(old self, self, from, old grade)
+  claim takes_list(old self, self, from, old table)
 
   // Every repricing is a true step, and each kind adds up to its part of each load's change. So
   // there's just one for each value on trust and each deduction that has changed, and no other.
   claim every repricing in result { is_step_of(repricing, old @loads, @loads) }
   claim steps_add_up(result, old @loads, @loads)
 
-  period = Period { from, grade: Frozen.of(grade) }
+  period = Period { from, table: Frozen.of(table) }
   (start, end) = @priced_from(from)
-  judged = judged_at(period.grade, @loads[start..end], @failures)
+  judged = judged_at(period.table, @loads[start..end], @failures)
   @schedule.put(period)
 
   var repricings = List<Repricing>()

@@ -150,8 +150,8 @@ fn History.set_prices(
   cardboard: PricePerTonne,
   mixed: PricePerTonne,
 ) -> List<Text> {
-  grade = prices.at_prices(@grade.value, price_list(from, cardboard, mixed).by_grade())
-  @record_prices(from, grade).map(step => {
+  table = prices.at_prices(@agreed_table, price_list(from, cardboard, mixed).by_grade())
+  @record_prices(from, table).map(step => {
     test = if step.cause is :deduction(tested_load) { tested_load } else { "-" }
     "{step.load} {test} {step.after.amount - step.before.amount}"
   })

@@ -26,7 +26,7 @@ pub proof fn only_a_failed_load_pays_the_fee(history: History, at: Size) {
   require at < history.loads.size
 
   spec load = history.loads[at]
-  spec graded = (load.finding?.terms else load.grade.on_trust()).value(load.weight)
+  spec graded = (load.finding?.terms else load.table.on_trust()).value(load.weight)
   spec value = load.value()
   spec taken = graded.amount.units - value.amount.units
   spec came_before = history.fee.from is some(from) and load.position.day < from
@@ -42,7 +42,7 @@ pub proof fn only_a_failed_load_pays_the_fee(history: History, at: Size) {
 
 // Whenever the lists were entered, a load is worth the same if the same lists and failures stand.
 pub proof fn only_what_stands_counts(a: History, b: History, in_a: Load, in_b: Load) {
-  require a.grade == b.grade
+  require a.agreed_table == b.agreed_table
     and a.fee == b.fee
     and a.schedule.periods == b.schedule.periods
     and a.failures.filed == b.failures.filed
@@ -65,13 +65,13 @@ proof fn harshest_pays_least(failures: [Box<Failure>], load: Load, finding: Find
 
 proof fn worth_under_is_least(failures: [Box<Failure>], load: Load) {
   spec least = worth_under(failures, load)
-  spec on_trust = cents_at(load.grade.on_trust().rate(), load.weight)
+  spec on_trust = cents_at(load.table.on_trust().rate(), load.weight)
   claim least <= on_trust and every failure in failures {
-    if concerns(failure, load) { least <= left_by(finding_of(failure, load.grade), load) }
+    if concerns(failure, load) { least <= left_by(finding_of(failure, load.table), load) }
   }
 
   claim least == on_trust or any failure in failures {
-    concerns(failure, load) and least == left_by(finding_of(failure, load.grade), load)
+    concerns(failure, load) and least == left_by(finding_of(failure, load.table), load)
   }
 }
 
@@ -93,12 +93,12 @@ proof fn a_better_finding_pays_no_less(was: Load, now: Load) {
   claim worth(now) >= worth(was)
 }
 
-proof fn one_more_retest(was: Failure, now: Failure, reading: Reading, grade: GradeTable) {
+proof fn one_more_retest(was: Failure, now: Failure, reading: Reading, table: GradeTable) {
   require now.load == was.load and now.position == was.position and now.number == was.number
   require now.reading == was.reading
   require now.retests == was.retests + [reading]
 
-  claim is_eased(was, now, reading, grade)
+  claim is_eased(was, now, reading, table)
 }
 
 // A failed retest matters only to a load that bears this failure and gains by the new reading.
@@ -117,5 +117,5 @@ proof fn easing_spares_the_rest(
 
   claim is_judged(load, after) or (load.rests_on(before[at].position) and load.gains_by(reading))
 
-  one_more_retest(before[at], after[at], reading, load.grade)
+  one_more_retest(before[at], after[at], reading, load.table)
 }

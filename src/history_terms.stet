@@ -6,18 +6,18 @@ spec fn has_failed(loads: [Load], position: Position) -> Bool {
 }
 
 // Whether a failure now counts as this reading if that pays more, and otherwise as it did.
-spec fn is_eased(was: Failure, now: Failure, reading: Reading, grade: GradeTable) -> Bool {
-  before = finding_of(was, grade)
-  terms = grade.terms_for(reading)
-  finding_of(now, grade)
+spec fn is_eased(was: Failure, now: Failure, reading: Reading, table: GradeTable) -> Bool {
+  before = finding_of(was, table)
+  terms = table.terms_for(reading)
+  finding_of(now, table)
     == if terms.rate() > before.terms.rate() { Finding { ..before, terms } } else { before }
 }
 
 // What a load would be worth if just these failures stood: the least that any of them leaves it.
 spec fn worth_under(failures: [Box<Failure>], load: Load) -> Int {
-  last = failures.last() else return cents_at(load.grade.on_trust().rate(), load.weight)
+  last = failures.last() else return cents_at(load.table.on_trust().rate(), load.weight)
   rest = worth_under(failures[..failures.size - 1], load)
-  if concerns(last, load) { min(rest, left_by(finding_of(last, load.grade), load)) } else { rest }
+  if concerns(last, load) { min(rest, left_by(finding_of(last, load.table), load)) } else { rest }
 }
 
 // Whether a history has taken this table from this day, in place of any from the same day. That
@@ -26,14 +26,14 @@ pub spec fn takes_list(
   before: History,
   after: History,
   from: DayNumber,
-  grade: GradeTable,
+  table: GradeTable,
 ) -> Bool {
   opaque
   periods = after.schedule.periods
-  after.grade == before.grade
+  after.agreed_table == before.agreed_table
     and after.fee == before.fee
     and after.failures == before.failures
-    and in_force(periods, from)?.value == grade
+    and in_force(periods, from)?.value == table
     and (any period in periods { period.from == from })
     and (every period in before.schedule.periods { period.from == from or periods.has(period) })
     and (every period in periods { period.from == from or before.schedule.periods.has(period) })
@@ -41,7 +41,7 @@ pub spec fn takes_list(
     and every i, was in before.loads {
       now = after.loads[i]
       if would_have(before.schedule.periods, from, was.position.day) {
-        now == Load { ..was, grade: now.grade, finding: now.finding } and now.grade.value == grade
+        now == Load { ..was, table: now.table, finding: now.finding } and now.table.value == table
       } else {
         now == was
       }

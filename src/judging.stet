@@ -54,17 +54,17 @@ pub fn impose_new(
 }
 
 // Judges these loads afresh, all at this one table's prices.
-pub fn judged_at(grade: Frozen<GradeTable>, loads: [Load], failures: Failures) -> List<Load> {
+pub fn judged_at(table: Frozen<GradeTable>, loads: [Load], failures: Failures) -> List<Load> {
   proved require is_in_order(loads)
   proved require every failure in failures.filed {
     every load in loads { load.position != failure.position or load.status is :failed }
   }
 
   claim result.size == loads.size and every i, load in result {
-    load == Load { ..loads[i], grade, finding: load.finding } and is_judged(load, failures.filed)
+    load == Load { ..loads[i], table, finding: load.finding } and is_judged(load, failures.filed)
   }
 
-  var judged = loads.map(load => Load { ..load, grade, finding: none })
+  var judged = loads.map(load => Load { ..load, table, finding: none })
   last = loads.last()?.position else return judged
   no_changes = Schedule.new()
   in_time = failures.count_in_time(last.day)
@@ -104,11 +104,11 @@ fn impose(
     }
 
     // The finding is worked out once for each run of loads that have the same prices.
-    finding = failure.finding_at(loads[start].grade)
+    finding = failure.finding_at(loads[start].table)
     next_prices = schedule.end_after(loads[start].position.day)
     end = start + loads[start..at].partition_point(load => load.position.day < next_prices)
     prove every was in (old loads)[start..end] {
-      covers(failure, was.position) and finding == finding_of(failure, was.grade)
+      covers(failure, was.position) and finding == finding_of(failure, was.table)
     }
 
     for index in start..end {
@@ -118,7 +118,7 @@ fn impose(
 
       prove loads[index] == (old loads)[index]
         and covers(failure, loads[index].position)
-        and finding == finding_of(failure, loads[index].grade)
+        and finding == finding_of(failure, loads[index].table)
       edit load = loads[index]
       if load.status is :untested and finding.is_harsher_than(load.finding) {
         give(edit load, finding)
@@ -129,7 +129,7 @@ fn impose(
   }
 
   if edit loads.get(at) is some(load) and load.position == failure.position {
-    give(edit load, failure.finding_at(load.grade))
+    give(edit load, failure.finding_at(load.table))
   }
 }
 
@@ -193,18 +193,18 @@ pub fn harshest_for(load: Load, failures: Failures) -> Finding? {
 // it loses now, so long as the prices are the same and the winner reaches that far.
 data Search {
   position: Position,  // of the load that it has got to
-  grade: Frozen<GradeTable>,
+  table: Frozen<GradeTable>,
   unweighed: Size,  // how many failures, at the start of the list
   worst: Finding? = none,
   worst_at: Size = 0,
 }
 
 fn Search.new(load: Load, failures: Failures) -> Search {
-  claim result.position == load.position and result.grade == load.grade
+  claim result.position == load.position and result.table == load.table
   claim has_weighed(result, failures.filed)
 
   unweighed = failures.count_in_time(load.position.day)
-  Search { position: load.position, grade: load.grade, unweighed }
+  Search { position: load.position, table: load.table, unweighed }
 }
 
 // Of the failures that reach this load, returns the harshest one's finding.
@@ -216,18 +216,18 @@ fn Search.harshest(edit self, load: Load, failures: Failures) -> Finding? {
   claim @position == load.position and has_weighed(self, failures.filed)
 
   falls_short = @worst is not none and not failures.filed[@worst_at].reaches(load.position)
-  if falls_short or load.grade != @grade { self = Search.new(load, failures) }
+  if falls_short or load.table != @table { self = Search.new(load, failures) }
 
   @position = load.position
   while @unweighed > 0 and @position.is_before(failures.filed[@unweighed - 1].position) {
     invariant @position == load.position
-      and @grade == load.grade
+      and @table == load.table
       and has_weighed(self, failures.filed)
 
     @unweighed -= 1
     failure = failures.filed[@unweighed]
     if not failure.reaches(@position) { continue }
-    finding = failure.finding_at(@grade)
+    finding = failure.finding_at(@table)
     if finding.is_harsher_than(@worst) {
       @worst = finding
       @worst_at = @unweighed
@@ -250,10 +250,10 @@ pub spec fn concerns(failure: Failure, load: Load) -> Bool {
 pub spec fn is_harshest(finding: Finding?, load: Load, failures: [Box<Failure>]) -> Bool {
   borne = finding else return every failure in failures { not concerns(failure, load) }
   (any failure in failures {
-    concerns(failure, load) and finding_of(failure, load.grade) == borne
+    concerns(failure, load) and finding_of(failure, load.table) == borne
   })
     and every failure in failures {
-      if concerns(failure, load) { not outweighs(finding_of(failure, load.grade), borne) }
+      if concerns(failure, load) { not outweighs(finding_of(failure, load.table), borne) }
     }
 }
 
@@ -265,7 +265,7 @@ pub spec fn is_judged(load: Load, failures: [Box<Failure>]) -> Bool {
 spec fn keep_to(loads: [Load], schedule: Schedule) -> Bool {
   every a in loads {
     every b in loads {
-      if would_have(schedule.periods, a.position.day, b.position.day) { a.grade == b.grade }
+      if would_have(schedule.periods, a.position.day, b.position.day) { a.table == b.table }
     }
   }
 }
@@ -273,24 +273,24 @@ spec fn keep_to(loads: [Load], schedule: Schedule) -> Bool {
 // Whether the failures that a search has weighed are all later than its load, and it holds the
 // harshest of those that cover that.
 spec fn has_weighed(search: Search, failures: [Box<Failure>]) -> Bool {
-  Search { position, grade, unweighed, worst, worst_at } = search
+  Search { position, table, unweighed, worst, worst_at } = search
   unweighed <= failures.size
     and (every i in unweighed..failures.size {
       precedes(position, failures[i].position)
         and if covers(failures[i], position) {
-          worst is some(borne) and not outweighs(finding_of(failures[i], grade), borne)
+          worst is some(borne) and not outweighs(finding_of(failures[i], table), borne)
         }
     })
     and if worst is some(borne) {
       worst_at < failures.size
         and covers(failures[worst_at], position)
-        and finding_of(failures[worst_at], grade) == borne
+        and finding_of(failures[worst_at], table) == borne
     }
 }
 
 // What a load comes to if this failure is added to those that it was judged on.
 pub spec fn bearing(load: Load, failure: Failure) -> Load {
-  finding = finding_of(failure, load.grade)
+  finding = finding_of(failure, load.table)
   is_harsher = if load.finding is some(borne) { outweighs(finding, borne) } else { true }
   is_own = load.position == failure.position
 

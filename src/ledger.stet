@@ -16,7 +16,7 @@ import ./loads {
   Load, Position, Repricing, Status, gain, have_distinct_ids, is_step_of, movement, reports,
   steps_add_up, trust, worth,
 }
-import ./prices { PriceList, at_prices, is_at_prices, is_same_list, suit }
+import ./prices { PriceList, at_prices, can_take_prices, is_at_prices, is_same_list }
 import ./schedule { would_have }
 import ./testing { Level, Standing }
 
@@ -156,9 +156,9 @@ pub fn Ledger.add_agreement(edit self, agreement: Agreement) fails Refusal | Fla
 
   // Each grade starts with no loads, on the agreed table, fee and time limit.
   claim if succeeds {
-    every grade in agreement.grades {
-      @history(agreement.supplier, grade.name) is some(history)
-        and is_table_of(history.grade, grade, agreement)
+    every agreed in agreement.grades {
+      @history(agreement.supplier, agreed.name) is some(history)
+        and is_table_of(history.agreed_table, agreed, agreement)
         and history.fee.amount == agreement.failed_test_fee
         and history.fee.from == agreement.failed_test_fee_from?.day_number()
         and history.failures.reach_back_days == agreement.reach_back_days
@@ -175,7 +175,7 @@ pub fn Ledger.add_agreement(edit self, agreement: Agreement) fails Refusal | Fla
   // Nothing else is added or changed.
   claim if succeeds {
     every name, _ in @accounts[agreement.supplier].histories {
-      any grade in agreement.grades { grade.name == name }
+      any agreed in agreement.grades { agreed.name == name }
     }
   }
 
@@ -242,7 +242,7 @@ pub fn Ledger.record_delivery(edit self, delivery: Delivery) -> List<Note> fails
     id: delivery.load,
     position,
     weight: delivery.kg,
-    grade: history.table_on(position.day),
+    table: history.table_on(position.day),
     fee_cents: u32(fee_on(history.fee, position.day).units),
   }
 
@@ -293,7 +293,8 @@ pub fn Ledger.record_test(edit self, lab: LabResult) -> List<Note> fails Refusal
     was = (old @accounts)[supplier]
     now = @accounts[supplier].standing
     now.plan == was.standing.plan
-      and now.results == was.standing.results + [was.histories[grade].grade.passes(lab.reading)]
+      and now.results
+        == was.standing.results + [was.histories[grade].agreed_table.passes(lab.reading)]
       and @tickets[lab.load].first_test?.number == was.standing.results.size
   }
 
@@ -347,7 +348,7 @@ pub fn Ledger.record_retest(edit self, lab: LabResult) -> List<Note> fails Refus
     Ticket { delivery, first_test: first, .. } = (old @tickets)[lab.load]
     was = (old @accounts)[delivery.supplier]
     now = @accounts[delivery.supplier].standing
-    if was.histories[delivery.grade].grade.passes(lab.reading) {
+    if was.histories[delivery.grade].agreed_table.passes(lab.reading) {
       first is some(failed)
         and now.plan == was.standing.plan
         and now.results == was.standing.results.with_item_at(failed.number, true)

@@ -58,10 +58,10 @@ fn Account.statement(self, supplier: Str) -> SupplierStatement {
 fn Account.prices(self, supplier: Str) -> List<PriceStatement> {
   var rows = List<PriceStatement>()
   for grade, history in @histories {
-    rows.push(PriceStatement { supplier, from: none, grade, price: history.grade.price })
+    rows.push(PriceStatement { supplier, from: none, grade, price: history.agreed_table.price })
     for period in history.schedule.periods {
       from = Date.from_day_number(period.from)
-      rows.push(PriceStatement { supplier, from, grade, price: period.grade.price })
+      rows.push(PriceStatement { supplier, from, grade, price: period.table.price })
     }
   }
 

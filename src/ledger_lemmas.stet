@@ -76,7 +76,7 @@ proof fn own_notes_add_up(
   require every i in 0..earlier.size {
     loads[i].id == earlier[i].id
       and loads[i].weight == earlier[i].weight
-      and loads[i].grade == earlier[i].grade
+      and loads[i].table == earlier[i].table
   }
 
   claim add_up(after, loads)
@@ -147,7 +147,7 @@ proof fn a_list_keeps_tickets(
   require takes_list(was, now, from, table) and have_tickets(was.loads, supplier, grade, tickets)
 
   claim have_tickets(now.loads, supplier, grade, tickets)
-  claim now.grade == was.grade
+  claim now.agreed_table == was.agreed_table
     and now.fee == was.fee
     and now.failures.reach_back_days == was.failures.reach_back_days
   claim now.loads.size == was.loads.size
@@ -241,7 +241,7 @@ proof fn a_list_keeps_the_books(
     was = earlier[grade]
     have_tickets(now.loads, supplier, grade, tickets)
       and add_up(after, now.loads)
-      and now.grade == was.grade
+      and now.agreed_table == was.agreed_table
       and now.fee == was.fee
       and now.failures.reach_back_days == was.failures.reach_back_days
       and now.loads.size == was.loads.size

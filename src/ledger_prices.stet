@@ -5,11 +5,11 @@ part of ledger
 fn Account.tables_at(self, prices: Map<Text, PricePerTonne>) -> Map<Text, GradeTable> fails Flaw {
   claim succeeds
     == ((every grade, _ in prices { @histories.has(grade) })
-      and every _, history in @histories { suit(prices, history.grade.value) })
+      and every _, history in @histories { can_take_prices(history.agreed_table, prices) })
   claim if succeeds {
     (every grade: Text { result.has(grade) == @histories.has(grade) })
       and every grade, history in @histories {
-        is_at_prices(result[grade], history.grade.value, prices)
+        is_at_prices(result[grade], history.agreed_table, prices)
       }
   }
 
@@ -18,7 +18,8 @@ fn Account.tables_at(self, prices: Map<Text, PricePerTonne>) -> Map<Text, GradeT
   }
 
   var tables = Map<Text, GradeTable>()
-  for grade, history in @histories { tables[grade] = at_prices(history.grade.value, prices) }
+  for grade, history in @histories { tables[grade] = at_prices(history.agreed_table, prices) }
+
   tables
 }
 

@@ -139,7 +139,7 @@ spec fn keeps_terms(before: Ledger, after: Ledger) -> Bool {
   every supplier: Text, grade: Text {
     if before.history(supplier, grade) is some(was) {
       after.history(supplier, grade) is some(now)
-        and now.grade == was.grade
+        and now.agreed_table == was.agreed_table
         and now.fee == was.fee
         and now.failures.reach_back_days == was.failures.reach_back_days
     }
@@ -235,7 +235,7 @@ spec fn is_statement_of(statement: LoadStatement, ledger: Ledger, ticket: Ticket
         and status == load.status
         and judged_on == load.finding?.load
         and value == less_fee(
-          (load.finding?.terms else load.grade.on_trust()).value(delivery.kg),
+          (load.finding?.terms else load.table.on_trust()).value(delivery.kg),
           if status is :failed { fee_on(history.fee, delivery.date.day_number()) } else { 0 },
         )
     }

@@ -28,7 +28,7 @@ pub data Load {
   id: Text,
   position: Position,
   weight: Kilograms,
-  grade: Frozen<GradeTable>,  // at this load's prices
+  table: Frozen<GradeTable>,  // at this load's prices
   // What it pays while its own test stands failed. As a u32 it fits beside the status, so that a
   // late ticket has no more to move.
   fee_cents: u32,
@@ -36,7 +36,7 @@ pub data Load {
   finding: Finding? = none,
 }
 
-pub fn Load.on_trust(self) -> Valuation { @grade.on_trust().value(@weight) }
+pub fn Load.on_trust(self) -> Valuation { @table.on_trust().value(@weight) }
 
 pub fn Load.value(self) -> Valuation {
   claim result == valuation(self)
@@ -56,7 +56,7 @@ pub fn Load.rests_on(self, failed: Position) -> Bool {
 }
 
 pub fn Load.gains_by(self, reading: Reading) -> Bool {
-  @finding is some(finding) and @grade.terms_for(reading).rate() > finding.terms.rate()
+  @finding is some(finding) and @table.terms_for(reading).rate() > finding.terms.rate()
 }
 
 // A price move is a rise or a cut in a load's value on trust. A change in its deduction is put down

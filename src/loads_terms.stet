@@ -28,7 +28,7 @@ pub spec fn outweighs(a: Finding, b: Finding) -> Bool {
 }
 
 pub spec fn rate_of(load: Load) -> Int {
-  if load.finding is some(finding) { finding.terms.rate() } else { load.grade.on_trust().rate() }
+  if load.finding is some(finding) { finding.terms.rate() } else { load.table.on_trust().rate() }
 }
 
 // What a failure's finding leaves a load, in cents. If the failure is its own, the fee comes off
@@ -44,12 +44,12 @@ pub spec fn worth(load: Load) -> Int {
 }
 
 // What a load is worth on trust at its own prices, in cents.
-pub spec fn trust(load: Load) -> Int { cents_at(load.grade.on_trust().rate(), load.weight) }
+pub spec fn trust(load: Load) -> Int { cents_at(load.table.on_trust().rate(), load.weight) }
 
 spec fn deduction(load: Load) -> Int { trust(load) - worth(load) }
 
 spec fn valuation(load: Load) -> Valuation {
-  graded = (load.finding?.terms else load.grade.on_trust()).value(load.weight)
+  graded = (load.finding?.terms else load.table.on_trust()).value(load.weight)
   if load.finding?.position != load.position { return graded }
   Valuation { ..graded, amount: max(graded.amount - Money.units(load.fee_cents), 0) }
 }
@@ -111,7 +111,7 @@ pub spec fn describes_step(repricing: Repricing, was: Load, now: Load) -> Bool {
     and if cause is :price_move {
       before.amount.units == worth(was)
         and after.amount.units == between
-        and before.grade == now.grade.grade
+        and before.grade == now.table.grade
         and before.payable_kg.units == now.weight * 10_000
         and after == Valuation { ..before, amount: after.amount }
     } else {

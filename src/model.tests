@@ -27,7 +27,7 @@ data Tested {
 data Truck {
   name: Text,
   agreement: Frozen<Agreement>,
-  grade: Grade,
+  agreed: Grade,
   day: Int,
   kg: Int,
   list: PriceList? = none,  // the one that prices it
@@ -41,7 +41,7 @@ fn found(reading: Reading, measure: Measure) -> Int {
 }
 
 fn Truck.excess(self, reading: Reading) -> Int {
-  Measure.all.sum(measure => max(found(reading, measure) - found(@grade.limits, measure), 0))
+  Measure.all.sum(measure => max(found(reading, measure) - found(@agreed.limits, measure), 0))
 }
 
 fn Truck.share(self, reading: Reading) -> Int { max(10_000 - @excess(reading), 0) }
@@ -53,16 +53,16 @@ fn list_for(lists: [PriceList], supplier: Str, date: Date) -> PriceList? {
   in_time.last_where(list => list.from == latest)
 }
 
-fn price_in(list: PriceList?, grade: Grade) -> Money {
-  prices = list?.prices else return grade.price_per_tonne
-  prices.filter(each => each.grade == grade.name)[0].price_per_tonne
+fn price_in(list: PriceList?, agreed: Grade) -> Money {
+  prices = list?.prices else return agreed.price_per_tonne
+  prices.filter(each => each.grade == agreed.name)[0].price_per_tonne
 }
 
 fn Truck.paid_as(self, reading: Reading) -> Grade {
-  lower = @grade.downgrades
+  lower = @agreed.downgrades
     .filter(downgrade => found(reading, downgrade.measure) > downgrade.over.units)
-    .flat_map(downgrade => @agreement.grades.filter(grade => grade.name == downgrade.to))
-  lower.sorted_by(grade => price_in(@list, grade).units).first() else @grade
+    .flat_map(downgrade => @agreement.grades.filter(agreed => agreed.name == downgrade.to))
+  lower.sorted_by(agreed => price_in(@list, agreed).units).first() else @agreed
 }
 
 // What a tonne would fetch, in ten-thousandths of a cent.
@@ -94,7 +94,7 @@ const clean = Reading { moisture: 0, unwanted: 0 }
 
 fn is_earlier(trucks: [Truck], a: Int, b: Int) -> Bool {
   trucks[a].agreement.supplier == trucks[b].agreement.supplier
-    and trucks[a].grade.name == trucks[b].grade.name
+    and trucks[a].agreed.name == trucks[b].agreed.name
     and (trucks[a].day, a) < (trucks[b].day, b)
 }
 
@@ -187,7 +187,7 @@ fn draw_agreement(edit rng: random.Rng, supplier: Str) -> Agreement {
     }
 
     var downgrades = List<Downgrade>()
-    for lower in grades.filter(grade => grade.price_per_tonne.units < cents) {
+    for lower in grades.filter(agreed => agreed.price_per_tonne.units < cents) {
       measure = pick(edit rng, Measure.all)
       over = percent(found(limits, measure) + pick(edit rng, [0, 1, 333, 2_050]))
       downgrades.push(Downgrade { measure, over, to: lower.name })
@@ -231,7 +231,7 @@ fn Run.deliver(edit self) -> Outcome {
   truck = Truck {
     name: "L{@trucks.size}",
     agreement: Frozen.of(agreement),
-    grade: favor_first(edit @rng, agreement.grades),
+    agreed: favor_first(edit @rng, agreement.grades),
     day: @trucks.size - pick(edit @rng, [0, 0, 1, 2, 9]),
     kg: pick(edit @rng, [1, 50, 9_999, 24_185, 100_000_000]),
   }
@@ -273,11 +273,11 @@ fn resembling(edit rng: random.Rng, take earlier: PriceList, other: PriceList) -
 fn Run.agree_prices(edit self) -> Outcome {
   agreement = favor_first(edit @rng, @agreements)
   var prices = List<GradePrice>()
-  for grade in agreement.grades {
-    agreed = grade.price_per_tonne.units
-    cents = pick(edit @rng, [agreed, agreed, agreed + 1, agreed / 7, agreed * 8 / 5, 6_033, 0])
+  for agreed in agreement.grades {
+    was = agreed.price_per_tonne.units
+    cents = pick(edit @rng, [was, was, was + 1, was / 7, was * 8 / 5, 6_033, 0])
     prices.push(GradePrice {
-      grade: grade.name,
+      grade: agreed.name,
       price_per_tonne: Money.units(min(cents, 10_000_000_000)),
     })
   }
@@ -297,9 +297,9 @@ fn Run.agree_prices(edit self) -> Outcome {
     list = resembling(edit @rng, pick(edit @rng, earlier), list)
   }
 
-  is_sound = agreement.grades.all(grade => grade.downgrades.all(downgrade => {
+  is_sound = agreement.grades.all(agreed => agreed.downgrades.all(downgrade => {
     lower = agreement.grades.filter(each => each.name == downgrade.to)[0]
-    price_in(list, lower) < price_in(list, grade)
+    price_in(list, lower) < price_in(list, agreed)
   }))
 
   if not is_sound {
@@ -325,7 +325,7 @@ fn Truck.delivery(self) -> Delivery {
     date: day(@day),
     load: @name,
     supplier: @agreement.supplier,
-    grade: @grade.name,
+    grade: @agreed.name,
     kg: @kg,
   }
 }
@@ -342,10 +342,10 @@ fn Grade.draw_measure(self, edit rng: random.Rng, measure: Measure) -> Percent {
 fn Run.draw_reading(edit self, load: Int) -> Reading {
   earlier = @trucks.filter_map(truck => truck.tested?.reading)
   if not earlier.is_empty() and @rng.below(4) == 0 { return pick(edit @rng, earlier) }
-  grade = @trucks[load].grade
+  agreed = @trucks[load].agreed
   Reading {
-    moisture: grade.draw_measure(edit @rng, :moisture),
-    unwanted: grade.draw_measure(edit @rng, :unwanted),
+    moisture: agreed.draw_measure(edit @rng, :moisture),
+    unwanted: agreed.draw_measure(edit @rng, :unwanted),
   }
 }
 
@@ -499,9 +499,9 @@ fn Run.check_prices(self) {
     var standing: List<PriceList?> = [none]
     for from in days.sorted() { standing.push(list_for(@lists, supplier, from)) }
     for list in standing {
-      for grade in agreement.grades {
-        price = price_in(list, grade)
-        expected.push(PriceStatement { supplier, from: list?.from, grade: grade.name, price })
+      for agreed in agreement.grades {
+        price = price_in(list, agreed)
+        expected.push(PriceStatement { supplier, from: list?.from, grade: agreed.name, price })
       }
     }
   }

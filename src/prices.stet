@@ -43,24 +43,25 @@ pub spec fn are_prices_of(prices: Map<Text, PricePerTonne>, list: PriceList) -> 
     }
 }
 
-// Whether this grade and those that it's downgraded to have prices, and each downgrade is cheaper.
-pub spec fn suit(prices: Map<Text, PricePerTonne>, agreed: GradeTable) -> Bool {
-  prices.get(agreed.grade) is some(price)
-    and every band in agreed.bands { prices.get(band.grade) is some(lower) and lower < price }
+// Whether the table's grade and those that it's downgraded to all have prices here, and each
+// downgrade is still cheaper.
+pub spec fn can_take_prices(agreed_table: GradeTable, prices: Map<Text, PricePerTonne>) -> Bool {
+  prices.get(agreed_table.grade) is some(price)
+    and every band in agreed_table.bands { prices.get(band.grade) is some(lower) and lower < price }
 }
 
 // Whether a table has these prices, and is as agreed in all else.
 pub spec fn is_at_prices(
   made: GradeTable,
-  agreed: GradeTable,
+  agreed_table: GradeTable,
   prices: Map<Text, PricePerTonne>,
 ) -> Bool {
-  made.grade == agreed.grade
-    and made.price == prices.get(agreed.grade)
-    and made.limits == agreed.limits
-    and made.bands.size == agreed.bands.size
+  made.grade == agreed_table.grade
+    and made.price == prices.get(agreed_table.grade)
+    and made.limits == agreed_table.limits
+    and made.bands.size == agreed_table.bands.size
     and every at, band in made.bands {
-      band == Band { ..agreed.bands[at], price: band.price }
+      band == Band { ..agreed_table.bands[at], price: band.price }
         and band.price == prices.get(band.grade)
     }
 }
@@ -78,17 +79,20 @@ internal fn PriceList.by_grade(self) -> Map<Text, PricePerTonne> fails Flaw {
   prices
 }
 
-internal fn at_prices(agreed: GradeTable, prices: Map<Text, PricePerTonne>) -> GradeTable
+internal fn at_prices(agreed_table: GradeTable, prices: Map<Text, PricePerTonne>) -> GradeTable
     fails Flaw {
-  claim succeeds == suit(prices, agreed)
-  claim if succeeds { is_at_prices(result, agreed, prices) }
+  claim succeeds == can_take_prices(agreed_table, prices)
+  claim if succeeds { is_at_prices(result, agreed_table, prices) }
 
-  price = prices.get(agreed.grade) else fail :unpriced_grade(agreed.grade)
-  bands = agreed.bands.map(band => {
+  price = prices.get(agreed_table.grade) else fail :unpriced_grade(agreed_table.grade)
+  bands = agreed_table.bands.map(band => {
     lower = prices.get(band.grade) else fail Flaw.unpriced_grade(band.grade)
-    if lower >= price { fail Flaw.downgrade_is_not_cheaper(agreed.grade, band.grade) }
+    if lower >= price {
+      fail Flaw.downgrade_is_not_cheaper(agreed_table.grade, band.grade)
+    }
+
     Band { ..band, price: lower }
   })
 
-  GradeTable { ..agreed, price, bands }
+  GradeTable { ..agreed_table, price, bands }
 }

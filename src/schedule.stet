@@ -3,7 +3,7 @@ import time { DayNumber }
 import ./grades { GradeTable }
 
 // A period lasts until the next one starts.
-pub data Period { from: DayNumber, grade: Frozen<GradeTable> }
+pub data Period { from: DayNumber, table: Frozen<GradeTable> }
 
 pub type Schedule { pub readonly periods: List<Period> = [] }
   claim every j in 0..@periods.size {
@@ -19,7 +19,7 @@ pub fn Schedule.new() -> Schedule {
 // The table of the period with the latest start on or before this day.
 pub spec fn in_force(periods: [Period], day: Int) -> Frozen<GradeTable>? {
   opaque
-  periods.last_where(period => period.from <= day)?.grade
+  periods.last_where(period => period.from <= day)?.table
 }
 
 // Whether a period that starts on `from` would have this day, before a later one takes over.
@@ -38,7 +38,7 @@ fn Schedule.count_started(self, day: DayNumber) -> Size {
 pub fn Schedule.table_on(self, day: DayNumber) -> Frozen<GradeTable>? {
   claim result == in_force(@periods, day)
 
-  @periods.get(@count_started(day) - 1)?.grade
+  @periods.get(@count_started(day) - 1)?.table
 }
 
 // Returns the first day that's too late for a period which starts on `from`.
@@ -57,7 +57,7 @@ pub fn Schedule.put(edit self, take new: Period) {
   claim every period in @periods { period == new or (old @periods).has(period) }
   claim every day: DayNumber {
     if would_have(old @periods, new.from, day) {
-      in_force(@periods, day) == new.grade
+      in_force(@periods, day) == new.table
     } else {
       in_force(@periods, day) == in_force(old @periods, day)
     }

@@ -2,7 +2,7 @@ import ./grades { PricePerTonne, Reading }
 
 fn period(from: DayNumber, price: PricePerTonne) -> Period {
   limits = Reading { moisture: 12, unwanted: 2 }
-  Period { from, grade: Frozen.of(GradeTable { grade: "card", price, limits, bands: [] }) }
+  Period { from, table: Frozen.of(GradeTable { grade: "card", price, limits, bands: [] }) }
 }
 
 test "a day takes the latest period that has started, in whichever order they were put" {
