@@ -7,7 +7,7 @@ import ./loads { Finding, Load, Position, is_in_order, precedes }
 pub data Failure {
   load: Text,
   position: Position,
-  number: Size,  // how many failures were recorded before it, which settles ties
+  precedence: Size,  // how many failures were recorded before it, so the lower wins a tie
   reading: Reading,
   // Every retest that failed is kept, since which reading pays most depends on a load's prices.
   retests: List<Reading> = [],
@@ -21,7 +21,7 @@ pub fn Failure.finding_at(self, table: GradeTable) -> Finding {
   Finding {
     load: @load,
     position: @position,
-    number: @number,
+    precedence: @precedence,
     terms: table.best_terms(@reading, @retests),
   }
 }
@@ -48,15 +48,15 @@ pub fn Failure.first_reached(self, earlier: [Load]) -> Size {
 pub type Failures {
   pub readonly reach_back_days: Size,
   pub readonly filed: List<Box<Failure>> = [],  // boxed, so that a late one has little to move
-  next_number: Size = 0,
+  next_precedence: Size = 0,
 }
   claim are_in_order(@filed)
   claim every failure in @filed { failure.position.day - failure.first_day <= @reach_back_days }
   claim every method { @reach_back_days == old @reach_back_days }
 
-  // Their numbers tell the order in which they were recorded.
-  claim have_distinct_numbers(@filed)
-  claim every failure in @filed { failure.number < @next_number }
+  // Their precedence tells the order in which they were recorded.
+  claim have_distinct_precedence(@filed)
+  claim every failure in @filed { failure.precedence < @next_precedence }
 
 pub fn Failures.new(reach_back_days: Size) -> Failures { Failures { reach_back_days } }
 
@@ -100,7 +100,7 @@ pub fn Failures.add(edit self, loads: [Load], at: Size, day: DayNumber, reading:
   failure = Failure {
     load: loads[at].id,
     position: loads[at].position,
-    number: @next_number,
+    precedence: @next_precedence,
     reading,
     first_day,
     last_pass: last_pass(loads[..at], first_day),
@@ -108,7 +108,7 @@ pub fn Failures.add(edit self, loads: [Load], at: Size, day: DayNumber, reading:
 
   index = @count_before(failure.position)
   @filed.insert(index, Box.of(failure))
-  @next_number += 1
+  @next_precedence += 1
   index
 }
 
@@ -187,9 +187,9 @@ pub spec fn are_in_order(failures: [Box<Failure>]) -> Bool {
   }
 }
 
-spec fn have_distinct_numbers(failures: [Box<Failure>]) -> Bool {
+spec fn have_distinct_precedence(failures: [Box<Failure>]) -> Bool {
   every j in 0..failures.size {
-    every i in 0..j { failures[i].number != failures[j].number }
+    every i in 0..j { failures[i].precedence != failures[j].precedence }
   }
 }
 
@@ -202,7 +202,7 @@ pub spec fn covers(failure: Failure, position: Position) -> Bool {
 // What a failure comes to at these prices.
 pub spec fn finding_of(failure: Failure, table: GradeTable) -> Finding {
   terms = best_of(table, failure.reading, failure.retests)
-  Finding { load: failure.load, position: failure.position, number: failure.number, terms }
+  Finding { load: failure.load, position: failure.position, precedence: failure.precedence, terms }
 }
 
 // Whether a load that has passed a test or a retest lies from `from` up to `to`.

@@ -163,7 +163,7 @@ pub fn History.record_test(
   claim if not @agreed_table.passes(reading) {
     @failures.filed.size == count + 1
       and @failures.filed.without(place) == old @failures.filed
-      and (every was in old @failures.filed { was.number < @failures.filed[place].number })
+      and (every was in old @failures.filed { was.precedence < @failures.filed[place].precedence })
       and @failures.filed[place].load == @loads[at].id
       and @failures.filed[place].position == tested
       and @failures.filed[place].reading == reading
@@ -276,7 +276,7 @@ pub fn History.record_retest(edit self, at: Size, reading: Reading) -> List<Repr
       }
   }
 
-  // The rest keep their numbers, which settle ties.
+  // The rest keep their precedence, which settles ties.
   claim every k, was in old @failures.filed {
     if @agreed_table.passes(reading) and was.position == tested {
       @failures.filed == (old @failures.filed).without(k)

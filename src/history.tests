@@ -5,8 +5,8 @@ import ./samples { agreement_with, price_list }
 // Ten tonnes of cardboard, worth 1,000, on each of these days. A failure reaches back ten days.
 fn delivered_on(days: [DayNumber]) -> History {
   var history = History.new(agreement_with("acme").checked_tables()[0], AgreedFee {}, 10)
-  for number, day in days {
-    _ = history.deliver("L{number}", Position { day, number }, 10_000)
+  for entry, day in days {
+    _ = history.deliver("L{entry}", Position { day, entry }, 10_000)
   }
 
   history
@@ -65,9 +65,9 @@ test "a ticket that's entered late takes its place by date" {
   var history = delivered_on([3, 6])
   _ = history.check(0, 10)
   _ = history.check(1, 17)
-  expect history.deliver("before the pass", Position { day: 2, number: 2 }, 10_000).is_empty()
-  expect history.deliver("in reach", Position { day: 3, number: 3 }, 10_000).size == 1
-  expect history.deliver("after", Position { day: 6, number: 4 }, 10_000).is_empty()
+  expect history.deliver("before the pass", Position { day: 2, entry: 2 }, 10_000).is_empty()
+  expect history.deliver("in reach", Position { day: 3, entry: 3 }, 10_000).size == 1
+  expect history.deliver("after", Position { day: 6, entry: 4 }, 10_000).is_empty()
   expect history.amounts() == [1000, 1000, 950, 950, 1000]
 }
 
@@ -125,7 +125,7 @@ test "a tie goes to the failure that was recorded first, whichever load came fir
   first = each(1, 2)
   _ = history.check(first, 17)
   _ = history.check(3 - first, 17)
-  _ = history.deliver("late", Position { day: 0, number: 3 }, 10_000)
+  _ = history.deliver("late", Position { day: 0, entry: 3 }, 10_000)
   expect history.judged_on(0) == "L{first}" and history.judged_on(1) == "L{first}"
 }
 
@@ -161,7 +161,7 @@ test "a list prices the loads from its day until the next list's, even those ent
   var history = delivered_on([1, 2, 3, 4])
   expect history.set_prices(4, 140, 60) == ["L3 - 400.00"]
   expect history.set_prices(2, 90, 60) == ["L1 - -100.00", "L2 - -100.00"]
-  expect history.deliver("late", Position { day: 3, number: 4 }, 10_000).is_empty()
+  expect history.deliver("late", Position { day: 3, entry: 4 }, 10_000).is_empty()
   expect history.amounts() == [1000, 900, 900, 900, 1400]
 }
 

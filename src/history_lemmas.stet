@@ -94,7 +94,7 @@ proof fn a_better_finding_pays_no_less(was: Load, now: Load) {
 }
 
 proof fn one_more_retest(was: Failure, now: Failure, reading: Reading, table: GradeTable) {
-  require now.load == was.load and now.position == was.position and now.number == was.number
+  require now.load == was.load and now.position == was.position and now.precedence == was.precedence
   require now.reading == was.reading
   require now.retests == was.retests + [reading]
 

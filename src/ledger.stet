@@ -110,7 +110,7 @@ pub type Ledger {
   claim every name, ticket in @tickets {
     ticket.delivery.load == name
       and ticket.position.day == ticket.delivery.date.day_number()
-      and ticket.position.number < @tickets.size
+      and ticket.position.entry < @tickets.size
       and @history(ticket.delivery.supplier, ticket.delivery.grade) is some(history)
       and any load in history.loads { load.id == name }
   }
@@ -204,7 +204,7 @@ pub fn Ledger.record_delivery(edit self, delivery: Delivery) -> List<Note> fails
 
   // The load goes to its own history, on its day and after the loads that were recorded before it.
   claim if succeeds {
-    position = Position { day: delivery.date.day_number(), number: (old @tickets).size }
+    position = Position { day: delivery.date.day_number(), entry: (old @tickets).size }
     was = (old @accounts)[delivery.supplier].histories[delivery.grade]
     step = delivered(was, delivery.load, position, delivery.kg)
     @tickets.get(delivery.load) is some(now)
@@ -225,7 +225,7 @@ pub fn Ledger.record_delivery(edit self, delivery: Delivery) -> List<Note> fails
   on_trust = history.table_on(delivery.date.day_number()).on_trust().value(delivery.kg).amount
   account.on_trust = account.on_trust.checked_add(on_trust) else fail Refusal.total_too_large
 
-  position = Position { day: delivery.date.day_number(), number: @tickets.size }
+  position = Position { day: delivery.date.day_number(), entry: @tickets.size }
 
   spec earlier = history.loads
   spec place = history.index_of(position)
@@ -295,7 +295,7 @@ pub fn Ledger.record_test(edit self, lab: LabResult) -> List<Note> fails Refusal
     now.plan == was.standing.plan
       and now.results
         == was.standing.results + [was.histories[grade].agreed_table.passes(lab.reading)]
-      and @tickets[lab.load].first_test?.number == was.standing.results.size
+      and @tickets[lab.load].first_test?.result_index == was.standing.results.size
   }
 
   edit ticket = @tickets.get(lab.load) else fail Refusal.unknown_load
@@ -308,8 +308,8 @@ pub fn Ledger.record_test(edit self, lab: LabResult) -> List<Note> fails Refusal
   prove at < history.loads.size and history.loads[at].id == lab.load
   spec earlier = history.loads
   repricings = history.record_test(at, lab.date.day_number(), lab.reading)
-  number = account.standing.record(history.loads[at].status is :passed)
-  ticket.first_test = FirstTest { date: lab.date, number }
+  result_index = account.standing.record(history.loads[at].status is :passed)
+  ticket.first_test = FirstTest { date: lab.date, result_index }
   prove every supplier: Text {
     paid_to(@tickets, supplier) == paid_to(old @tickets, supplier)
   }
@@ -351,7 +351,7 @@ pub fn Ledger.record_retest(edit self, lab: LabResult) -> List<Note> fails Refus
     if was.histories[delivery.grade].agreed_table.passes(lab.reading) {
       first is some(failed)
         and now.plan == was.standing.plan
-        and now.results == was.standing.results.with_item_at(failed.number, true)
+        and now.results == was.standing.results.with_item_at(failed.result_index, true)
     } else {
       now == was.standing
     }
@@ -370,7 +370,7 @@ pub fn Ledger.record_retest(edit self, lab: LabResult) -> List<Note> fails Refus
   spec earlier = history.loads
   repricings = history.record_retest(at, lab.reading)
   proof a_test_keeps_tickets(earlier, history.loads, at, own, @tickets, @tickets)
-  if history.loads[at].status is :overturned { account.standing.overturn(first_test.number) }
+  if history.loads[at].status is :overturned { account.standing.overturn(first_test.result_index) }
   notes = issue_notes(edit @notes, edit @tickets, edit account.deducted, repricings, lab.date)
   proof own_notes_add_up(old @notes, @notes, repricings, earlier, history.loads, lab.load)
   proof other_notes_add_up(old self, @notes, repricings, own)

@@ -18,8 +18,8 @@ data Ticket {
   paid: Money = 0,
 }
 
-// `number` is its number in the supplier's Standing.
-data FirstTest { date: Date, number: Size }
+// `result_index` is its place among the results in the supplier's Standing.
+data FirstTest { date: Date, result_index: Size }
 
 fn Ledger.statement_of(self, ticket: Ticket) -> LoadStatement {
   proved require @tickets.get(ticket.delivery.load) == ticket

@@ -143,7 +143,7 @@ fn reprice_all(
   spec unsorted = repricings
 
   // The sort is stable, so a load's two steps keep their order.
-  repricings.sort_by(each => (each.position.day, each.position.number))
+  repricings.sort_by(each => (each.position.day, each.position.entry))
   proof order_keeps_steps(unsorted, repricings)
   repricings
 }

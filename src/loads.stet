@@ -4,23 +4,24 @@ part loads_terms
 import time { DayNumber }
 import ./grades { GradeTable, Kilograms, Money, Reading, Terms, Valuation, cents_at }
 
-// Orders loads by the day of delivery, and within a day by when they were recorded.
-pub data Position { day: DayNumber, number: Size }
+// Orders loads by the day of delivery, and within a day by `entry`, which counts the tickets that
+// were entered before this one.
+pub data Position { day: DayNumber, entry: Size }
 
 pub fn Position.is_before(self, other: Position) -> Bool {
-  @day < other.day or (@day == other.day and @number < other.number)
+  @day < other.day or (@day == other.day and @entry < other.entry)
 }
 
 // What became of a load's own test.
 pub type Status = untested | passed | failed | overturned
 
-// The terms that a failed test sets for a load, with the failure's own load and number.
-pub data Finding { load: Text, position: Position, number: Size, terms: Terms }
+// The terms that a failed test sets for a load, with the failure's own load and precedence.
+pub data Finding { load: Text, position: Position, precedence: Size, terms: Terms }
 
 // The harsher finding is the one that pays less, or in a tie, the one that was recorded first.
 pub fn Finding.is_harsher_than(self, other: Finding?) -> Bool {
   current = other else return true
-  (@terms.rate(), @number) < (current.terms.rate(), current.number)
+  (@terms.rate(), @precedence) < (current.terms.rate(), current.precedence)
 }
 
 // A load with no finding is paid in full.

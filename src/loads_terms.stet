@@ -3,7 +3,7 @@
 part of loads
 
 pub spec fn precedes(a: Position, b: Position) -> Bool {
-  if a.day == b.day { a.number < b.number } else { a.day < b.day }
+  if a.day == b.day { a.entry < b.entry } else { a.day < b.day }
 }
 
 pub spec fn is_in_order(loads: [Load]) -> Bool {
@@ -21,7 +21,7 @@ pub spec fn have_distinct_ids(loads: [Load]) -> Bool {
 // Whether one finding pays less than another, or pays the same and was recorded earlier.
 pub spec fn outweighs(a: Finding, b: Finding) -> Bool {
   if a.terms.rate() == b.terms.rate() {
-    a.number < b.number
+    a.precedence < b.precedence
   } else {
     a.terms.rate() < b.terms.rate()
   }

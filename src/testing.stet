@@ -47,7 +47,7 @@ pub fn Standing.level(self) -> Level {
   @plan.levels[@trail[@results.size].step]
 }
 
-// Returns the test's number, which `overturn` takes.
+// Returns the result's index, which `overturn` takes.
 pub fn Standing.record(edit self, passed: Bool) -> Size {
   claim @results == old @results + [passed] and result == (old @results).size
 
@@ -57,16 +57,16 @@ pub fn Standing.record(edit self, passed: Bool) -> Size {
 }
 
 // Puts the level where it would be if this test had passed in the first place.
-pub fn Standing.overturn(edit self, test_number: Size) {
-  require test_number < @results.size
+pub fn Standing.overturn(edit self, result_index: Size) {
+  require result_index < @results.size
 
-  claim @results == (old @results).with_item_at(test_number, true)
+  claim @results == (old @results).with_item_at(result_index, true)
 
   // Winning an appeal never tightens the checks.
   claim progress_after(@results, @plan).0 <= progress_after(old @results, @plan).0
 
-  @results[test_number] = true
-  for n in test_number..@results.size {
+  @results[result_index] = true
+  for n in result_index..@results.size {
     invariant every k in 0..=n {
       (@trail[k].step, @trail[k].passes_in_a_row) == progress_after(@results[..k], @plan)
     }
