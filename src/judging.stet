@@ -99,6 +99,7 @@ fn impose(
 
   var start = failure.first_reached(loads[..at])
   while start < at {
+    invariant every i in start..at { covers(failure, (old loads)[i].position) }
     invariant loads.size == (old loads).size and every i, was in old loads {
       loads[i] == if i < start { bearing(was, failure) } else { was }
     }
@@ -106,10 +107,8 @@ fn impose(
     // The finding is worked out once for each run of loads that have the same prices.
     finding = failure.finding_at(loads[start].table)
     next_prices = schedule.end_after(loads[start].position.day)
-    end = start + loads[start..at].partition_point(load => load.position.day < next_prices)
-    prove every was in (old loads)[start..end] {
-      covers(failure, was.position) and finding == finding_of(failure, was.table)
-    }
+    end = start + 1 + loads[start + 1..at].partition_point(load => load.position.day < next_prices)
+    prove every i in start..end { finding == finding_of(failure, (old loads)[i].table) }
 
     for index in start..end {
       invariant loads.size == (old loads).size and every i, was in old loads {
