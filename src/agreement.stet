@@ -130,6 +130,7 @@ internal fn Agreement.checked_tables(self) -> List<GradeTable> {
       }
     }
 
+    // No grade so far is listed twice. Saying so keeps the proof steady.
     invariant every j in 0..done {
       every i in 0..j { @grades[i].name != @grades[j].name }
     }

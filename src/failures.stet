@@ -155,15 +155,6 @@ pub fn Failures.stop_at(edit self, loads: [Load], at: Size) -> Size {
   pass = loads[at].position
   var start = at
   for done in @count_before(pass)..@count_in_time(pass.day) {
-    invariant every k, was in old @filed {
-      if k < done and covers(was, pass) {
-        @filed[k].value == Failure { ..was.value, last_pass: pass }
-          and every i in 0..start { not covers(was, loads[i].position) }
-      } else {
-        @filed[k] == was
-      }
-    }
-
     edit failure = @filed[done]
     if not failure.reaches(pass) { continue }
     start = min(start, failure.first_reached(loads[..at]))

@@ -156,6 +156,8 @@ pub fn rejudge(
   var repricings = List<Repricing>(), search = Search.new(loads[at], failures)
   for index in reverse start..at {
     invariant reports(repricings, old loads, loads, id)
+
+    // What the search has weighed for one load still holds for the next.
     invariant has_weighed(search, failures.filed)
     invariant every i in 0..index { precedes(loads[i].position, search.position) }
     invariant loads.size == (old loads).size and every i, was in old loads {
